@@ -1,0 +1,13 @@
+# Notes
+
+## Open questions
+- **Does a hole inside a run "take no data blocks"?** A slot stands for a fixed run of blocks, so a run with one written byte keeps its other blocks from every other file. They aren't counted as the file's, and they read as zeros, but they aren't free either. A volume with runs of one block has no such waste.
+- **What is "the limit"?** It's taken to be the number of runs that may be moved to make room for one new run, and it's chosen when the volume is formatted.
+
+## Rules that must always hold
+1. I read back the last bytes that I wrote at each offset, however often their run has been moved.
+2. What I never wrote reads as zeros, and never as a deleted file's bytes. A run that I never wrote to takes no room.
+3. Finding a run examines at most two table blocks, so a read within a run takes at most three transfers, whatever the file's size.
+4. A write that fails leaves every file as it was, including its own, and uses up no room.
+5. A write is only refused for lack of room if no chain of moves within the limit makes room.
+6. Deleting a file frees all of its room and touches no other file, and its cost depends only on how many runs the file has.
