@@ -1,0 +1,27 @@
+// A simulated disk, which keeps its blocks in memory and counts its transfers. A transfer is one
+// read or write of consecutive blocks.
+//
+// A transfer lends the blocks' own memory, as a disk that fills its caller's buffer would, so the
+// simulation adds no copying of its own.
+
+// How many transfers a disk has made.
+pub data Transfers { reads: Int = 0, writes: Int = 0 }
+
+pub type Disk { bytes: List<u8>, block_size: Size, pub readonly transfers: Transfers }
+
+pub fn Disk.blank(block_size: Size, block_count: Size) -> Disk {
+  Disk { bytes: List.filled(block_size * block_count, u8(0)), block_size, transfers: Transfers {} }
+}
+
+// Counting the transfer edits the disk, so the result has to be a place. Callers only read it.
+pub fn Disk.read(edit self, first: Int, count: Int = 1) -> edit [u8] {
+  @transfers.reads += 1
+  @bytes[first * @block_size..(first + count) * @block_size]
+}
+
+// Returns blocks for the caller to fill. A real disk writes whole blocks, so a caller that keeps
+// any of their old bytes must have read them first.
+pub fn Disk.write(edit self, first: Int, count: Int = 1) -> edit [u8] {
+  @transfers.writes += 1
+  @bytes[first * @block_size..(first + count) * @block_size]
+}

@@ -1,0 +1,68 @@
+// Says where everything is on a volume's disk:
+//
+//     | header | file records | table blocks | a run of data blocks for each slot |
+//
+// A slot's position fixes where its data is, so nothing on the disk holds a block number.
+
+// The bytes that a slot takes in a table block, and that a file takes among the file records.
+pub const slot_size = 32
+pub const record_size = 32
+
+// The largest capacity keeps the disk, with its table, within the size of a List.
+pub type Capacity = Int where 1 <= it <= 1 << 46
+pub type BlockSize = Int where 64 <= it <= 65_536 and it.is_power_of_two()
+
+// A slot has a bit for each block of its run, in a u32. File numbers are stored as u32s too.
+pub type RunBlocks = Int where 1 <= it <= 32
+pub type FileLimit = Int where 1 <= it <= 0xffff_ffff
+
+// The choices that are made when a volume is formatted.
+pub data Options {
+  // The bytes of data that the volume holds. It's rounded up to fill the last table block.
+  capacity: Capacity,
+  block_size: BlockSize = 4096,
+  // The blocks in a run, which is what a slot holds and what a collision moves.
+  run_blocks: RunBlocks = 4,
+  // Files are numbered from 0 up to, but not including, this.
+  file_limit: FileLimit = 1024,
+  // The most runs that may be moved to make room for one new run.
+  max_moves: u32 = 4,
+  // Chooses the hash function.
+  seed: u64 = 0,
+}
+
+// A place in the table: a table block, counting from the table's start, and a position in it.
+pub data Slot { block: Size, index: Size }
+
+pub type Layout {
+  pub readonly options: Options,
+  pub readonly run_size: Size,
+  pub readonly slots_per_block: Size,
+  pub readonly table_blocks: Size,
+  pub readonly table_start: Size,
+}
+
+pub const records_start = 1
+
+pub fn Layout.new(options: Options) -> Layout {
+  run_size = options.block_size * options.run_blocks
+  slots_per_block = options.block_size / slot_size
+  Layout {
+    options,
+    run_size,
+    slots_per_block,
+    table_blocks: options.capacity.ceil_div(run_size * slots_per_block),
+    table_start: records_start + (options.file_limit * record_size).ceil_div(options.block_size),
+  }
+}
+
+pub fn Layout.slot_count(self) -> Size { @table_blocks * @slots_per_block }
+
+// The first disk block of a slot's run.
+pub fn Layout.run_start(self, slot: Slot) -> Size {
+  @data_start() + (slot.block * @slots_per_block + slot.index) * @options.run_blocks
+}
+
+pub fn Layout.block_count(self) -> Size { @data_start() + @slot_count() * @options.run_blocks }
+
+fn Layout.data_start(self) -> Size { @table_start + @table_blocks }
