@@ -1,0 +1,77 @@
+// The bytes of one table block. A block with n slots starts with their n tags, and their n entries
+// follow. A tag is one byte of the key's hash, or 0 in a free slot. The tags are kept together so
+// that a search scans them as a vector, and seldom looks at an entry that it doesn't want.
+import ./layout { slot_size }
+
+const free_tag: u8 = 0
+
+// An entry is a file (4 bytes), its written blocks (4), a run (8) and the next run (8).
+const entry_size = 24
+
+// No offset is large enough to be in this run.
+const end_of_chain: u64 = 0xffff_ffff_ffff_ffff
+
+pub type Tag = u8 where it != free_tag
+
+// Names a run by its file, and by its offset in that file divided by the size of a run.
+pub data RunKey { file: u32, run: u64 }
+
+pub data Entry {
+  key: RunKey,
+  // Bit i is set if block i of the run has been written. The other blocks may hold anything.
+  written: u32,
+  // The next run in the file's chain. It's a run and not a slot, so a move breaks no links.
+  next: u64?,
+}
+
+pub fn find(block: [u8], key: RunKey, tag: Tag) -> Size? {
+  block_tags = tags(block)
+  var index = block_tags.find_or_end(tag)
+  while index < block_tags.size {
+    if key_at(block, index) == key { return index }
+    index += 1 + block_tags[index + 1..].find_or_end(tag)
+  }
+
+  none
+}
+
+pub fn find_free(block: [u8]) -> Size? { tags(block).find(free_tag) }
+
+pub fn key_at(block: [u8], index: Size) -> RunKey {
+  at = entry_start(block, index)
+  RunKey { file: block.load_le32(at), run: block.load_le64(at + 8) }
+}
+
+pub fn entry_at(block: [u8], index: Size) -> Entry {
+  at = entry_start(block, index)
+  Entry {
+    key: key_at(block, index),
+    written: block.load_le32(at + 4),
+    next: decode_link(block.load_le64(at + 16)),
+  }
+}
+
+pub fn put(edit block: [u8], index: Size, entry: Entry, tag: Tag) {
+  at = entry_start(block, index)
+  block[index] = tag
+  block.store_le32(at, entry.key.file)
+  block.store_le32(at + 4, entry.written)
+  block.store_le64(at + 8, entry.key.run)
+  block.store_le64(at + 16, encode_link(entry.next))
+}
+
+pub fn set_written(edit block: [u8], index: Size, written: u32) {
+  block.store_le32(entry_start(block, index) + 4, written)
+}
+
+pub fn free(edit block: [u8], index: Size) { block[index] = free_tag }
+
+pub fn encode_link(run: u64?) -> u64 { run else end_of_chain }
+
+pub fn decode_link(link: u64) -> u64? {
+  if link == end_of_chain { none } else { link }
+}
+
+fn tags(block: [u8]) -> [u8] { block[..block.size / slot_size] }
+
+fn entry_start(block: [u8], index: Size) -> Size { tags(block).size + index * entry_size }

@@ -1,0 +1,29 @@
+fn entry(file: u32, run: u64) -> Entry { Entry { key: RunKey { file, run }, written: 5, next: 9 } }
+
+test "entries that share a tag are told apart by file and by run" {
+  var block = [u8(0); 128]
+  put(edit block, 0, entry(1, 2), 7)
+  put(edit block, 1, entry(2, 1), 7)
+  put(edit block, 3, entry(1, 1), 7)
+  expect find(block, RunKey { file: 1, run: 1 }, 7) == 3
+  expect find(block, RunKey { file: 2, run: 2 }, 7) is none
+  expect find_free(block) == 2
+}
+
+test "a freed slot's entry isn't found, though its bytes remain" {
+  var block = [u8(0); 64]
+  put(edit block, 0, entry(1, 1), 7)
+  put(edit block, 1, entry(1, 2), 8)
+  expect find_free(block) is none
+  free(edit block, 1)
+  expect find(block, RunKey { file: 1, run: 2 }, 8) is none and find_free(block) == 1
+}
+
+test "neighboring entries read back as they were put" (left: Entry, right: Entry, written: u32) {
+  if left.next == end_of_chain or right.next == end_of_chain { return }
+  var block = [u8(0); 64]
+  put(edit block, 1, right, 1)
+  put(edit block, 0, left, 255)
+  set_written(edit block, 0, written)
+  expect entry_at(block, 0) == Entry { ..left, written } and entry_at(block, 1) == right
+}
