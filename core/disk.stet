@@ -20,7 +20,7 @@ pub fn Disk.read(edit self, first: Int, count: Int = 1) -> edit [u8] {
 }
 
 // Returns blocks for the caller to fill. A real disk writes whole blocks, so a caller that keeps
-// any of their old bytes must have read them first.
+// any of their old bytes must have read them, or know them some other way.
 pub fn Disk.write(edit self, first: Int, count: Int = 1) -> edit [u8] {
   @transfers.writes += 1
   @bytes[first * @block_size..(first + count) * @block_size]

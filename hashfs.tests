@@ -1,0 +1,77 @@
+const exbibyte = 1 << 60
+
+// A volume with files 0 and 1, two slots in a table block, and two 64-byte blocks in a run.
+fn tiny_volume(total_runs: Int) -> Volume {
+  var volume = Volume.format(Options {
+    capacity: total_runs * 128,
+    block_size: 64,
+    run_blocks: 2,
+    file_limit: 3,
+  })
+
+  volume.create(0)
+  volume.create(1)
+  volume
+}
+
+test "a write far into a file takes one run, and the rest reads as zeros" {
+  var volume = tiny_volume(4)
+  volume.write(1, exbibyte + 1, "ore")
+  expect volume.read(1, exbibyte - 1, 6) == "\0\0ore\0"
+  expect volume.read(1, 0, 2) == "\0\0" and volume.read(0, exbibyte + 1, 2) == "\0\0"
+  expect volume.info(1) == FileInfo { size: exbibyte + 4, runs: 1, blocks: 1 }
+  expect volume.free_runs == 3 and volume.total_runs() == 4
+}
+
+test "a write can cross several runs" {
+  var volume = tiny_volume(4)
+  bytes = List.filled_by(250, i => u8(i + 1))
+  volume.write(0, 127, bytes)
+  expect volume.read(0, 127, 250) == bytes
+  expect volume.info(0) == FileInfo { size: 377, runs: 3, blocks: 5 }
+}
+
+test "a write that doesn't all fit changes nothing, not even the runs that it already had" {
+  var volume = tiny_volume(4)
+  volume.write(0, 128, "old")
+  volume.write(1, 0, "other")
+  expect volume.write(0, 0, List.filled(512, u8(7))) fails :no_room
+  expect volume.read(0, 0, 512) == concat([[u8(0); 128], "old", [u8(0); 381]])
+  expect volume.info(0) == FileInfo { size: 131, runs: 1, blocks: 1 }
+  expect volume.read(1, 0, 5) == "other" and volume.free_runs == 2
+
+  // The slots that it took for a moment are free again, and a full volume can be overwritten.
+  volume.write(1, 128, List.filled(256, u8(7)))
+  expect volume.free_runs == 0
+  volume.write(0, 128, "new")
+  expect volume.read(0, 128, 3) == "new"
+}
+
+test "an empty write doesn't grow a file" {
+  var volume = tiny_volume(2)
+  volume.write(0, 999, "")
+  expect volume.info(0) == FileInfo { size: 0, runs: 0, blocks: 0 }
+  expect volume.read(0, 999, 0).is_empty()
+}
+
+test "a file can reach the largest Int, and no further" {
+  var volume = tiny_volume(2)
+  last = Int.max_value() - 1
+  volume.write(0, last, "z")
+  expect volume.read(0, last, 1) == "z" and volume.info(0)?.size == Int.max_value()
+
+  offset = each(last, -1, Int.min_value())
+  expect volume.write(0, offset, "yz") fails :bad_range
+  expect volume.read(0, offset, 2) fails :bad_range
+}
+
+test "a file has to be created once, with a number under the limit" {
+  var volume = tiny_volume(2)
+  expect volume.create(1) fails :file_exists
+  expect volume.create(each(-1, 3)) fails :bad_file_number
+
+  number = each(-1, 2, 3, 1 << 32)
+  expect volume.info(number) is none
+  expect volume.write(number, 0, "x") fails :no_such_file
+  expect volume.read(number, 0, 1) fails :no_such_file
+}
