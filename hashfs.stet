@@ -77,6 +77,17 @@ pub fn Volume.create(edit self, number: Int) fails Problem {
   @files[number] = file
 }
 
+// Removes a file and frees its runs, which are found by its chain and not by a scan of the table.
+pub fn Volume.delete(edit self, number: Int) fails Problem {
+  var file = @file(number) else fail :no_such_file
+  @free_runs += file.runs
+  file.delete(edit @disk, @layout)
+  @files[number] = none
+}
+
+// The numbers of the files that exist, in order.
+pub fn Volume.list(self) -> List<Int> { @files.filter_map(file => Int((try file).number)) }
+
 // Describes a file, or returns none if there's no such file.
 pub fn Volume.info(self, number: Int) -> FileInfo? {
   file = try @file(number)

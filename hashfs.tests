@@ -75,3 +75,24 @@ test "a file has to be created once, with a number under the limit" {
   expect volume.write(number, 0, "x") fails :no_such_file
   expect volume.read(number, 0, 1) fails :no_such_file
 }
+
+test "a deleted file's room is reused, and its bytes are never seen again" {
+  var volume = tiny_volume(2)
+  volume.write(0, 0, List.filled(256, u8(0xee)))
+  volume.delete(0)
+  expect volume.list() == [1] and volume.free_runs == 2
+  expect volume.delete(0) fails :no_such_file
+
+  volume.create(0)
+  volume.write(0, 5, "x")
+  expect volume.read(0, 0, 256) == concat([[u8(0); 5], "x", [u8(0); 250]])
+}
+
+test "deleting costs three transfers a run at most, however large the table is" {
+  var volume = tiny_volume(2000)
+  for run in 0..10 { volume.write(0, run << 40, "x") }
+  before = volume.transfers()
+  volume.delete(0)
+  expect volume.transfers().reads - before.reads <= 2 * 10
+  expect volume.transfers().writes - before.writes == 10 + 1
+}

@@ -36,6 +36,12 @@ pub fn File.drop_runs(edit self, edit disk: Disk, layout: Layout, kept: Int) {
   }
 }
 
+// Frees all of a file's runs, and clears its record.
+pub fn File.delete(edit self, edit disk: Disk, layout: Layout) {
+  @drop_runs(edit disk, layout, 0)
+  record_to_write(edit disk, layout, @number).fill(0)
+}
+
 // A record is 1 if its file exists (8 bytes), the file's size (8) and its newest run (8).
 pub fn File.save(self, edit disk: Disk, layout: Layout) {
   edit record = record_to_write(edit disk, layout, @number)

@@ -1,0 +1,139 @@
+// Compares a volume with a plain version, which keeps a Map of each file's written bytes and knows
+// nothing of hashing.
+import hashfs { FileInfo, Options, Problem, Volume }
+import random
+
+const file_limit = 3
+const block_size = 64
+
+// Offsets are near one of these, so that writes overlap and files are enormous.
+const landmarks = [0, (1 << 32) - 200, (1 << 62) + 77]
+const reach = 700
+
+data Access { file: Int, offset: Int, size: Size }
+type Step = create(Int) | delete(Int) | write(Access) | read(Access)
+
+type Model { run_size: Int, total_runs: Int, files: Map<Int, Map<Int, u8>> = Map() }
+
+fn Model.read(self, access: Access) -> List<u8> {
+  bytes = @files.get(access.file) else panic("the caller checked")
+  List.filled_by(access.size, i => bytes.get(access.offset + i) else 0)
+}
+
+// The runs or the blocks that hold a file's written bytes.
+fn Model.touched(self, file: Int, unit: Int) -> Set<Int> {
+  var units = Set<Int>()
+  if @files.get(file) is some(bytes) {
+    for offset, _ in bytes { units.add(offset / unit) }
+  }
+
+  units
+}
+
+fn Model.info(self, file: Int) -> FileInfo? {
+  FileInfo {
+    size: ((try @files.get(file)).keys().max() else -1) + 1,
+    runs: @touched(file, @run_size).size,
+    blocks: @touched(file, block_size).size,
+  }
+}
+
+fn Model.free_runs(self) -> Int {
+  @total_runs - @files.keys().sum(file => @touched(file, @run_size).size)
+}
+
+fn Model.has_room(self, access: Access) -> Bool {
+  var needed = Set<Int>()
+  for i in 0..access.size { needed.add((access.offset + i) / @run_size) }
+  needed.difference(@touched(access.file, @run_size)).size <= @free_runs()
+}
+
+fn random_step(edit rng: random.Rng) -> Step {
+  file = rng.below(file_limit)
+  size = rng.below(if rng.chance(0.8) { 70 } else { 300 })
+  access = Access { file, offset: landmarks[rng.below(3)] + rng.below(reach - size), size }
+  match rng.below(20) {
+    0 => :delete(file)
+    1..=4 => :create(file)
+    5..=8 => :read(access)
+    else => :write(access)
+  }
+}
+
+fn take_step(edit volume: Volume, edit model: Model, step: Step, edit rng: random.Rng) {
+  match step {
+    :create(file) if model.files.has(file) => expect volume.create(file) fails :file_exists
+    :create(file) => {
+      volume.create(file)
+      model.files[file] = Map()
+    }
+    :delete(file) if model.files.has(file) => {
+      volume.delete(file)
+      _ = model.files.swap_remove(file)
+    }
+    :delete(file) => expect volume.delete(file) fails :no_such_file
+    :read(access) if model.files.has(access.file) => expect_read(edit volume, model, access)
+    :read(access) => expect volume.read(access.file, access.offset, 1) fails :no_such_file
+    :write(access) if model.files.has(access.file) => {
+      write_to_both(edit volume, edit model, access, rng.bytes(access.size))
+    }
+    :write(access) => expect volume.write(access.file, access.offset, "x") fails :no_such_file
+  }
+}
+
+fn write_to_both(edit volume: Volume, edit model: Model, access: Access, bytes: [u8]) {
+  volume.write(access.file, access.offset, bytes) catch Problem(problem) {
+    expect problem == :no_room
+
+    // In a table of two blocks, every run may go in either, so only a full volume refuses one.
+    if volume.total_runs() <= 4 { expect not model.has_room(access) }
+    return
+  }
+
+  edit stored = model.files.get(access.file) else panic("the caller checked")
+  for i, byte in bytes { stored[access.offset + i] = byte }
+}
+
+fn expect_read(edit volume: Volume, model: Model, access: Access) {
+  var out = List.filled(access.size, u8(0xdd))
+  before = volume.transfers()
+  volume.read_into(access.file, access.offset, edit out)
+  expect out == model.read(access)
+
+  runs = (access.offset % model.run_size + access.size).ceil_div(model.run_size)
+  expect volume.transfers().reads - before.reads <= 3 * runs
+  expect volume.transfers().writes == before.writes
+}
+
+fn expect_same_files(edit volume: Volume, model: Model) {
+  expect volume.list() == model.files.keys().sorted()
+  expect volume.free_runs == model.free_runs()
+  for file in 0..file_limit {
+    expect volume.info(file) == model.info(file)
+    if not model.files.has(file) { continue }
+    for offset in landmarks {
+      expect_read(edit volume, model, Access { file, offset, size: reach })
+    }
+  }
+}
+
+test "a crowded volume agrees with the plain version" (seed: u64) {
+  set_time_limit(120s)
+  var rng = random.new(seed)
+  run_blocks = 1 + rng.below(3)
+  var volume = Volume.format(Options {
+    capacity: (1 + rng.below(24)) * run_blocks * block_size,
+    block_size,
+    run_blocks,
+    file_limit,
+    max_moves: u32(rng.below(5)),
+    seed,
+  })
+
+  var model = Model { run_size: run_blocks * block_size, total_runs: volume.total_runs() }
+  for turn in 1..=80 {
+    step = random_step(edit rng)
+    take_step(edit volume, edit model, step, edit rng)
+    if turn % 8 == 0 { expect_same_files(edit volume, model) }
+  }
+}
