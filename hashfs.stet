@@ -129,7 +129,12 @@ pub fn Volume.write(edit self, number: Int, offset: Int, bytes: [u8]) fails Prob
   end = offset + bytes.size
   for run in reverse offset / @layout.run_size..(end - 1) / @layout.run_size + 1 {
     found = slots.find(edit @disk, @layout, RunKey { file: file.number, run: u64(run) })
-      else file.add_run(edit @disk, @layout, u64(run))
+
+    // With no slot free, a search for moves could read the whole table in vain.
+    if found is none and file.runs - before.runs < @free_runs {
+      found = file.add_run(edit @disk, @layout, u64(run))
+    }
+
     if found is none {
       file.drop_runs(edit @disk, @layout, before.runs)
       fail :no_room

@@ -96,3 +96,22 @@ test "deleting costs three transfers a run at most, however large the table is" 
   expect volume.transfers().reads - before.reads <= 2 * 10
   expect volume.transfers().writes - before.writes == 10 + 1
 }
+
+test "with the usual options, moves let a volume fill to its last slot" {
+  var volume = Volume.format(Options { capacity: 4 << 20, run_blocks: 1 })
+  volume.create(0)
+  for run in 0..1024 { volume.write(0, run << 30, "run {run}") }
+  expect volume.free_runs == 0
+  expect volume.write(0, 1 << 50, "x") fails :no_room
+  for run in 0..1024 {
+    expect volume.read(0, run << 30, 9).starts_with("run {run}\0")
+  }
+}
+
+test "a full volume refuses a write without searching its table" {
+  var volume = tiny_volume(4)
+  volume.write(0, 0, List.filled(512, u8(1)))
+  before = volume.transfers()
+  expect volume.write(1, 0, "x") fails :no_room
+  expect volume.transfers() == Transfers { ..before, reads: before.reads + 2 }
+}

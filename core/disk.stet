@@ -25,3 +25,10 @@ pub fn Disk.write(edit self, first: Int, count: Int = 1) -> edit [u8] {
   @transfers.writes += 1
   @bytes[first * @block_size..(first + count) * @block_size]
 }
+
+// Reads blocks and writes them somewhere else.
+pub fn Disk.copy_blocks(edit self, from: Int, to: Int, count: Int) {
+  @transfers.reads += 1
+  @transfers.writes += 1
+  @bytes.copy_items(from * @block_size, to * @block_size, count * @block_size)
+}

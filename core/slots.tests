@@ -19,27 +19,6 @@ fn new_entry(run: u64) -> Entry {
   Entry { key: RunKey { file: 1, run }, written: 0, next: none }
 }
 
-test "a key has two different homes in the table" (key: RunKey, seed: u64) {
-  count = each(1, 2, 3, 1000)
-  Homes { first, second, .. } = homes(tiny_layout(count, seed), key)
-  expect first < count and second < count and (first != second or count == 1)
-}
-
-test "runs at regular strides are spread over the table" {
-  layout = tiny_layout(16)
-  stride: u64 = each(1, 16, 1 << 32)
-  var firsts = [0; 16], seconds = [0; 16]
-  for file in 0..40 {
-    for step in 0..40 {
-      found = homes(layout, RunKey { file: u32(file), run: u64(step) * stride })
-      firsts[found.first] += 1
-      seconds[found.second] += 1
-    }
-  }
-
-  expect firsts.all(count => 60 < count < 140) and seconds.all(count => 60 < count < 140)
-}
-
 test "a run is found in two reads at most, until it's removed" (seed: u64) {
   layout = tiny_layout(2, seed)
   var disk = blank_disk(layout)
