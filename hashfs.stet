@@ -6,7 +6,9 @@ pub module
 
 import ./core/disk { Disk }
 import ./core/files { File }
+import ./core/header
 import ./core/layout { Layout }
+import ./core/mounting
 import ./core/runs
 import ./core/slots { Found }
 import ./core/table_block { RunKey }
@@ -17,6 +19,7 @@ pub type BlockSize = layout.BlockSize
 pub type RunBlocks = layout.RunBlocks
 pub type FileLimit = layout.FileLimit
 pub type Transfers = disk.Transfers
+pub type BadImage = mounting.BadImage
 
 pub type Problem = no_such_file | file_exists | bad_file_number | bad_range | no_room
 
@@ -52,13 +55,29 @@ pub type Volume {
 // Makes an empty volume on a new disk.
 pub fn Volume.format(options: Options) -> Volume {
   plan = Layout(options)
+  var blank = Disk.blank(options.block_size, plan.block_count())
+  header.encode(options, edit blank.write(0))
   Volume {
-    disk: Disk.blank(options.block_size, plan.block_count()),
+    disk: blank,
     layout: plan,
     files: List<File?>.filled(options.file_limit, none),
     free_runs: plan.slot_count(),
   }
 }
+
+// Opens a volume from the bytes that `image` gave, and checks its table and its chains. Data blocks
+// have no checksums, so damage to one isn't noticed.
+pub fn Volume.mount(take image: List<u8>) -> Volume fails BadImage {
+  options = header.decode(image) else fail :bad_header
+  plan = Layout(options)
+  if image.size != plan.block_count() * options.block_size { fail :wrong_size }
+  var loaded = Disk.of_image(options.block_size, image)
+  (records, free_runs) = mounting.load_files(edit loaded, plan)
+  Volume { disk: loaded, layout: plan, files: records, free_runs }
+}
+
+// Lends the whole disk, which is up to date after every call.
+pub fn Volume.image(self) -> [u8] { @disk.image() }
 
 pub fn Volume.options(self) -> Options { @layout.options }
 

@@ -10,8 +10,14 @@ pub data Transfers { reads: Int = 0, writes: Int = 0 }
 pub type Disk { bytes: List<u8>, block_size: Size, pub readonly transfers: Transfers }
 
 pub fn Disk.blank(block_size: Size, block_count: Size) -> Disk {
-  Disk { bytes: List.filled(block_size * block_count, u8(0)), block_size, transfers: Transfers {} }
+  Disk.of_image(block_size, List.filled(block_size * block_count, u8(0)))
 }
+
+pub fn Disk.of_image(block_size: Size, take bytes: List<u8>) -> Disk {
+  Disk { bytes, block_size, transfers: Transfers {} }
+}
+
+pub fn Disk.image(self) -> [u8] { @bytes }
 
 // Counting the transfer edits the disk, so the result has to be a place. Callers only read it.
 pub fn Disk.read(edit self, first: Int, count: Int = 1) -> edit [u8] {

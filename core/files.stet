@@ -50,6 +50,18 @@ pub fn File.save(self, edit disk: Disk, layout: Layout) {
   record.store_le64(16, table_block.encode_link(@newest_run))
 }
 
+pub fn is_unused(record: [u8]) -> Bool { record.all(byte => byte == 0) }
+
+// Returns none if the record isn't one that `save` writes. The file's counts are left at 0.
+pub fn decode(number: u32, record: [u8]) -> File? {
+  if record.load_le64(0) != 1 { return none }
+  File {
+    number,
+    size: try Int.of(record.load_le64(8)),
+    newest_run: table_block.decode_link(record.load_le64(16)),
+  }
+}
+
 // A volume keeps every record in memory, so it needn't read a block to keep the others in it.
 fn record_to_write(edit disk: Disk, layout: Layout, number: u32) -> edit [u8] {
   at = Int(number) * record_size

@@ -37,6 +37,8 @@ pub fn find(block: [u8], key: RunKey, tag: Tag) -> Size? {
 
 pub fn find_free(block: [u8]) -> Size? { tags(block).find(free_tag) }
 
+pub fn count_free(block: [u8]) -> Int { tags(block).count(tag => tag == free_tag) }
+
 pub fn key_at(block: [u8], index: Size) -> RunKey {
   at = entry_start(block, index)
   RunKey { file: block.load_le32(at), run: block.load_le64(at + 8) }

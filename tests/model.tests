@@ -135,5 +135,12 @@ test "a crowded volume agrees with the plain version" (seed: u64) {
     step = random_step(edit rng)
     take_step(edit volume, edit model, step, edit rng)
     if turn % 8 == 0 { expect_same_files(edit volume, model) }
+
+    // Mounting checks the table and the chains, and shows that the disk has all of the state.
+    var mounted = Volume.mount(copy volume.image())
+    if turn % 20 == 0 {
+      expect_same_files(edit mounted, model)
+      volume = mounted
+    }
   }
 }

@@ -1,0 +1,77 @@
+import hashfs { BadImage, Options, Problem, Volume }
+
+const options = Options { capacity: 512, block_size: 128, run_blocks: 1, file_limit: 4, seed: 9 }
+
+// The sample has a block each for its header, its records and its table, whose four tags come
+// first.
+const record_1 = 128 + 32
+const table_start = 256
+const entry_0 = table_start + 4
+const entry_1 = entry_0 + 24
+
+// File 1 has runs 0 and 5, in the first two slots.
+fn sample() -> List<u8> {
+  var volume = Volume.format(options)
+  volume.create(1)
+  volume.write(1, 0, "spawn")
+  volume.write(1, 640, "cave")
+  copy volume.image()
+}
+
+fn with_byte(at: Int, byte: u8) -> List<u8> {
+  var image = sample()
+  image[at] = byte
+  image
+}
+
+test "a mounted image has its options and its files" {
+  var volume = Volume.mount(sample())
+  expect volume.options() == options and volume.list() == [1] and volume.free_runs == 2
+  expect volume.read(1, 640, 5) == "cave\0"
+}
+
+test "what isn't a whole image is refused" {
+  expect Volume.mount([]) fails :bad_header
+  expect Volume.mount(with_byte(6, '2')) fails :bad_header
+  expect Volume.mount(with_byte(16, 100)) fails :bad_header
+  expect Volume.mount(copy sample()[..800]) fails :wrong_size
+  expect Volume.mount(sample() + [0]) fails :wrong_size
+
+  // This header asks for a terabyte.
+  expect Volume.mount(with_byte(13, 1)) fails :wrong_size
+}
+
+test "a damaged record is refused" {
+  expect Volume.mount(with_byte(record_1, each(0, 2))) fails :bad_record(1)
+  expect Volume.mount(with_byte(record_1 + 15, 0x80)) fails :bad_record(1)
+}
+
+test "a damaged chain is refused" {
+  lost_run = (table_start, u8(0))
+  loop_to_itself = (entry_1 + 16, u8(5))
+  nothing_written = (entry_0 + 4, u8(0))
+  block_past_its_run = (entry_0 + 4, u8(3))
+  run_past_the_end = (record_1 + 9, u8(0))
+  (at, byte) = each(lost_run, loop_to_itself, nothing_written, block_past_its_run, run_past_the_end)
+  expect Volume.mount(with_byte(at, byte)) fails :bad_chain(1)
+}
+
+test "a slot that's on no chain is refused" {
+  expect Volume.mount(with_byte(table_start + 3, 1)) fails :stray_slots
+  expect Volume.mount(with_byte(record_1 + 16, 0)) fails :stray_slots
+}
+
+test "an image with any bit flipped is refused, or else is safe to use" {
+  intact = sample()
+  for at in 0..384 {
+    for bit in 0..8 {
+      var image = copy intact
+      image[at] ^= u8(1 << bit)
+      var volume = Volume.mount(image) catch BadImage(_) { continue }
+      volume.write(1, 600, List.filled(200, u8(1)))
+      expect volume.read(1, 0, 5) == "spawn"
+      volume.delete(1)
+      expect volume.free_runs == 4
+    }
+  }
+}
