@@ -123,6 +123,13 @@ pub fn Volume.read(edit self, number: Int, offset: Int, size: Size) -> List<u8> 
 
 // Does the same as `read`, but fills the caller's buffer.
 pub fn Volume.read_into(edit self, number: Int, offset: Int, edit out: [u8]) fails Problem {
+  // A read within one run takes three transfers at most, and no read changes the disk.
+  claim if offset % @layout.run_size + out.size <= @layout.run_size {
+    @transfers().reads <= (old self).transfers().reads + 3
+  }
+
+  claim @image() == (old self).image() and @transfers().writes == (old self).transfers().writes
+
   file = @file_for_range(number, offset, out.size)
   var done = 0
   while done < out.size {
@@ -139,6 +146,12 @@ pub fn Volume.read_into(edit self, number: Int, offset: Int, edit out: [u8]) fai
 
 // Stores all of the bytes in a file, or fails and leaves every file as it was.
 pub fn Volume.write(edit self, number: Int, offset: Int, bytes: [u8]) fails Problem {
+  // A write that fails has stored none of its bytes, and no file has grown.
+  claim if fails { runs.write never called and File.save never called }
+  claim if fails {
+    identical(@files, old @files) and @free_runs == old @free_runs
+  }
+
   before = @file_for_range(number, offset, bytes.size)
   if bytes.is_empty() { return }
 

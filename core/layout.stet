@@ -34,9 +34,12 @@ pub data Options {
 // A place in the table: a table block, counting from the table's start, and a position in it.
 pub data Slot { block: Size, index: Size }
 
+// The bytes in a run.
+pub type RunSize = Int where 64 <= it <= 65_536 * 32
+
 pub type Layout {
   pub readonly options: Options,
-  pub readonly run_size: Size,
+  pub readonly run_size: RunSize,
   pub readonly slots_per_block: Size,
   pub readonly table_blocks: Size,
   pub readonly table_start: Size,
@@ -66,3 +69,12 @@ pub fn Layout.run_start(self, slot: Slot) -> Size {
 pub fn Layout.block_count(self) -> Size { @data_start() + @slot_count() * @options.run_blocks }
 
 fn Layout.data_start(self) -> Size { @table_start + @table_blocks }
+
+// No two slots share a data block, and every run is between the table and the end of the disk.
+pub proof fn runs_are_apart(layout: Layout, a: Slot, b: Slot) {
+  require a.block < layout.table_blocks and a.index < layout.slots_per_block
+  require b.block < layout.table_blocks and b.index < layout.slots_per_block
+  claim layout.table_start + layout.table_blocks <= layout.run_start(a)
+  claim layout.run_start(a) + layout.options.run_blocks <= layout.block_count()
+  claim a == b or (layout.run_start(a) - layout.run_start(b)).abs() >= layout.options.run_blocks
+}

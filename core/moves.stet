@@ -17,6 +17,8 @@ data Move { source: Size, index: Size }
 // Returns a slot in one of the homes, for the caller to put an entry in at once. Returns none, and
 // writes nothing, if that would take more than max_moves moves.
 pub fn make_room(edit disk: Disk, layout: Layout, homes: Homes) -> Slot? {
+  claim if result is none { disk.image() == (old disk).image() }
+
   // The first home is preferred, so that most lookups stop there.
   free_slot(edit disk, layout, homes.first)
     else free_slot(edit disk, layout, homes.second)

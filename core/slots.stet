@@ -10,6 +10,10 @@ import ./table_block { Entry, RunKey, Tag }
 pub data Found { slot: Slot, entry: Entry }
 
 pub fn find(edit disk: Disk, layout: Layout, key: RunKey) -> Found? {
+  claim find_in.calls.size <= 2
+  claim disk.transfers.reads <= old disk.transfers.reads + 2
+  claim disk.image() == (old disk).image() and disk.transfers.writes == old disk.transfers.writes
+
   Homes { first, second, tag } = Homes(layout, key)
   find_in(edit disk, layout, first, key, tag) else find_in(edit disk, layout, second, key, tag)
 }
