@@ -115,3 +115,19 @@ test "a full volume refuses a write without searching its table" {
   expect volume.write(1, 0, "x") fails :no_room
   expect volume.transfers() == Transfers { ..before, reads: before.reads + 2 }
 }
+
+test "a write that the move limit stops leaves free slots, and every file as it was" {
+  var volume =
+    Volume.format(Options { capacity: 4096, block_size: 64, run_blocks: 1, max_moves: 1 })
+  volume.create(0)
+  volume.create(1)
+  old_bytes = List.filled_by(32 * 64, i => u8.wrap(i / 64 + 1))
+  volume.write(0, 0, old_bytes)
+
+  // These are just enough to fill the volume, which would take longer chains than it allows.
+  expect volume.write(1, 0, List.filled(32 * 64, u8(0xee))) fails :no_room
+  expect volume.free_runs == 32 and volume.read(0, 0, 32 * 64) == old_bytes
+  expect volume.info(1) == FileInfo { size: 0, runs: 0, blocks: 0 }
+  expect volume.read(1, 0, 32 * 64).all(byte => byte == 0)
+  expect Volume.mount(copy volume.image()).free_runs == 32
+}

@@ -9,8 +9,6 @@ import ./table_block
 data Span { first: Size, count: Size, skipped: Size }
 
 fn span_of(layout: Layout, at: Size, size: Size) -> Span {
-  require size > 0, at + size <= layout.run_size
-
   block_size = layout.options.block_size
   first = at / block_size
   Span { first, count: (at + size - 1) / block_size - first + 1, skipped: at % block_size }
@@ -22,6 +20,8 @@ fn is_written(mask: u32, block: Size) -> Bool { (mask >> block) & 1 == 1 }
 
 // Fills `out` from byte `at` of the run, in one transfer at most.
 pub fn read(edit disk: Disk, layout: Layout, run: Found, at: Size, edit out: [u8]) {
+  require out.size > 0, at + out.size <= layout.run_size
+
   span = span_of(layout, at, out.size)
   written = run.entry.written
   if written & span.mask() == 0 {
@@ -46,6 +46,8 @@ pub fn read(edit disk: Disk, layout: Layout, run: Found, at: Size, edit out: [u8
 // Stores bytes from byte `at` of the run, and returns how many blocks were written for the first
 // time.
 pub fn write(edit disk: Disk, layout: Layout, run: Found, at: Size, bytes: [u8]) -> Size {
+  require bytes.size > 0, at + bytes.size <= layout.run_size
+
   span = span_of(layout, at, bytes.size)
   start = layout.run_start(run.slot) + span.first
   written = run.entry.written
