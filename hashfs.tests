@@ -113,7 +113,8 @@ test "a full volume refuses a write without searching its table" {
   volume.write(0, 0, List.filled(512, u8(1)))
   before = volume.transfers()
   expect volume.write(1, 0, "x") fails :no_room
-  expect volume.transfers() == Transfers { ..before, reads: before.reads + 2 }
+  expect volume.transfers()
+    == Transfers { ..before, reads: before.reads + 2, blocks_read: before.blocks_read + 2 }
 }
 
 test "a write that the move limit stops leaves free slots, and every file as it was" {

@@ -4,8 +4,13 @@
 // A transfer lends the blocks' own memory, as a disk that fills its caller's buffer would, so the
 // simulation adds no copying of its own.
 
-// How many transfers a disk has made.
-pub data Transfers { reads: Int = 0, writes: Int = 0 }
+// How many transfers a disk has made, and how many blocks they covered.
+pub data Transfers {
+  reads: Int = 0,
+  writes: Int = 0,
+  blocks_read: Int = 0,
+  blocks_written: Int = 0,
+}
 
 pub type Disk { bytes: List<u8>, block_size: Size, pub readonly transfers: Transfers }
 
@@ -22,6 +27,7 @@ pub fn Disk.image(self) -> [u8] { @bytes }
 // Counting the transfer edits the disk, so the result has to be a place. Callers only read it.
 pub fn Disk.read(edit self, first: Int, count: Int = 1) -> edit [u8] {
   @transfers.reads += 1
+  @transfers.blocks_read += count
   @bytes[first * @block_size..(first + count) * @block_size]
 }
 
@@ -29,12 +35,13 @@ pub fn Disk.read(edit self, first: Int, count: Int = 1) -> edit [u8] {
 // any of their old bytes must have read them, or know them some other way.
 pub fn Disk.write(edit self, first: Int, count: Int = 1) -> edit [u8] {
   @transfers.writes += 1
+  @transfers.blocks_written += count
   @bytes[first * @block_size..(first + count) * @block_size]
 }
 
 // Reads blocks and writes them somewhere else.
 pub fn Disk.copy_blocks(edit self, from: Int, to: Int, count: Int) {
-  @transfers.reads += 1
-  @transfers.writes += 1
+  _ = @read(from, count)
+  _ = @write(to, count)
   @bytes.copy_items(from * @block_size, to * @block_size, count * @block_size)
 }

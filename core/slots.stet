@@ -10,7 +10,7 @@ import ./table_block { Entry, RunKey, Tag }
 pub data Found { slot: Slot, entry: Entry }
 
 pub fn find(edit disk: Disk, layout: Layout, key: RunKey) -> Found? {
-  claim find_in.calls.size <= 2
+  claim disk.transfers.blocks_read <= old disk.transfers.blocks_read + 2
   claim disk.transfers.reads <= old disk.transfers.reads + 2
   claim disk.image() == (old disk).image() and disk.transfers.writes == old disk.transfers.writes
 
