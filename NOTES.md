@@ -3,6 +3,7 @@
 ## Open questions
 - **Does a hole inside a run "take no data blocks"?** A slot stands for a fixed run of blocks, so a run with one written byte keeps its other blocks from every other file. They aren't counted as the file's, and they read as zeros, but they aren't free either. A volume with runs of one block has no such waste.
 - **What is "the limit"?** It's taken to be the number of runs that may be moved to make room for one new run, and it's chosen when the volume is formatted.
+- **Should a volume survive a failing disk?** The blocks are simulated, so the disk never fails or loses power partway through a call, and there's no journal. A program keeps a volume by saving its whole image.
 
 ## Rules that must always hold
 1. I read back the last bytes that I wrote at each offset, however often their run has been moved.
@@ -11,3 +12,12 @@
 4. A write that fails leaves every file as it was, including its own, and uses up no room.
 5. A write is only refused for lack of room if no chain of moves within the limit makes room.
 6. Deleting a file frees all of its room and touches no other file, and its cost depends only on how many runs the file has.
+
+## Other rules
+- A file's size is the end of its furthest write, and can reach 2^63 - 1. An empty write doesn't change it.
+- Zeros that are written take room like any other bytes. Only deleting a file frees room.
+- Bytes can always be written to a run that the file already has, even on a full volume.
+- A write that fails may have moved runs to other slots. So the image can differ, though no file does.
+- A write's new runs are placed one at a time, each with its own limit of moves.
+- Deleting a file doesn't erase its bytes from the image, though no read can return them.
+- Options outside their ranges are a caller's mistake, which panics. In an image, they make `mount` fail.
