@@ -79,6 +79,9 @@ pub fn Volume.mount(take image: List<u8>) -> Volume fails BadImage {
 // Lends the whole disk, which is up to date after every call.
 pub fn Volume.image(self) -> [u8] { @disk.image() }
 
+// Closes the volume and gives up its disk, which `mount` can then open with no copy of it made.
+pub fn Volume.unmount(take self) -> List<u8> { @disk.into_image() }
+
 pub fn Volume.options(self) -> Options { @layout.options }
 
 // How many runs the volume can hold, among all of its files.

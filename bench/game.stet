@@ -1,5 +1,6 @@
 // Times a long game on a volume of a gibibyte: four worlds fill 95% of its runs, and then take
 // 20 million calls. The times go to the log. What's printed should never change with tuning.
+// With --copy, it mounts a copy of the image, as a caller that doesn't use `unmount` would.
 import hashfs { Options, Volume }
 import random
 
@@ -90,6 +91,7 @@ fn Game.call(edit self, edit volume: Volume) {
 }
 
 fn main() {
+  copies_image = Env.args().any(arg => arg == "--copy")
   start = Clock.monotonic()
   var volume = Volume.format(Options { capacity: 1 << 30 })
   var game = Game { rng: random.new(1), terrain: random.new(2).bytes(2 * chunk_size) }
@@ -112,7 +114,8 @@ fn main() {
 
     if round % rounds_per_mount == 0 {
       Console.print("{volume.transfers()}")
-      volume = Volume.mount(copy volume.image())
+      image = if copies_image { copy volume.image() } else { volume.unmount() }
+      volume = Volume.mount(image)
     }
 
     calling += called - began

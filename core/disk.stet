@@ -24,6 +24,8 @@ pub fn Disk.of_image(block_size: Size, take bytes: List<u8>) -> Disk {
 
 pub fn Disk.image(self) -> [u8] { @bytes }
 
+pub fn Disk.into_image(take self) -> List<u8> { take @bytes }
+
 // Counting the transfer edits the disk, so the result has to be a place. Callers only read it.
 pub fn Disk.read(edit self, first: Int, count: Int = 1) -> edit [u8] {
   @transfers.reads += 1

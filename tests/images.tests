@@ -1,4 +1,5 @@
 import hashfs { BadImage, Options, Problem, Volume }
+import sim
 
 const options = Options { capacity: 512, block_size: 128, run_blocks: 1, file_limit: 4, seed: 9 }
 
@@ -28,6 +29,19 @@ test "a mounted image has its options and its files" {
   var volume = Volume.mount(sample())
   expect volume.options() == options and volume.list() == [1] and volume.free_runs == 2
   expect volume.read(1, 640, 5) == "cave\0"
+}
+
+test "a volume can be unmounted and mounted again with no copy of its disk" {
+  capacity = 2 << 20
+  allocated = sim.bytes_allocated(() => {
+    var volume = Volume.format(Options { capacity })
+    volume.create(1)
+    volume.write(1, 640, "cave")
+    volume = Volume.mount(volume.unmount())
+    expect volume.read(1, 640, 5) == "cave\0"
+  })
+
+  expect capacity < allocated < 2 * capacity
 }
 
 test "what isn't a whole image is refused" {
