@@ -3,6 +3,8 @@
 //
 // A transfer lends the blocks' own memory, as a disk that fills its caller's buffer would, so the
 // simulation adds no copying of its own.
+import hint
+import ./sparse { WrittenPages }
 
 // How many transfers a disk has made, and how many blocks they covered.
 pub data Transfers {
@@ -12,14 +14,26 @@ pub data Transfers {
   blocks_written: Int = 0,
 }
 
-pub type Disk { bytes: List<u8>, block_size: Size, pub readonly transfers: Transfers }
+pub type Disk {
+  bytes: List<u8>,
+  block_size: Size,
+  pub readonly transfers: Transfers,
+  // This is only kept while a new disk is mostly blank.
+  written: WrittenPages?,
+}
 
 pub fn Disk.blank(block_size: Size, block_count: Size) -> Disk {
-  Disk.of_image(block_size, List.filled(block_size * block_count, u8(0)))
+  size = block_size * block_count
+  Disk {
+    bytes: List.filled(size, u8(0)),
+    block_size,
+    transfers: Transfers {},
+    written: WrittenPages(size),
+  }
 }
 
 pub fn Disk.of_image(block_size: Size, take bytes: List<u8>) -> Disk {
-  Disk { bytes, block_size, transfers: Transfers {} }
+  Disk { bytes, block_size, transfers: Transfers {}, written: none }
 }
 
 pub fn Disk.image(self) -> [u8] { @bytes }
@@ -38,6 +52,7 @@ pub fn Disk.read(edit self, first: Int, count: Int = 1) -> edit [u8] {
 pub fn Disk.write(edit self, first: Int, count: Int = 1) -> edit [u8] {
   @transfers.writes += 1
   @transfers.blocks_written += count
+  if @written is not none { @note_written(first, count) }
   @bytes[first * @block_size..(first + count) * @block_size]
 }
 
@@ -46,4 +61,14 @@ pub fn Disk.copy_blocks(edit self, from: Int, to: Int, count: Int) {
   _ = @read(from, count)
   _ = @write(to, count)
   @bytes.copy_items(from * @block_size, to * @block_size, count * @block_size)
+}
+
+fn Disk.note_written(edit self, first: Int, count: Int) {
+  hint.no_inline()
+  edit pages = @written else return
+  pages.add(first * @block_size, (first + count) * @block_size)
+  if pages.are_many() {
+    pages.move_to_huge_pages(edit @bytes)
+    @written = none
+  }
 }
