@@ -4,10 +4,11 @@
 
 pub module
 
+import hint
 import ./core/disk { Disk }
 import ./core/files { File }
 import ./core/header
-import ./core/layout { Layout }
+import ./core/layout { Layout, Piece }
 import ./core/mounting
 import ./core/runs
 import ./core/slots { Found }
@@ -125,7 +126,7 @@ pub fn Volume.read(edit self, number: Int, offset: Int, size: Size) -> List<u8> 
 }
 
 // Does the same as `read`, but fills the caller's buffer.
-pub fn Volume.read_into(edit self, number: Int, offset: Int, edit out: [u8]) fails Problem {
+pub simd fn Volume.read_into(edit self, number: Int, offset: Int, edit out: [u8]) fails Problem {
   // A read within one run takes three transfers at most, and no read changes the disk.
   claim if offset % @layout.run_size + out.size <= @layout.run_size {
     @transfers().reads <= (old self).transfers().reads + 3
@@ -134,15 +135,30 @@ pub fn Volume.read_into(edit self, number: Int, offset: Int, edit out: [u8]) fai
   claim @image() == (old self).image() and @transfers().writes == (old self).transfers().writes
 
   file = @file_for_range(number, offset, out.size)
+  if 0 < out.size <= @layout.options.block_size - @layout.place_in_block(offset) {
+    piece = @layout.piece_at(offset, out.size)
+    match slots.find(edit @disk, @layout, RunKey { file: file.number, run: piece.run }) {
+      some(found) => runs.read_in_block(edit @disk, @layout, found, piece.at, edit out)
+      none => out.fill(0)
+    }
+  } else {
+    @read_pieces(file.number, offset, edit out)
+  }
+}
+
+inline fn Volume.read_piece(edit self, file: u32, piece: Piece, edit out: [u8]) {
+  match slots.find(edit @disk, @layout, RunKey { file, run: piece.run }) {
+    some(found) => runs.read(edit @disk, @layout, found, piece.at, edit out)
+    none => out.fill(0)
+  }
+}
+
+simd fn Volume.read_pieces(edit self, file: u32, offset: Int, edit out: [u8]) {
+  hint.no_inline()
   var done = 0
   while done < out.size {
-    piece = piece_at(@layout, offset + done, out.size - done)
-    edit part = out[done..done + piece.size]
-    match slots.find(edit @disk, @layout, RunKey { file: file.number, run: piece.run }) {
-      some(found) => runs.read(edit @disk, @layout, found, piece.at, edit part)
-      none => part.fill(0)
-    }
-
+    piece = @layout.piece_at(offset + done, out.size - done)
+    @read_piece(file, piece, edit out[done..done + piece.size])
     done += piece.size
   }
 }
@@ -178,7 +194,7 @@ pub fn Volume.write(edit self, number: Int, offset: Int, bytes: [u8]) fails Prob
 
   var done = 0
   while done < bytes.size {
-    piece = piece_at(@layout, offset + done, bytes.size - done)
+    piece = @layout.piece_at(offset + done, bytes.size - done)
     if done > 0 {
       found = slots.find(edit @disk, @layout, RunKey { file: file.number, run: piece.run })
     }
@@ -201,13 +217,4 @@ fn Volume.file_for_range(self, number: Int, offset: Int, size: Size) -> File fai
   file = @file(number) else fail :no_such_file
   if not (0 <= offset <= Int.max_value() - size) { fail :bad_range }
   file
-}
-
-// The part of a range of bytes that's in one run, starting at byte `at` of that run.
-data Piece { run: u64, at: Size, size: Size }
-
-// Returns the first piece of a range.
-fn piece_at(plan: Layout, offset: Int, size: Size) -> Piece {
-  at = offset % plan.run_size
-  Piece { run: u64(offset / plan.run_size), at, size: min(size, plan.run_size - at) }
 }

@@ -4,6 +4,7 @@
 // A transfer lends the blocks' own memory, as a disk that fills its caller's buffer would, so the
 // simulation adds no copying of its own.
 import hint
+import ./layout { BlockNumber, max_block_size }
 import ./sparse { WrittenPages }
 
 // How many transfers a disk has made, and how many blocks they covered.
@@ -14,15 +15,17 @@ pub data Transfers {
   blocks_written: Int = 0,
 }
 
+pub type BlockBytes = Int where 1 <= it <= max_block_size
+
 pub type Disk {
   bytes: List<u8>,
-  block_size: Size,
+  block_size: BlockBytes,
   pub readonly transfers: Transfers,
   // This is only kept while a new disk is mostly blank.
   written: WrittenPages?,
 }
 
-pub fn Disk.blank(block_size: Size, block_count: Size) -> Disk {
+pub fn Disk.blank(block_size: BlockBytes, block_count: Size) -> Disk {
   size = block_size * block_count
   Disk {
     bytes: List.filled(size, u8(0)),
@@ -32,7 +35,7 @@ pub fn Disk.blank(block_size: Size, block_count: Size) -> Disk {
   }
 }
 
-pub fn Disk.of_image(block_size: Size, take bytes: List<u8>) -> Disk {
+pub fn Disk.of_image(block_size: BlockBytes, take bytes: List<u8>) -> Disk {
   Disk { bytes, block_size, transfers: Transfers {}, written: none }
 }
 
@@ -41,19 +44,19 @@ pub fn Disk.image(self) -> [u8] { @bytes }
 pub fn Disk.into_image(take self) -> List<u8> { take @bytes }
 
 // Counting the transfer edits the disk, so the result has to be a place. Callers only read it.
-pub fn Disk.read(edit self, first: Int, count: Int = 1) -> edit [u8] {
+pub fn Disk.read(edit self, first: BlockNumber, count: BlockNumber = 1) -> edit [u8] {
   @transfers.reads += 1
   @transfers.blocks_read += count
-  @bytes[first * @block_size..(first + count) * @block_size]
+  @bytes[first * @block_size..first * @block_size + count * @block_size]
 }
 
 // Returns blocks for the caller to fill. A real disk writes whole blocks, so a caller that keeps
 // any of their old bytes must have read them, or know them some other way.
-pub fn Disk.write(edit self, first: Int, count: Int = 1) -> edit [u8] {
+pub fn Disk.write(edit self, first: BlockNumber, count: BlockNumber = 1) -> edit [u8] {
   @transfers.writes += 1
   @transfers.blocks_written += count
   if @written is not none { @note_written(first, count) }
-  @bytes[first * @block_size..(first + count) * @block_size]
+  @bytes[first * @block_size..first * @block_size + count * @block_size]
 }
 
 // Reads blocks and writes them somewhere else.

@@ -1,21 +1,21 @@
 // The hash, which gives each run its two home blocks in the table, and its tag.
 import splitmix
-import ./layout { Layout }
+import ./layout { BlockNumber, Layout }
 import ./table_block { RunKey, Tag }
 
-// The two blocks differ unless the table has only one.
-pub data Homes { first: Size, second: Size, tag: Tag }
+// The second home is seldom needed, so it's only worked out on request.
+pub type Homes { pub readonly first: BlockNumber, pub readonly tag: Tag, hash: u64 }
 
-pub fn Homes.new(layout: Layout, key: RunKey) -> Homes {
+pub inline fn Homes.new(layout: Layout, key: RunKey) -> Homes {
   // Mixing the file before adding the run keeps one file's runs from shadowing another's.
   file_hash = splitmix.mix(layout.options.seed +% u64(key.file) *% splitmix.increment)
   hash = splitmix.mix(file_hash +% key.run *% splitmix.increment)
+  Homes { first: Int(hash.mul_high(u64(layout.table_blocks))), tag: max(u8.wrap(hash), 1), hash }
+}
+
+// It differs from the first unless the table has only one block.
+pub inline fn Homes.second(self, layout: Layout) -> BlockNumber {
   count = layout.table_blocks
-  first = Int(hash.mul_high(u64(count)))
-  second = first + 1 + Int(splitmix.mix(hash).mul_high(u64(count - 1)))
-  Homes {
-    first,
-    second: if second < count { second } else { second - count },
-    tag: max(u8.wrap(hash), 1),
-  }
+  second = @first + 1 + Int(splitmix.mix(@hash).mul_high(u64(count - 1)))
+  if second < count { second } else { second - count }
 }

@@ -6,7 +6,9 @@ fn layout_with(table_blocks: Int, seed: u64) -> Layout {
 
 test "a key has two different homes in the table" (key: RunKey, seed: u64) {
   count = each(1, 2, 3, 1000)
-  Homes { first, second, .. } = Homes(layout_with(count, seed), key)
+  layout = layout_with(count, seed)
+  homes = Homes(layout, key)
+  (first, second) = (homes.first, homes.second(layout))
   expect first < count and second < count and (first != second or count == 1)
 }
 
@@ -18,7 +20,7 @@ test "runs at regular strides are spread over the table" {
     for step in 0..40 {
       found = Homes(layout, RunKey { file: u32(file), run: u64(step) * stride })
       firsts[found.first] += 1
-      seconds[found.second] += 1
+      seconds[found.second(layout)] += 1
     }
   }
 

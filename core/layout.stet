@@ -8,9 +8,11 @@
 pub const slot_size = 32
 pub const record_size = 32
 
+pub const max_block_size = 65_536
+
 // The largest capacity keeps the disk, with its table, within the size of a List.
 pub type Capacity = Int where 1 <= it <= 1 << 46
-pub type BlockSize = Int where 64 <= it <= 65_536 and it.is_power_of_two()
+pub type BlockSize = Int where 64 <= it <= max_block_size and it.is_power_of_two()
 
 // A slot has a bit for each block of its run, in a u32. File numbers are stored as u32s too.
 pub type RunBlocks = Int where 1 <= it <= 32
@@ -31,19 +33,35 @@ pub data Options {
   seed: u64 = 0,
 }
 
+// These ranges follow from the options' own, and let sums of them go without a check for overflow.
+pub type BlockNumber = Int where 0 <= it <= 1 << 42
+pub type SlotIndex = Int where 0 <= it < max_block_size / slot_size
+
 // A place in the table: a table block, counting from the table's start, and a position in it.
-pub data Slot { block: Size, index: Size }
+pub data Slot { block: BlockNumber, index: SlotIndex }
+
+// The part of a range of bytes that's in one run, starting at byte `at` of that run.
+pub data Piece { run: u64, at: RunOffset, size: Size }
 
 // The bytes in a run.
-pub type RunSize = Int where 64 <= it <= 65_536 * 32
+pub type RunSize = Int where 64 <= it <= max_block_size * 32
+
+pub type RunOffset = Int where 0 <= it < max_block_size * 32
 
 pub type Layout {
   pub readonly options: Options,
   pub readonly run_size: RunSize,
-  pub readonly slots_per_block: Size,
-  pub readonly table_blocks: Size,
-  pub readonly table_start: Size,
+  pub readonly slots_per_block: SlotCount,
+  pub readonly table_blocks: TableSize,
+  pub readonly table_start: BlockNumber,
+  // These let a shift stand in for a division. A run's size needn't be a power of two.
+  block_shift: Shift,
+  run_shift: Shift?,
 }
+
+pub type SlotCount = Int where 2 <= it <= max_block_size / slot_size
+pub type TableSize = Int where 1 <= it <= 1 << 39
+type Shift = Int where 0 <= it < 32
 
 pub const records_start = 1
 
@@ -56,10 +74,31 @@ pub fn Layout.new(options: Options) -> Layout {
     slots_per_block,
     table_blocks: options.capacity.ceil_div(run_size * slots_per_block),
     table_start: records_start + (options.file_limit * record_size).ceil_div(options.block_size),
+    block_shift: options.block_size.trailing_zeros(),
+    run_shift: if run_size.is_power_of_two() { run_size.trailing_zeros() } else { none },
   }
 }
 
 pub fn Layout.slot_count(self) -> Size { @table_blocks * @slots_per_block }
+
+// Returns the first piece of a range.
+pub inline fn Layout.piece_at(self, offset: Int, size: Size) -> Piece {
+  require offset >= 0
+
+  (run, at) = if @run_shift is some(shift) {
+    (offset >> shift, offset & (@run_size - 1))
+  } else {
+    (offset / @run_size, offset % @run_size)
+  }
+
+  Piece { run: u64(run), at, size: min(size, @run_size - at) }
+}
+
+// The block of a run that has byte `at`.
+pub fn Layout.block_at(self, at: RunOffset) -> RunOffset { at >> @block_shift }
+
+// Where a byte of a run or a file is in its block.
+pub fn Layout.place_in_block(self, at: Int) -> Size { at & (@options.block_size - 1) }
 
 // The first disk block of a slot's run.
 pub fn Layout.run_start(self, slot: Slot) -> Size {

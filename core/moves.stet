@@ -21,7 +21,7 @@ pub fn make_room(edit disk: Disk, layout: Layout, homes: Homes) -> Slot? {
 
   // The first home is preferred, so that most lookups stop there.
   free_slot(edit disk, layout, homes.first)
-    else free_slot(edit disk, layout, homes.second)
+    else free_slot(edit disk, layout, homes.second(layout))
     else search(edit disk, layout, homes)
 }
 
@@ -31,7 +31,7 @@ fn free_slot(edit disk: Disk, layout: Layout, block: Size) -> Slot? {
 
 // Each block is reached only once, so the search ends even if max_moves is huge.
 fn search(edit disk: Disk, layout: Layout, homes: Homes) -> Slot? {
-  var seen = Set.of([homes.first, homes.second])
+  var seen = Set.of([homes.first, homes.second(layout)])
   var reached = seen.map(block => Reached { block, moves: 0, last_move: none })
   var source = 0
   while source < reached.size and reached[source].moves < layout.options.max_moves {
@@ -39,8 +39,8 @@ fn search(edit disk: Disk, layout: Layout, homes: Homes) -> Slot? {
     first_new = reached.size
     bytes = disk.read(layout.table_start + block)
     for index in 0..layout.slots_per_block {
-      Homes { first, second, .. } = Homes(layout, table_block.key_at(bytes, index))
-      other = if first == block { second } else { first }
+      tenant = Homes(layout, table_block.key_at(bytes, index))
+      other = if tenant.first == block { tenant.second(layout) } else { tenant.first }
       if seen.add(other) {
         reached.push(Reached { block: other, moves: moves + 1, last_move: Move { source, index } })
       }

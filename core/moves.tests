@@ -9,18 +9,23 @@ fn crowded_layout(max_moves: u32, seed: u64) -> Layout {
 
 fn key_of(run: Int) -> RunKey { RunKey { file: 0, run: u64(run) } }
 
+fn homes_of(layout: Layout, run: Int) -> (Int, Int) {
+  homes = Homes(layout, key_of(run))
+  (homes.first, homes.second(layout))
+}
+
 // The plain search tries every chain of moves. `placed` has the table block of each run.
 fn can_vacate(layout: Layout, placed: Map<Int, Int>, block: Int, moves: Int) -> Bool {
   tenants = placed.keys().filter(run => placed.get(run) == block)
   if tenants.size < layout.slots_per_block { return true }
   moves > 0 and tenants.any(run => {
-    Homes { first, second, .. } = Homes(layout, key_of(run))
+    (first, second) = homes_of(layout, run)
     can_vacate(layout, placed, first + second - block, moves - 1)
   })
 }
 
 fn fewest_moves(layout: Layout, placed: Map<Int, Int>, run: Int) -> Int? {
-  Homes { first, second, .. } = Homes(layout, key_of(run))
+  (first, second) = homes_of(layout, run)
   for moves in 0..=Int(layout.options.max_moves) {
     if [first, second].any(home => can_vacate(layout, placed, home, moves)) { return moves }
   }

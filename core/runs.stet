@@ -1,25 +1,51 @@
 // Reads and writes the bytes of one run. A slot's blocks aren't cleared when it's freed, so only
 // its entry's mask of written blocks stands between a reader and another file's old data.
+import hint
+import ./copying
 import ./disk { Disk }
-import ./layout { Layout }
+import ./layout { Layout, RunOffset }
 import ./slots { Found }
 import ./table_block
 
 // The blocks of a run that a range of bytes touches, and the bytes that it skips in the first.
 data Span { first: Size, count: Size, skipped: Size }
 
-fn span_of(layout: Layout, at: Size, size: Size) -> Span {
-  block_size = layout.options.block_size
-  first = at / block_size
-  Span { first, count: (at + size - 1) / block_size - first + 1, skipped: at % block_size }
+inline fn span_of(layout: Layout, at: Size, size: Size) -> Span {
+  first = layout.block_at(at)
+  Span {
+    first,
+    count: layout.block_at(at + size - 1) - first + 1,
+    skipped: layout.place_in_block(at),
+  }
 }
 
 fn Span.mask(self) -> u32 { u32(((1 << @count) - 1) << @first) }
 
 fn is_written(mask: u32, block: Size) -> Bool { (mask >> block) & 1 == 1 }
 
+// Does what `read` does, for bytes that are all in one block.
+pub inline fn read_in_block(
+  edit disk: Disk,
+  layout: Layout,
+  run: Found,
+  at: RunOffset,
+  edit out: [u8],
+) {
+  block = layout.block_at(at)
+  if not is_written(run.entry.written, block) {
+    out.fill(0)
+    return
+  }
+
+  skipped = layout.place_in_block(at)
+  copying.copy_bytes(
+    edit out,
+    disk.read(layout.run_start(run.slot) + block)[skipped..skipped + out.size],
+  )
+}
+
 // Fills `out` from byte `at` of the run, in one transfer at most.
-pub fn read(edit disk: Disk, layout: Layout, run: Found, at: Size, edit out: [u8]) {
+pub inline fn read(edit disk: Disk, layout: Layout, run: Found, at: Size, edit out: [u8]) {
   require out.size > 0, at + out.size <= layout.run_size
 
   span = span_of(layout, at, out.size)
@@ -30,6 +56,15 @@ pub fn read(edit disk: Disk, layout: Layout, run: Found, at: Size, edit out: [u8
   }
 
   blocks = disk.read(layout.run_start(run.slot) + span.first, span.count)
+  if written & span.mask() == span.mask() {
+    copying.copy_bytes(edit out, blocks[span.skipped..][..out.size])
+  } else {
+    read_around_holes(layout, blocks, span, written, edit out)
+  }
+}
+
+fn read_around_holes(layout: Layout, blocks: [u8], span: Span, written: u32, edit out: [u8]) {
+  hint.no_inline()
   var from = 0
   for i in 0..span.count {
     to = min((i + 1) * layout.options.block_size - span.skipped, out.size)

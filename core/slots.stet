@@ -2,23 +2,30 @@
 // always in a slot of one of them.
 import ./disk { Disk }
 import ./homes { Homes }
-import ./layout { Layout, Slot }
+import ./layout { BlockNumber, Layout, Slot }
 import ./moves
 import ./table_block { Entry, RunKey, Tag }
 
 // A run that's in the table. Its slot is only good until another run is added.
 pub data Found { slot: Slot, entry: Entry }
 
-pub fn find(edit disk: Disk, layout: Layout, key: RunKey) -> Found? {
+pub inline fn find(edit disk: Disk, layout: Layout, key: RunKey) -> Found? {
   claim disk.transfers.blocks_read <= old disk.transfers.blocks_read + 2
   claim disk.transfers.reads <= old disk.transfers.reads + 2
   claim disk.image() == (old disk).image() and disk.transfers.writes == old disk.transfers.writes
 
-  Homes { first, second, tag } = Homes(layout, key)
-  find_in(edit disk, layout, first, key, tag) else find_in(edit disk, layout, second, key, tag)
+  homes = Homes(layout, key)
+  find_in(edit disk, layout, homes.first, key, homes.tag)
+    else find_in(edit disk, layout, homes.second(layout), key, homes.tag)
 }
 
-fn find_in(edit disk: Disk, layout: Layout, block: Size, key: RunKey, tag: Tag) -> Found? {
+inline fn find_in(
+  edit disk: Disk,
+  layout: Layout,
+  block: BlockNumber,
+  key: RunKey,
+  tag: Tag,
+) -> Found? {
   bytes = disk.read(layout.table_start + block)
   index = try table_block.find(bytes, key, tag)
   Found { slot: Slot { block, index }, entry: table_block.entry_at(bytes, index) }

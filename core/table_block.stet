@@ -1,7 +1,8 @@
 // The bytes of one table block. A block with n slots starts with their n tags, and their n entries
 // follow. A tag is one byte of the key's hash, or 0 in a free slot. The tags are kept together so
 // that a search scans them as a vector, and seldom looks at an entry that it doesn't want.
-import ./layout { slot_size }
+import masks
+import ./layout { SlotIndex, max_block_size, slot_size }
 
 const free_tag: u8 = 0
 
@@ -24,12 +25,36 @@ pub data Entry {
   next: u64?,
 }
 
-pub fn find(block: [u8], key: RunKey, tag: Tag) -> Size? {
-  block_tags = tags(block)
-  var index = block_tags.find_or_end(tag)
-  while index < block_tags.size {
-    if key_at(block, index) == key { return index }
-    index += 1 + block_tags[index + 1..].find_or_end(tag)
+// Tags are compared this many at a time. A small block has fewer tags, but it has as many bytes.
+const group_size = 64
+
+pub inline fn find(block: [u8], key: RunKey, tag: Tag) -> SlotIndex? {
+  require group_size <= block.size <= max_block_size
+  tested claim same as plain_find
+
+  count = tags(block).size
+  var start = 0
+  while start < count {
+    group = block[start..start + group_size]
+    var rest = masks.bitmask_x64(k => group[k] == tag)
+    while rest != 0 {
+      index = start + masks.first_set_bit(rest)
+      if index >= count { return none }
+      if key_at(block, index) == key { return index }
+      rest = masks.clear_first_set_bit(rest)
+    }
+
+    start += group_size
+  }
+
+  none
+}
+
+fn plain_find(block: [u8], key: RunKey, tag: Tag) -> SlotIndex? {
+  require group_size <= block.size <= max_block_size
+
+  for index in 0..tags(block).size {
+    if block[index] == tag and key_at(block, index) == key { return index }
   }
 
   none

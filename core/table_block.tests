@@ -27,3 +27,25 @@ test "neighboring entries read back as they were put" (left: Entry, right: Entry
   set_written(edit block, 0, written)
   expect entry_at(block, 0) == Entry { ..left, written } and entry_at(block, 1) == right
 }
+
+test "a key is found in any slot of a large block, among others with its tag" {
+  slots = each(32, 64, 128, 256)
+  var block = List.filled(slots * slot_size, u8(7))
+  for index in 0..slots {
+    put(edit block, index, entry(1, u64(index)), u8(7 + index % 3))
+  }
+
+  for index in 0..slots {
+    expect find(block, RunKey { file: 1, run: u64(index) }, u8(7 + index % 3)) == index
+  }
+
+  expect find(block, RunKey { file: 1, run: u64(slots) }, 7) is none
+}
+
+test "an entry's bytes aren't taken for tags in a small block" {
+  var block = [u8(7); 64]
+  expect find(block, RunKey { file: 0x0707_0707, run: 0x0707_0707_0707_0707 }, 7) == 0
+  free(edit block, 0)
+  free(edit block, 1)
+  expect find(block, RunKey { file: 0x0707_0707, run: 0x0707_0707_0707_0707 }, 7) is none
+}

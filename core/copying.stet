@@ -1,0 +1,32 @@
+// Copies bytes to and from the disk, whose memory is seldom in the processor's cache.
+//
+// While a copy waits for memory, the processor can start on the caller's next call, but only if few
+// instructions lie between. Inside a `simd fn`, this takes about half as many as `copy_from` does.
+
+const line_size = 64
+const step_size = 4 * line_size
+
+pub inline fn copy_bytes(edit to: [u8], from: [u8]) {
+  require to.size == from.size
+  tested claim to == from
+
+  if from.size < line_size {
+    to.copy_from(from)
+    return
+  }
+
+  var at: Size = 0
+  while at + step_size < from.size {
+    for line in 0..4 { copy_line(edit to, from, at + line * line_size) }
+    at += step_size
+  }
+
+  // The last lines may overlap, which saves a branch that can't be predicted.
+  for line in 0..4 {
+    copy_line(edit to, from, min(at + line * line_size, from.size - line_size))
+  }
+}
+
+inline fn copy_line(edit to: [u8], from: [u8], at: Size) {
+  to[at..][..line_size].copy_from(from[at..][..line_size])
+}
