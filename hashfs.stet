@@ -5,11 +5,13 @@
 pub module
 
 import hint
+import ./core/copying
 import ./core/disk { Disk }
 import ./core/files { File }
 import ./core/header
-import ./core/layout { Layout, Piece }
+import ./core/layout { Layout }
 import ./core/mounting
+import ./core/reading
 import ./core/runs
 import ./core/slots { Found }
 import ./core/table_block { RunKey }
@@ -118,10 +120,22 @@ pub fn Volume.info(self, number: Int) -> FileInfo? {
 }
 
 // Returns `size` bytes of a file. Whatever hasn't been written is zeros, even past the file's size.
-pub fn Volume.read(edit self, number: Int, offset: Int, size: Size) -> List<u8> fails Problem {
-  _ = @file_for_range(number, offset, size)
-  var out = List.filled(size, u8(0))
-  @read_into(number, offset, edit out)
+pub simd fn Volume.read(edit self, number: Int, offset: Int, size: Size) -> List<u8> fails Problem {
+  file = @file_for_range(number, offset, size)
+  if not @layout.is_in_one_block(offset, size) { return @read_blocks(file.number, offset, size) }
+  bytes = reading.in_block(edit @disk, @layout, file.number, offset, size)
+    else return List.filled(size, u8(0))
+
+  // The bytes are then on their way while the list is being allocated.
+  copying.prefetch_start(bytes)
+  copy bytes
+}
+
+simd fn Volume.read_blocks(edit self, file: u32, offset: Int, size: Size) -> List<u8> {
+  hint.no_inline()
+  var out = List<u8>()
+  out.reserve_exact(size)
+  reading.stream(edit @disk, @layout, file, offset, size, bytes => out.extend(bytes))
   out
 }
 
@@ -135,32 +149,22 @@ pub simd fn Volume.read_into(edit self, number: Int, offset: Int, edit out: [u8]
   claim @image() == (old self).image() and @transfers().writes == (old self).transfers().writes
 
   file = @file_for_range(number, offset, out.size)
-  if 0 < out.size <= @layout.options.block_size - @layout.place_in_block(offset) {
-    piece = @layout.piece_at(offset, out.size)
-    match slots.find(edit @disk, @layout, RunKey { file: file.number, run: piece.run }) {
-      some(found) => runs.read_in_block(edit @disk, @layout, found, piece.at, edit out)
-      none => out.fill(0)
-    }
+  if not @layout.is_in_one_block(offset, out.size) {
+    @read_blocks_into(file.number, offset, edit out)
+  } else if reading.in_block(edit @disk, @layout, file.number, offset, out.size) is some(bytes) {
+    copying.copy_bytes(edit out, bytes)
   } else {
-    @read_pieces(file.number, offset, edit out)
+    out.fill(0)
   }
 }
 
-inline fn Volume.read_piece(edit self, file: u32, piece: Piece, edit out: [u8]) {
-  match slots.find(edit @disk, @layout, RunKey { file, run: piece.run }) {
-    some(found) => runs.read(edit @disk, @layout, found, piece.at, edit out)
-    none => out.fill(0)
-  }
-}
-
-simd fn Volume.read_pieces(edit self, file: u32, offset: Int, edit out: [u8]) {
+simd fn Volume.read_blocks_into(edit self, file: u32, offset: Int, edit out: [u8]) {
   hint.no_inline()
-  var done = 0
-  while done < out.size {
-    piece = @layout.piece_at(offset + done, out.size - done)
-    @read_piece(file, piece, edit out[done..done + piece.size])
-    done += piece.size
-  }
+  var done: Size = 0
+  reading.stream(edit @disk, @layout, file, offset, out.size, bytes => {
+    copying.copy_bytes(edit out[done..][..bytes.size], bytes)
+    done += bytes.size
+  })
 }
 
 // Stores all of the bytes in a file, or fails and leaves every file as it was.

@@ -3,8 +3,8 @@
 // While a copy waits for memory, the processor can start on the caller's next call, but only if few
 // instructions lie between. Inside a `simd fn`, this takes about half as many as `copy_from` does.
 
-const line_size = 64
-const step_size = 4 * line_size
+pub const line_size = 64
+pub const step_size = 4 * line_size
 
 pub inline fn copy_bytes(edit to: [u8], from: [u8]) {
   require to.size == from.size
@@ -29,4 +29,9 @@ pub inline fn copy_bytes(edit to: [u8], from: [u8]) {
 
 inline fn copy_line(edit to: [u8], from: [u8], at: Size) {
   to[at..][..line_size].copy_from(from[at..][..line_size])
+}
+
+// Starts to load the first few lines, after which the processor keeps ahead of a copy by itself.
+pub inline fn prefetch_start(bytes: [u8]) {
+  for line in 0..8 { bytes.prefetch(min(line * line_size, bytes.size - 1)) }
 }

@@ -43,6 +43,10 @@ pub fn Disk.image(self) -> [u8] { @bytes }
 
 pub fn Disk.into_image(take self) -> List<u8> { take @bytes }
 
+// Lends a block without counting a transfer. It's only for prefetching a block that's about to be
+// read, and no answer may depend on it.
+pub fn Disk.peek(self, block: BlockNumber) -> [u8] { @bytes.chunk(block, @block_size) }
+
 // Counting the transfer edits the disk, so the result has to be a place. Callers only read it.
 pub fn Disk.read(edit self, first: BlockNumber, count: BlockNumber = 1) -> edit [u8] {
   @transfers.reads += 1

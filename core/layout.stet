@@ -100,6 +100,10 @@ pub fn Layout.block_at(self, at: RunOffset) -> RunOffset { at >> @block_shift }
 // Where a byte of a run or a file is in its block.
 pub fn Layout.place_in_block(self, at: Int) -> Size { at & (@options.block_size - 1) }
 
+pub fn Layout.is_in_one_block(self, offset: Int, size: Size) -> Bool {
+  0 < size <= @options.block_size - @place_in_block(offset)
+}
+
 // The first disk block of a slot's run.
 pub fn Layout.run_start(self, slot: Slot) -> Size {
   @data_start() + (slot.block * @slots_per_block + slot.index) * @options.run_blocks

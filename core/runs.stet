@@ -1,9 +1,8 @@
 // Reads and writes the bytes of one run. A slot's blocks aren't cleared when it's freed, so only
 // its entry's mask of written blocks stands between a reader and another file's old data.
-import hint
-import ./copying
 import ./disk { Disk }
 import ./layout { Layout, RunOffset }
+import ./read_queue { Part, max_part_size }
 import ./slots { Found }
 import ./table_block
 
@@ -21,60 +20,39 @@ inline fn span_of(layout: Layout, at: Size, size: Size) -> Span {
 
 fn Span.mask(self) -> u32 { u32(((1 << @count) - 1) << @first) }
 
-fn is_written(mask: u32, block: Size) -> Bool { (mask >> block) & 1 == 1 }
+pub fn is_written(mask: u32, block: Size) -> Bool { (mask >> block) & 1 == 1 }
 
-// Does what `read` does, for bytes that are all in one block.
-pub inline fn read_in_block(
+// Where a run's data starts in the image, and which of its blocks have been written.
+pub type Stored { start: Size, written: u32 }
+
+// Makes the one transfer that a range of a run needs, or none if the range is all a hole.
+pub inline fn start_read(
   edit disk: Disk,
   layout: Layout,
-  run: Found,
-  at: RunOffset,
-  edit out: [u8],
-) {
+  run: Found?,
+  at: Size,
+  size: Size,
+) -> Stored {
+  require size > 0, at + size <= layout.run_size
+
+  Found { slot, entry } = run else return Stored { start: 0, written: 0 }
+  span = span_of(layout, at, size)
+  if entry.written & span.mask() != 0 {
+    _ = disk.read(layout.run_start(slot) + span.first, span.count)
+  }
+
+  Stored { start: layout.run_start(slot) * layout.options.block_size, written: entry.written }
+}
+
+// Returns the first part of a range of the run, which is either all written or all a hole.
+pub inline fn Stored.part_at(self, layout: Layout, at: RunOffset, size: Size) -> Part {
   block = layout.block_at(at)
-  if not is_written(run.entry.written, block) {
-    out.fill(0)
-    return
-  }
-
-  skipped = layout.place_in_block(at)
-  copying.copy_bytes(
-    edit out,
-    disk.read(layout.run_start(run.slot) + block)[skipped..skipped + out.size],
-  )
-}
-
-// Fills `out` from byte `at` of the run, in one transfer at most.
-pub inline fn read(edit disk: Disk, layout: Layout, run: Found, at: Size, edit out: [u8]) {
-  require out.size > 0, at + out.size <= layout.run_size
-
-  span = span_of(layout, at, out.size)
-  written = run.entry.written
-  if written & span.mask() == 0 {
-    out.fill(0)
-    return
-  }
-
-  blocks = disk.read(layout.run_start(run.slot) + span.first, span.count)
-  if written & span.mask() == span.mask() {
-    copying.copy_bytes(edit out, blocks[span.skipped..][..out.size])
-  } else {
-    read_around_holes(layout, blocks, span, written, edit out)
-  }
-}
-
-fn read_around_holes(layout: Layout, blocks: [u8], span: Span, written: u32, edit out: [u8]) {
-  hint.no_inline()
-  var from = 0
-  for i in 0..span.count {
-    to = min((i + 1) * layout.options.block_size - span.skipped, out.size)
-    if is_written(written, span.first + i) {
-      out[from..to].copy_from(blocks[span.skipped + from..span.skipped + to])
-    } else {
-      out[from..to].fill(0)
-    }
-
-    from = to
+  has_data = is_written(@written, block)
+  differing = if has_data { ~u64(@written) } else { u64(@written) }
+  end = (block + (differing >> block).trailing_zeros()) * layout.options.block_size
+  Part {
+    start: if has_data { @start + at } else { none },
+    size: min(min(size, end - at), max_part_size),
   }
 }
 

@@ -1,4 +1,5 @@
 import ./layout { Options }
+import ./reading
 import ./table_block { Entry, RunKey }
 
 const key = RunKey { file: 0, run: 0 }
@@ -16,29 +17,30 @@ fn the_run(edit disk: Disk, layout: Layout) -> Found {
   slots.find(edit disk, layout, key) else panic("dirty_disk added it")
 }
 
+fn read_range(edit disk: Disk, layout: Layout, at: Size, size: Size) -> List<u8> {
+  var out = List<u8>()
+  reading.stream(edit disk, layout, key.file, at, size, bytes => out.extend(bytes))
+  out
+}
+
 test "a run reads like an array that began as zeros" (ranges: List<(u8, u8)>) {
   layout = Layout(Options { capacity: 1, block_size: 64, run_blocks: 4, file_limit: 1 })
   var disk = dirty_disk(layout), model = [u8(0); 256], touched = Set<Int>(), counted = 0
   for turn, (a, b) in ranges {
     (from, to) = (Int(min(a, b)), Int(max(a, b)) + 1)
-    var out = List.filled(to - from, u8(0xdd))
-    run = the_run(edit disk, layout)
-    read(edit disk, layout, run, from, edit out)
-    expect out == model[from..to]
+    expect read_range(edit disk, layout, from, to - from) == model[from..to]
 
     for at in from..to {
       model[at] = u8.wrap(turn + at) | 1
       touched.add(at / 64)
     }
 
+    run = the_run(edit disk, layout)
     counted += write(edit disk, layout, run, from, model[from..to])
     expect counted == touched.size
   }
 
-  var whole = [u8(0xdd); 256]
-  run = the_run(edit disk, layout)
-  read(edit disk, layout, run, 0, edit whole)
-  expect whole == model
+  expect read_range(edit disk, layout, 0, 256) == model
 }
 
 test "the longest run uses every bit of its mask" {

@@ -31,6 +31,12 @@ inline fn find_in(
   Found { slot: Slot { block, index }, entry: table_block.entry_at(bytes, index) }
 }
 
+// Gets the processor's cache ready for a `find` that will follow.
+pub inline fn prefetch(disk: Disk, layout: Layout, key: RunKey) {
+  homes = Homes(layout, key)
+  table_block.prefetch_entries(disk.peek(layout.table_start + homes.first), homes.tag)
+}
+
 // Adds a run that isn't in the table, moving others if it has to. Returns none, and writes nothing,
 // if no room can be made.
 pub fn add(edit disk: Disk, layout: Layout, entry: Entry) -> Slot? {

@@ -32,6 +32,28 @@ pub inline fn find(block: [u8], key: RunKey, tag: Tag) -> SlotIndex? {
   require group_size <= block.size <= max_block_size
   tested claim same as plain_find
 
+  find_tagged(block, tag, index => key_at(block, index) == key)
+}
+
+fn plain_find(block: [u8], key: RunKey, tag: Tag) -> SlotIndex? {
+  require group_size <= block.size <= max_block_size
+
+  for index in 0..tags(block).size {
+    if block[index] == tag and key_at(block, index) == key { return index }
+  }
+
+  none
+}
+
+// Starts to load the entries that `find` would look at.
+pub inline fn prefetch_entries(block: [u8], tag: Tag) {
+  _ = find_tagged(block, tag, index => {
+    block.prefetch(entry_start(block, index))
+    false
+  })
+}
+
+inline fn find_tagged(block: [u8], tag: Tag, is_wanted: fn(SlotIndex) -> Bool) -> SlotIndex? {
   count = tags(block).size
   var start = 0
   while start < count {
@@ -40,21 +62,11 @@ pub inline fn find(block: [u8], key: RunKey, tag: Tag) -> SlotIndex? {
     while rest != 0 {
       index = start + masks.first_set_bit(rest)
       if index >= count { return none }
-      if key_at(block, index) == key { return index }
+      if is_wanted(index) { return index }
       rest = masks.clear_first_set_bit(rest)
     }
 
     start += group_size
-  }
-
-  none
-}
-
-fn plain_find(block: [u8], key: RunKey, tag: Tag) -> SlotIndex? {
-  require group_size <= block.size <= max_block_size
-
-  for index in 0..tags(block).size {
-    if block[index] == tag and key_at(block, index) == key { return index }
   }
 
   none

@@ -1,0 +1,60 @@
+// Reads a range of a file's bytes.
+import ./disk { Disk }
+import ./layout { Layout }
+import ./read_queue { ReadQueue }
+import ./runs
+import ./slots
+import ./table_block { RunKey }
+
+// How many of a long read's next runs have their entries on the way from memory.
+const runs_ahead = 8
+
+// Lends the bytes of a range that's inside one block, or returns none if they're a hole.
+pub inline fn in_block(
+  edit disk: Disk,
+  layout: Layout,
+  file: u32,
+  offset: Int,
+  size: Size,
+) -> edit [u8]? {
+  piece = layout.piece_at(offset, size)
+  found = try slots.find(edit disk, layout, RunKey { file, run: piece.run })
+  block = layout.block_at(piece.at)
+  if not runs.is_written(found.entry.written, block) { return none }
+  skipped = layout.place_in_block(piece.at)
+  disk.read(layout.run_start(found.slot) + block)[skipped..skipped + size]
+}
+
+// Passes the bytes of any range to `put`, in order.
+pub inline fn stream(
+  edit disk: Disk,
+  layout: Layout,
+  file: u32,
+  offset: Int,
+  size: Size,
+  put: fn([u8]),
+) {
+  if size == 0 { return }
+  last_run = layout.piece_at(offset + size - 1, 1).run
+  var queue = ReadQueue(), prefetched = layout.piece_at(offset, size).run, done = 0
+  while done < size {
+    piece = layout.piece_at(offset + done, size - done)
+    while prefetched < min(piece.run + runs_ahead, last_run) {
+      prefetched += 1
+      slots.prefetch(disk, layout, RunKey { file, run: prefetched })
+    }
+
+    found = slots.find(edit disk, layout, RunKey { file, run: piece.run })
+    stored = runs.start_read(edit disk, layout, found, piece.at, piece.size)
+    var at: Size = piece.at
+    while at < piece.at + piece.size {
+      part = stored.part_at(layout, at, piece.at + piece.size - at)
+      queue.push(disk.image(), part, put)
+      at += part.size
+    }
+
+    done += piece.size
+  }
+
+  queue.drain(disk.image(), put)
+}
