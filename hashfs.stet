@@ -168,7 +168,7 @@ simd fn Volume.read_blocks_into(edit self, file: u32, offset: Int, edit out: [u8
 }
 
 // Stores all of the bytes in a file, or fails and leaves every file as it was.
-pub fn Volume.write(edit self, number: Int, offset: Int, bytes: [u8]) fails Problem {
+pub simd fn Volume.write(edit self, number: Int, offset: Int, bytes: [u8]) fails Problem {
   // A write that fails has stored none of its bytes, and no file has grown.
   claim if fails { runs.write never called and File.save never called }
   claim if fails {
@@ -182,12 +182,12 @@ pub fn Volume.write(edit self, number: Int, offset: Int, bytes: [u8]) fails Prob
   // back. The first run goes last, which leaves its slot good for the loop below.
   var file = copy before, found: Found? = none
   end = offset + bytes.size
-  for run in reverse offset / @layout.run_size..(end - 1) / @layout.run_size + 1 {
-    found = slots.find(edit @disk, @layout, RunKey { file: file.number, run: u64(run) })
+  for run in reverse @layout.run_at(offset)..@layout.run_at(end - 1) + 1 {
+    found = slots.find(edit @disk, @layout, RunKey { file: file.number, run })
 
     // With no slot free, a search for moves could read the whole table in vain.
     if found is none and file.runs - before.runs < @free_runs {
-      found = file.add_run(edit @disk, @layout, u64(run))
+      found = file.add_run(edit @disk, @layout, run)
     }
 
     if found is none {

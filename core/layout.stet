@@ -94,6 +94,9 @@ pub inline fn Layout.piece_at(self, offset: Int, size: Size) -> Piece {
   Piece { run: u64(run), at, size: min(size, @run_size - at) }
 }
 
+// The run of a file that has the byte at `offset`.
+pub inline fn Layout.run_at(self, offset: Int) -> u64 { @piece_at(offset, 0).run }
+
 // The block of a run that has byte `at`.
 pub fn Layout.block_at(self, at: RunOffset) -> RunOffset { at >> @block_shift }
 

@@ -35,8 +35,8 @@ pub inline fn stream(
   put: fn([u8]),
 ) {
   if size == 0 { return }
-  last_run = layout.piece_at(offset + size - 1, 1).run
-  var queue = ReadQueue(), prefetched = layout.piece_at(offset, size).run, done = 0
+  last_run = layout.run_at(offset + size - 1)
+  var queue = ReadQueue(), prefetched = layout.run_at(offset), done = 0
   while done < size {
     piece = layout.piece_at(offset + done, size - done)
     while prefetched < min(piece.run + runs_ahead, last_run) {

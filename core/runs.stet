@@ -1,5 +1,6 @@
 // Reads and writes the bytes of one run. A slot's blocks aren't cleared when it's freed, so only
 // its entry's mask of written blocks stands between a reader and another file's old data.
+import ./copying
 import ./disk { Disk }
 import ./layout { Layout, RunOffset }
 import ./read_queue { Part, max_part_size }
@@ -58,7 +59,7 @@ pub inline fn Stored.part_at(self, layout: Layout, at: RunOffset, size: Size) ->
 
 // Stores bytes from byte `at` of the run, and returns how many blocks were written for the first
 // time.
-pub fn write(edit disk: Disk, layout: Layout, run: Found, at: Size, bytes: [u8]) -> Size {
+pub inline fn write(edit disk: Disk, layout: Layout, run: Found, at: Size, bytes: [u8]) -> Size {
   require bytes.size > 0, at + bytes.size <= layout.run_size
 
   span = span_of(layout, at, bytes.size)
@@ -74,9 +75,9 @@ pub fn write(edit disk: Disk, layout: Layout, run: Found, at: Size, bytes: [u8])
   if keeps_head or keeps_tail { _ = disk.read(start, span.count) }
 
   edit blocks = disk.write(start, span.count)
-  if not keeps_head { blocks[..span.skipped].fill(0) }
-  blocks[span.skipped..end].copy_from(bytes)
-  if not keeps_tail { blocks[end..].fill(0) }
+  if span.skipped > 0 and not keeps_head { blocks[..span.skipped].fill(0) }
+  copying.copy_bytes(edit blocks[span.skipped..end], bytes)
+  if end < blocks.size and not keeps_tail { blocks[end..].fill(0) }
 
   added = span.mask() & ~written
   if added != 0 {
