@@ -6,11 +6,14 @@
 pub const line_size = 64
 pub const step_size = 4 * line_size
 
+// Past this, `copy_from` is faster, since it aligns its stores.
+const max_inline_size = 4096
+
 pub inline fn copy_bytes(edit to: [u8], from: [u8]) {
   require to.size == from.size
   tested claim to == from
 
-  if from.size < line_size {
+  if not (line_size <= from.size <= max_inline_size) {
     to.copy_from(from)
     return
   }

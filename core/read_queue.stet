@@ -36,11 +36,8 @@ pub inline fn ReadQueue.drain(edit self, image: [u8], put: fn([u8])) {
     bytes = bytes_of(image, part)
     next = if ahead < parts.size { bytes_of(image, parts[ahead]) } else { image[..0] }
     var at: Size = 0
-    while at + step_size <= bytes.size {
-      if at < next.size {
-        for line in 0..step_size / line_size { next.prefetch(at + line * line_size) }
-      }
-
+    while at + step_size <= bytes.size and at < next.size {
+      for line in 0..step_size / line_size { next.prefetch(at + line * line_size) }
       put(bytes[at..][..step_size])
       at += step_size
     }
