@@ -8,6 +8,7 @@ const page_size = 4096
 
 // A disk moves when more than one page in this many has been written.
 const sparseness = 16
+const sections = 64
 
 // The pages of a list of zeros that may have been changed.
 pub type WrittenPages { is_written: List<Bool>, count: Int = 0 }
@@ -26,29 +27,38 @@ pub fn WrittenPages.add(edit self, start: Int, end: Int) {
 
 pub fn WrittenPages.are_many(self) -> Bool { @count > @is_written.size / sparseness }
 
-// The written pages wait in a stack, which shrinks as the new list grows, so the move takes no more
-// memory than the disk does afterward.
+// The written pages wait in a list for each section of the disk, which is freed as that section is
+// filled. So the move takes hardly more memory than the disk does afterward.
 pub fn WrittenPages.move_to_huge_pages(self, edit bytes: List<u8>) {
-  var saved = List<u8>()
-  saved.reserve_exact(@count * page_size)
-  for page, is_written in reverse @is_written {
-    if is_written { saved.extend(bytes.chunk_up_to(page, page_size)) }
-  }
+  size = bytes.size
+  pages_per_section = @is_written.size.ceil_div(sections)
+  saved = List.filled_by(@is_written.size.ceil_div(pages_per_section), section => {
+    marks = @is_written.chunk_up_to(section, pages_per_section)
+    written_bytes(marks, bytes.chunk_up_to(section, pages_per_section * page_size))
+  })
 
   // The runtime asks for huge pages when a large list is reserved, and not when it's made of zeros.
-  size = bytes.size
   bytes = []
   bytes.reserve_exact(size)
-  shrink_every = @is_written.size.ceil_div(4)
-  for page, is_written in @is_written {
-    length = min(page_size, size - bytes.size)
-    if is_written {
-      bytes.extend(saved.last_items(length))
-      saved.truncate(saved.size - length)
-    } else {
-      bytes.grow_by(length, 0)
+  for section, pages in take saved {
+    var restored = 0
+    for is_written in @is_written.chunk_up_to(section, pages_per_section) {
+      if is_written {
+        bytes.extend(pages.chunk_up_to(restored, page_size))
+        restored += 1
+      } else {
+        bytes.grow_by(min(page_size, size - bytes.size), 0)
+      }
     }
-
-    if page % shrink_every == 0 { saved.shrink_to_fit() }
   }
+}
+
+fn written_bytes(marks: [Bool], bytes: [u8]) -> List<u8> {
+  var kept = List<u8>()
+  kept.reserve_exact(marks.count(is_written => is_written) * page_size)
+  for page, is_written in marks {
+    if is_written { kept.extend(bytes.chunk_up_to(page, page_size)) }
+  }
+
+  kept
 }
