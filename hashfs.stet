@@ -121,6 +121,13 @@ pub fn Volume.info(self, number: Int) -> FileInfo? {
 
 // Returns `size` bytes of a file. Whatever hasn't been written is zeros, even past the file's size.
 pub simd fn Volume.read(edit self, number: Int, offset: Int, size: Size) -> List<u8> fails Problem {
+  // A read within one run takes three transfers at most, and no read changes the disk.
+  claim if offset % @layout.run_size + size <= @layout.run_size {
+    @transfers().reads <= (old self).transfers().reads + 3
+  }
+
+  claim @image() == (old self).image() and @transfers().writes == (old self).transfers().writes
+
   file = @file_for_range(number, offset, size)
   if not @layout.is_in_one_block(offset, size) { return @read_blocks(file.number, offset, size) }
   bytes = reading.in_block(edit @disk, @layout, file.number, offset, size)
@@ -132,6 +139,10 @@ pub simd fn Volume.read(edit self, number: Int, offset: Int, size: Size) -> List
 }
 
 simd fn Volume.read_blocks(edit self, file: u32, offset: Int, size: Size) -> List<u8> {
+  claim if offset % @layout.run_size + size <= @layout.run_size {
+    @transfers().reads <= (old self).transfers().reads + 3
+  }
+
   hint.no_inline()
   var out = List<u8>()
   out.reserve_exact(size)
@@ -159,6 +170,10 @@ pub simd fn Volume.read_into(edit self, number: Int, offset: Int, edit out: [u8]
 }
 
 simd fn Volume.read_blocks_into(edit self, file: u32, offset: Int, edit out: [u8]) {
+  claim if offset % @layout.run_size + out.size <= @layout.run_size {
+    @transfers().reads <= (old self).transfers().reads + 3
+  }
+
   hint.no_inline()
   var done: Size = 0
   reading.stream(edit @disk, @layout, file, offset, out.size, bytes => {

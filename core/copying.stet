@@ -11,7 +11,7 @@ const max_inline_size = 4096
 
 pub inline fn copy_bytes(edit to: [u8], from: [u8]) {
   require to.size == from.size
-  tested claim to == from
+  claim to == from
 
   if not (line_size <= from.size <= max_inline_size) {
     to.copy_from(from)

@@ -15,7 +15,7 @@ pub data Transfers {
   blocks_written: Int = 0,
 }
 
-pub type BlockBytes = Int where 1 <= it <= max_block_size
+pub type BlockBytes = Int where 64 <= it <= max_block_size
 
 pub type Disk {
   bytes: List<u8>,

@@ -1,8 +1,9 @@
 test "a transfer covers consecutive blocks, and counts once" {
-  var disk = Disk.blank(2, 4)
-  disk.write(1, 2).copy_from("abcd")
-  expect disk.read(2) == "cd"
-  expect disk.read(0, 4) == "\0\0abcd\0\0"
+  var disk = Disk.blank(64, 4)
+  (blank, first, second) = ("\0".repeat(64), "ab".repeat(32), "cd".repeat(32))
+  disk.write(1, 2).copy_from(first + second)
+  expect disk.read(2) == second
+  expect disk.read(0, 4) == concat([blank, first, second, blank])
   expect disk.transfers == Transfers { reads: 2, writes: 1, blocks_read: 5, blocks_written: 2 }
 }
 

@@ -58,6 +58,7 @@ pub type Layout {
   block_shift: Shift,
   run_shift: Shift?,
 }
+  claim @run_shift is none or @run_size.is_power_of_two()
 
 pub type SlotCount = Int where 2 <= it <= max_block_size / slot_size
 pub type TableSize = Int where 1 <= it <= 1 << 39
@@ -84,6 +85,7 @@ pub fn Layout.slot_count(self) -> Size { @table_blocks * @slots_per_block }
 // Returns the first piece of a range.
 pub inline fn Layout.piece_at(self, offset: Int, size: Size) -> Piece {
   require offset >= 0
+  claim result.at == offset % @run_size and result.size == min(size, @run_size - result.at)
 
   (run, at) = if @run_shift is some(shift) {
     (offset >> shift, offset & (@run_size - 1))

@@ -38,6 +38,11 @@ pub inline fn stream(
   last_run = layout.run_at(offset + size - 1)
   var queue = ReadQueue(), prefetched = layout.run_at(offset), done = 0
   while done < size {
+    invariant if offset % layout.run_size + size <= layout.run_size {
+      done == 0 and disk.transfers.reads == old disk.transfers.reads
+        or done == size and disk.transfers.reads <= old disk.transfers.reads + 3
+    }
+
     piece = layout.piece_at(offset + done, size - done)
     while prefetched < min(piece.run + runs_ahead, last_run) {
       prefetched += 1

@@ -30,7 +30,7 @@ const group_size = 64
 
 pub inline fn find(block: [u8], key: RunKey, tag: Tag) -> SlotIndex? {
   require group_size <= block.size <= max_block_size
-  tested claim same as plain_find
+  claim same as plain_find
 
   find_tagged(block, tag, index => key_at(block, index) == key)
 }
@@ -54,15 +54,25 @@ pub inline fn prefetch_entries(block: [u8], tag: Tag) {
 }
 
 inline fn find_tagged(block: [u8], tag: Tag, is_wanted: fn(SlotIndex) -> Bool) -> SlotIndex? {
+  require group_size <= block.size <= max_block_size
+
   count = tags(block).size
   var start = 0
   while start < count {
+    invariant every i in 0..min(start, count) { not (block[i] == tag and is_wanted(i)) }
+
     group = block[start..start + group_size]
     var rest = masks.bitmask_x64(k => group[k] == tag)
+    spec var from = 0
     while rest != 0 {
+      invariant 0 <= from <= 64
+      invariant every k in 0..64 { has_bit(rest, k) == (k >= from and group[k] == tag) }
+      invariant every i in 0..min(start + from, count) { not (block[i] == tag and is_wanted(i)) }
+
       index = start + masks.first_set_bit(rest)
       if index >= count { return none }
       if is_wanted(index) { return index }
+      spec from = index - start + 1
       rest = masks.clear_first_set_bit(rest)
     }
 
