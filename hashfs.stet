@@ -4,7 +4,6 @@
 
 pub module
 
-import hint
 import ./core/copying
 import ./core/disk { Disk }
 import ./core/files { File }
@@ -143,7 +142,6 @@ simd fn Volume.read_blocks(edit self, file: u32, offset: Int, size: Size) -> Lis
     @transfers().reads <= (old self).transfers().reads + 3
   }
 
-  hint.no_inline()
   var out = List<u8>()
   out.reserve_exact(size)
   reading.stream(edit @disk, @layout, file, offset, size, bytes => out.extend(bytes))
@@ -174,7 +172,6 @@ simd fn Volume.read_blocks_into(edit self, file: u32, offset: Int, edit out: [u8
     @transfers().reads <= (old self).transfers().reads + 3
   }
 
-  hint.no_inline()
   var done: Size = 0
   reading.stream(edit @disk, @layout, file, offset, out.size, bytes => {
     copying.copy_bytes(edit out[done..][..bytes.size], bytes)

@@ -3,7 +3,6 @@
 //
 // A transfer lends the blocks' own memory, as a disk that fills its caller's buffer would, so the
 // simulation adds no copying of its own.
-import hint
 import ./layout { BlockNumber, max_block_size }
 import ./sparse { WrittenPages }
 
@@ -71,7 +70,6 @@ pub fn Disk.copy_blocks(edit self, from: Int, to: Int, count: Int) {
 }
 
 fn Disk.note_written(edit self, first: Int, count: Int) {
-  hint.no_inline()
   edit pages = @written else return
   pages.add(first * @block_size, (first + count) * @block_size)
   if pages.are_many() {
