@@ -2,6 +2,7 @@
 // nothing of hashing.
 import hashfs { FileInfo, Options, Problem, Volume }
 import random
+import ./placement { Placement, Run }
 
 const file_limit = 3
 const block_size = 64
@@ -81,15 +82,36 @@ fn take_step(edit volume: Volume, edit model: Model, step: Step, edit rng: rando
   }
 }
 
-fn write_to_both(edit volume: Volume, edit model: Model, access: Access, bytes: [u8]) {
-  volume.write(access.file, access.offset, bytes) catch Problem(problem) {
-    expect problem == :no_room
+// Says whether a write has to be accepted. Its runs get their slots one at a time, from the last,
+// and each one's moves change the room for the next. So each is tried on a copy of the volume,
+// which has to accept it exactly when the plain search finds room.
+fn has_room_by_moves(volume: Volume, run_size: Int, access: Access) -> Bool {
+  if access.size == 0 { return true }
+  var trial = copy volume
+  for run in reverse access.offset / run_size..(access.offset + access.size).ceil_div(run_size) {
+    if not Placement.of(trial).has_room(Run { file: access.file, run }) {
+      expect trial.write(access.file, run * run_size, "x") fails :no_room
+      return false
+    }
 
-    // In a table of two blocks, every run may go in either, so only a full volume refuses one.
-    if volume.total_runs() <= 4 { expect not model.has_room(access) }
+    trial.write(access.file, run * run_size, "x")
+  }
+
+  true
+}
+
+fn write_to_both(edit volume: Volume, edit model: Model, access: Access, bytes: [u8]) {
+  has_room = has_room_by_moves(volume, model.run_size, access)
+
+  // In a table of two blocks, every run may go in either, so only a full volume refuses one.
+  if volume.total_runs() <= 4 { expect has_room == model.has_room(access) }
+
+  if not has_room {
+    expect volume.write(access.file, access.offset, bytes) fails :no_room
     return
   }
 
+  volume.write(access.file, access.offset, bytes)
   edit stored = model.files.get(access.file) else panic("the caller checked")
   for i, byte in bytes { stored[access.offset + i] = byte }
 }
@@ -141,6 +163,38 @@ test "a crowded volume agrees with the plain version" (seed: u64) {
     if turn % 20 == 0 {
       expect_same_files(edit mounted, model)
       volume = mounted
+    }
+  }
+}
+
+// The games above seldom fill a volume so far that the limit on moves decides a write.
+test "a write is refused exactly when one of its runs has no chain of moves" (seed: u64) {
+  set_time_limit(120s)
+  var rng = random.new(seed)
+  run_size = block_size << rng.below(2)
+  var volume = Volume.format(Options {
+    capacity: (6 + rng.below(60)) * run_size,
+    block_size: run_size,
+    run_blocks: 1,
+    file_limit,
+    max_moves: u32(rng.below(4)),
+    seed,
+  })
+
+  for file in 0..file_limit { volume.create(file) }
+  for turn in 1..=120 {
+    file = rng.below(file_limit)
+    offset = rng.below(volume.total_runs() * run_size)
+    bytes = rng.bytes(1 + rng.below(3 * run_size))
+    if has_room_by_moves(volume, run_size, Access { file, offset, size: bytes.size }) {
+      volume.write(file, offset, bytes)
+    } else {
+      expect volume.write(file, offset, bytes) fails :no_room
+    }
+
+    if turn % 40 == 0 {
+      volume.delete(file)
+      volume.create(file)
     }
   }
 }

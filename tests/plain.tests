@@ -3,7 +3,7 @@
 // the image and the transfers.
 import hashfs { Options, Problem, Transfers, Volume }
 import random
-import splitmix
+import ./placement { Run }
 
 type Plain { options: Options, total_runs: Int, image: List<u8>, transfers: Transfers }
 
@@ -36,11 +36,7 @@ fn Plain.find(edit self, file: Int, run: Int) -> Place? {
   slots = block_size / 32
   count = @total_runs / slots
   table_start = 1 + (@options.file_limit * 32).ceil_div(block_size)
-  file_hash = splitmix.mix(@options.seed +% u64(file) *% splitmix.increment)
-  hash = splitmix.mix(file_hash +% u64(run) *% splitmix.increment)
-  first = Int(hash.mul_high(u64(count)))
-  second = (first + 1 + Int(splitmix.mix(hash).mul_high(u64(count - 1)))) % count
-  for home in [first, second] {
+  for home in placement.homes(@options, count, Run { file, run }) {
     @count_read(1)
     start = (table_start + home) * block_size
     for index in 0..slots {
