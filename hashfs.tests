@@ -132,3 +132,17 @@ test "a write that the move limit stops leaves free slots, and every file as it 
   expect volume.read(1, 0, 32 * 64).all(byte => byte == 0)
   expect Volume.mount(copy volume.image()).free_runs == 32
 }
+
+test "the largest blocks hold a write that begins and ends inside one" {
+  block_size = 65_536
+  var volume = Volume.format(Options { capacity: 1, block_size, run_blocks: each(1, 3) })
+  volume.create(0)
+  bytes = List.filled_by(4 * block_size, i => u8(i % 251 + 1))
+  volume.write(0, exbibyte + 9, bytes)
+
+  expected = concat([List.filled(block_size + 9, u8(0)), bytes, List.filled(block_size, u8(0))])
+  expect volume.read(0, exbibyte - block_size, expected.size) == expected
+  var out = List.filled(expected.size, u8(0xdd))
+  volume.read_into(0, exbibyte - block_size, edit out)
+  expect out == expected
+}

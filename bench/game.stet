@@ -1,6 +1,7 @@
 // Times a long game on a volume of a gibibyte: four worlds fill 95% of its runs, and then take
 // 20 million calls. The times go to the log. What's printed should never change with tuning.
 // With --copy, it mounts a copy of the image, as a caller that doesn't use `unmount` would.
+// With --every-byte, it also prints a checksum of all that it read, which makes the times useless.
 import hashfs { Options, Volume }
 import random
 
@@ -23,6 +24,8 @@ type Game {
   terrain: List<u8>,
   buffer: List<u8> = List.filled(strip_size, u8(0)),
   checksum: u64 = 0,
+  // This is only kept with --every-byte.
+  full_checksum: u64?,
 }
 
 // Starts far enough from the edges that no player reaches one.
@@ -63,11 +66,21 @@ fn sample(bytes: [u8]) -> u64 {
   bytes.load_le64(0) +% bytes.load_le64(bytes.size / 2) +% bytes.load_le64(bytes.size - 8)
 }
 
+// Each word has an odd weight of its own, so a change to any one of them changes the sum.
+simd fn with_every_byte(checksum: u64, bytes: [u8]) -> u64 {
+  var sum = bytes.load_le64(bytes.size - 8) <<% 1
+  for at in 0..bytes.size / 8 { sum +%= bytes.load_le64(8 * at) *% u64(2 * at + 1) }
+  checksum.rotate_left(1) +% sum
+}
+
 fn Game.read(edit self, edit volume: Volume, number: Int, offset: Int, size: Size) {
   seen = if @rng.below(2) == 0 {
-    sample(volume.read(number, offset, size))
+    bytes = volume.read(number, offset, size)
+    if @full_checksum is some(sum) { @full_checksum = with_every_byte(sum, bytes) }
+    sample(bytes)
   } else {
     volume.read_into(number, offset, edit @buffer[..size])
+    if @full_checksum is some(sum) { @full_checksum = with_every_byte(sum, @buffer[..size]) }
     sample(@buffer[..size])
   }
 
@@ -94,7 +107,12 @@ fn main() {
   copies_image = Env.args().any(arg => arg == "--copy")
   start = Clock.monotonic()
   var volume = Volume.format(Options { capacity: 1 << 30 })
-  var game = Game { rng: random.new(1), terrain: random.new(2).bytes(2 * chunk_size) }
+  var game = Game {
+    rng: random.new(1),
+    terrain: random.new(2).bytes(2 * chunk_size),
+    full_checksum: if Env.args().any(arg => arg == "--every-byte") { 0 } else { none },
+  }
+
   for number in 0..world_count {
     world = game.build(edit volume, number)
     game.worlds.push(world)
@@ -124,6 +142,7 @@ fn main() {
   }
 
   Console.print("{game.worlds.sum(world => world.built.size)} chunks, checksum {game.checksum}")
+  if game.full_checksum is some(sum) { Console.print("checksum of every byte {sum}") }
   total = Clock.monotonic() - start
   Log.line("build {building.ms()} ms, calls {calling.ms()} ms, rebuild {rebuilding.ms()} ms")
   Log.line("mount {mounting.ms()} ms, in all {total.ms()} ms")
