@@ -15,6 +15,10 @@ import ./core/runs
 import ./core/slots { Found }
 import ./core/table_block { RunKey }
 
+// No call gets at the disk's bytes without a counted transfer, but for the two that hand it over.
+claim never uses Disk.image except [Volume.image]
+claim never uses Disk.into_image except [Volume.unmount]
+
 pub type Options = layout.Options
 pub type Capacity = layout.Capacity
 pub type BlockSize = layout.BlockSize

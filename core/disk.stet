@@ -24,6 +24,16 @@ pub type Disk {
   written: WrittenPages?,
 }
 
+// Some bytes that a counted read has covered. No other module can make one, or widen one.
+pub type Fetched { pub readonly start: Size, pub readonly size: Size }
+
+pub inline fn Fetched.part(self, at: Size, size: Size) -> Fetched {
+  require at + size <= @size
+  claim @start <= result.start and result.start + result.size <= @start + @size
+
+  Fetched { start: @start + at, size }
+}
+
 pub fn Disk.blank(block_size: BlockBytes, block_count: Size) -> Disk {
   size = block_size * block_count
   Disk {
@@ -38,13 +48,16 @@ pub fn Disk.of_image(block_size: BlockBytes, take bytes: List<u8>) -> Disk {
   Disk { bytes, block_size, transfers: Transfers {}, written: none }
 }
 
+// This counts no transfer, so it's only for saving the disk. A claim in hashfs.stet keeps it so.
 pub fn Disk.image(self) -> [u8] { @bytes }
 
 pub fn Disk.into_image(take self) -> List<u8> { take @bytes }
 
-// Lends a block without counting a transfer. It's only for prefetching a block that's about to be
-// read, and no answer may depend on it.
-pub fn Disk.peek(self, block: BlockNumber) -> [u8] { @bytes.chunk(block, @block_size) }
+// Shows a block to a hint that prefetches parts of it, and counts no transfer. The hint returns
+// nothing and can change nothing, so no answer can depend on what it saw.
+pub inline fn Disk.peek(self, block: BlockNumber, hint: pure fn([u8]) uses nothing) {
+  hint(@bytes.chunk(block, @block_size))
+}
 
 // Counting the transfer edits the disk, so the result has to be a place. Callers only read it.
 pub fn Disk.read(edit self, first: BlockNumber, count: BlockNumber = 1) -> edit [u8] {
@@ -52,6 +65,22 @@ pub fn Disk.read(edit self, first: BlockNumber, count: BlockNumber = 1) -> edit 
   @transfers.blocks_read += count
   @bytes[first * @block_size..first * @block_size + count * @block_size]
 }
+
+// Does the same as `read`, for a caller that makes other transfers before it copies the bytes.
+pub inline fn Disk.fetch(edit self, first: BlockNumber, count: BlockNumber) -> Fetched {
+  claim @transfers.reads == old @transfers.reads + 1
+  claim (@transfers.blocks_read - old @transfers.blocks_read) * @block_size == result.size
+
+  size = @read(first, count).size
+  Fetched { start: first * @block_size, size }
+}
+
+pub inline fn Disk.bytes_of(self, fetched: Fetched) -> [u8] {
+  @bytes[fetched.start..][..fetched.size]
+}
+
+// Starts to load the first line of some fetched bytes.
+pub inline fn Disk.prefetch(self, fetched: Fetched) { @bytes.prefetch(fetched.start) }
 
 // Returns blocks for the caller to fill. A real disk writes whole blocks, so a caller that keeps
 // any of their old bytes must have read them, or know them some other way.

@@ -54,12 +54,12 @@ pub inline fn stream(
     var at: Size = piece.at
     while at < piece.at + piece.size {
       part = stored.part_at(layout, at, piece.at + piece.size - at)
-      queue.push(disk.image(), part, put)
-      at += part.size
+      queue.push(disk, part, put)
+      at += part.size()
     }
 
     done += piece.size
   }
 
-  queue.drain(disk.image(), put)
+  queue.drain(disk, put)
 }

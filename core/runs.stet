@@ -1,7 +1,7 @@
 // Reads and writes the bytes of one run. A slot's blocks aren't cleared when it's freed, so only
 // its entry's mask of written blocks stands between a reader and another file's old data.
 import ./copying
-import ./disk { Disk }
+import ./disk { Disk, Fetched }
 import ./layout { Layout, RunOffset }
 import ./read_queue { Part, max_part_size }
 import ./slots { Found }
@@ -23,8 +23,8 @@ fn Span.mask(self) -> u32 { u32(((1 << @count) - 1) << @first) }
 
 pub fn is_written(mask: u32, block: Size) -> Bool { (mask >> block) & 1 == 1 }
 
-// Where a run's data starts in the image, and which of its blocks have been written.
-pub type Stored { start: Size, written: u32 }
+// The blocks of a run that were read, which begin at its byte `start`, and its written blocks.
+pub type Stored { blocks: Fetched?, start: Size, written: u32 }
 
 // Makes the one transfer that a range of a run needs, or none if the range is all a hole.
 pub inline fn start_read(
@@ -36,13 +36,14 @@ pub inline fn start_read(
 ) -> Stored {
   require size > 0, at + size <= layout.run_size
 
-  Found { slot, entry } = run else return Stored { start: 0, written: 0 }
+  Found { slot, entry } = run else return Stored { blocks: none, start: 0, written: 0 }
   span = span_of(layout, at, size)
-  if entry.written & span.mask() != 0 {
-    _ = disk.read(layout.run_start(slot) + span.first, span.count)
+  if entry.written & span.mask() == 0 { return Stored { blocks: none, start: 0, written: 0 } }
+  Stored {
+    blocks: disk.fetch(layout.run_start(slot) + span.first, span.count),
+    start: at - span.skipped,
+    written: entry.written,
   }
-
-  Stored { start: layout.run_start(slot) * layout.options.block_size, written: entry.written }
 }
 
 // Returns the first part of a range of the run, which is either all written or all a hole.
@@ -51,9 +52,11 @@ pub inline fn Stored.part_at(self, layout: Layout, at: RunOffset, size: Size) ->
   has_data = is_written(@written, block)
   differing = if has_data { ~u64(@written) } else { u64(@written) }
   end = (block + (differing >> block).trailing_zeros()) * layout.options.block_size
-  Part {
-    start: if has_data { @start + at } else { none },
-    size: min(min(size, end - at), max_part_size),
+  part_size = min(min(size, end - at), max_part_size)
+  if has_data and @blocks is some(blocks) {
+    :stored(blocks.part(at - @start, part_size))
+  } else {
+    :hole(part_size)
   }
 }
 

@@ -34,7 +34,10 @@ inline fn find_in(
 // Gets the processor's cache ready for a `find` that will follow.
 pub inline fn prefetch(disk: Disk, layout: Layout, key: RunKey) {
   homes = Homes(layout, key)
-  table_block.prefetch_entries(disk.peek(layout.table_start + homes.first), homes.tag)
+  disk.peek(
+    layout.table_start + homes.first,
+    block => table_block.prefetch_entries(block, homes.tag),
+  )
 }
 
 // Adds a run that isn't in the table, moving others if it has to. Returns none, and writes nothing,
