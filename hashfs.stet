@@ -133,8 +133,9 @@ pub simd fn Volume.read(edit self, number: Int, offset: Int, size: Size) -> List
 
   file = @file_for_range(number, offset, size)
   if not @layout.is_in_one_block(offset, size) { return @read_blocks(file.number, offset, size) }
-  bytes = reading.in_block(edit @disk, @layout, file.number, offset, size)
+  fetched = reading.in_block(edit @disk, @layout, file.number, offset, size)
     else return List.filled(size, u8(0))
+  bytes = @disk.bytes_of(fetched)
 
   // The bytes are then on their way while the list is being allocated.
   copying.prefetch_start(bytes)
@@ -164,8 +165,8 @@ pub simd fn Volume.read_into(edit self, number: Int, offset: Int, edit out: [u8]
   file = @file_for_range(number, offset, out.size)
   if not @layout.is_in_one_block(offset, out.size) {
     @read_blocks_into(file.number, offset, edit out)
-  } else if reading.in_block(edit @disk, @layout, file.number, offset, out.size) is some(bytes) {
-    copying.copy_bytes(edit out, bytes)
+  } else if reading.in_block(edit @disk, @layout, file.number, offset, out.size) is some(fetched) {
+    copying.copy_bytes(edit out, @disk.bytes_of(fetched))
   } else {
     out.fill(0)
   }

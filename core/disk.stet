@@ -18,11 +18,12 @@ pub type BlockBytes = Int where 64 <= it <= max_block_size
 
 pub type Disk {
   bytes: List<u8>,
-  block_size: BlockBytes,
+  pub readonly block_size: BlockBytes,
   pub readonly transfers: Transfers,
   // This is only kept while a new disk is mostly blank.
   written: WrittenPages?,
 }
+  claim if @written is some(pages) { pages.cover(@bytes) }
 
 // Some bytes that a counted read has covered. No other module can make one, or widen one.
 pub type Fetched { pub readonly start: Size, pub readonly size: Size }
@@ -59,20 +60,14 @@ pub inline fn Disk.peek(self, block: BlockNumber, hint: pure fn([u8]) uses nothi
   hint(@bytes.chunk(block, @block_size))
 }
 
-// Counting the transfer edits the disk, so the result has to be a place. Callers only read it.
-pub fn Disk.read(edit self, first: BlockNumber, count: BlockNumber = 1) -> edit [u8] {
-  @transfers.reads += 1
-  @transfers.blocks_read += count
-  @bytes[first * @block_size..first * @block_size + count * @block_size]
-}
-
-// Does the same as `read`, for a caller that makes other transfers before it copies the bytes.
-pub inline fn Disk.fetch(edit self, first: BlockNumber, count: BlockNumber) -> Fetched {
+// Makes a transfer, whose bytes `bytes_of` then lends.
+pub inline fn Disk.read(edit self, first: BlockNumber, count: BlockNumber = 1) -> Fetched {
   claim @transfers.reads == old @transfers.reads + 1
   claim (@transfers.blocks_read - old @transfers.blocks_read) * @block_size == result.size
 
-  size = @read(first, count).size
-  Fetched { start: first * @block_size, size }
+  @transfers.reads += 1
+  @transfers.blocks_read += count
+  Fetched { start: first * @block_size, size: count * @block_size }
 }
 
 pub inline fn Disk.bytes_of(self, fetched: Fetched) -> [u8] {
@@ -99,6 +94,11 @@ pub fn Disk.copy_blocks(edit self, from: Int, to: Int, count: Int) {
 }
 
 fn Disk.note_written(edit self, first: Int, count: Int) {
+  claim @bytes == old @bytes and @block_size == old @block_size and @transfers == old @transfers
+  claim if @written is some(pages) {
+    every at in first * @block_size..first * @block_size + count * @block_size { pages.has(at) }
+  }
+
   edit pages = @written else return
   pages.add(first * @block_size, (first + count) * @block_size)
   if pages.are_many() {

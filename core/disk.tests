@@ -2,8 +2,9 @@ test "a transfer covers consecutive blocks, and counts once" {
   var disk = Disk.blank(64, 4)
   (blank, first, second) = ("\0".repeat(64), "ab".repeat(32), "cd".repeat(32))
   disk.write(1, 2).copy_from(first + second)
-  expect disk.read(2) == second
-  expect disk.read(0, 4) == concat([blank, first, second, blank])
+  (one, all) = (disk.read(2), disk.read(0, 4))
+  expect disk.bytes_of(one) == second
+  expect disk.bytes_of(all) == concat([blank, first, second, blank])
   expect disk.transfers == Transfers { reads: 2, writes: 1, blocks_read: 5, blocks_written: 2 }
 }
 

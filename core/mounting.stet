@@ -33,7 +33,8 @@ pub fn load_files(edit disk: Disk, layout: Layout) -> (List<File?>, Int) fails B
 
   var free_in_table = 0
   for block in 0..layout.table_blocks {
-    free_in_table += table_block.count_free(disk.read(layout.table_start + block))
+    fetched = disk.read(layout.table_start + block)
+    free_in_table += table_block.count_free(disk.bytes_of(fetched))
   }
 
   if free_in_table != free_runs { fail :stray_slots }
@@ -41,7 +42,8 @@ pub fn load_files(edit disk: Disk, layout: Layout) -> (List<File?>, Int) fails B
 }
 
 fn load_records(edit disk: Disk, layout: Layout) -> List<File?> fails BadImage {
-  records = disk.read(records_start, layout.table_start - records_start)
+  fetched = disk.read(records_start, layout.table_start - records_start)
+  records = disk.bytes_of(fetched)
   var loaded = List<File?>.filled(layout.options.file_limit, none)
   for number in 0..loaded.size {
     record = records.chunk(number, record_size)

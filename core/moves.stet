@@ -26,7 +26,8 @@ pub fn make_room(edit disk: Disk, layout: Layout, homes: Homes) -> Slot? {
 }
 
 fn free_slot(edit disk: Disk, layout: Layout, block: Size) -> Slot? {
-  Slot { block, index: try table_block.find_free(disk.read(layout.table_start + block)) }
+  fetched = disk.read(layout.table_start + block)
+  Slot { block, index: try table_block.find_free(disk.bytes_of(fetched)) }
 }
 
 // Each block is reached only once, so the search ends even if max_moves is huge.
@@ -37,7 +38,8 @@ fn search(edit disk: Disk, layout: Layout, homes: Homes) -> Slot? {
   while source < reached.size and reached[source].moves < layout.options.max_moves {
     Reached { block, moves, .. } = reached[source]
     first_new = reached.size
-    bytes = disk.read(layout.table_start + block)
+    fetched = disk.read(layout.table_start + block)
+    bytes = disk.bytes_of(fetched)
     for index in 0..layout.slots_per_block {
       tenant = Homes(layout, table_block.key_at(bytes, index))
       other = if tenant.first == block { tenant.second(layout) } else { tenant.first }
@@ -81,7 +83,8 @@ fn make_moves(
 
 // The old slot isn't freed, since the next move or the new run is about to take it.
 fn move_run(edit disk: Disk, layout: Layout, from: Slot, to: Slot) {
-  entry = table_block.entry_at(disk.read(layout.table_start + from.block), from.index)
+  fetched = disk.read(layout.table_start + from.block)
+  entry = table_block.entry_at(disk.bytes_of(fetched), from.index)
   if entry.written != 0 {
     first = entry.written.trailing_zeros()
     count = entry.written.bit_width() - first

@@ -63,7 +63,8 @@ fn note_moves(edit disk: Disk, layout: Layout, edit placed: Map<Int, Int>) -> In
     expect found.entry == Entry { key: key_of(run), written: u32(run % 8), next: u64(run + 100) }
     for block in 0..3 {
       if (run >> block) & 1 == 0 { continue }
-      expect disk.read(layout.run_start(found.slot) + block).all(byte => byte == run + 1)
+      fetched = disk.read(layout.run_start(found.slot) + block)
+      expect disk.bytes_of(fetched).all(byte => byte == run + 1)
     }
 
     if placed.get(run) != found.slot.block { moved += 1 }

@@ -1,5 +1,5 @@
 // Reads a range of a file's bytes.
-import ./disk { Disk }
+import ./disk { Disk, Fetched }
 import ./layout { Layout }
 import ./read_queue { ReadQueue }
 import ./runs
@@ -9,20 +9,19 @@ import ./table_block { RunKey }
 // How many of a long read's next runs have their entries on the way from memory.
 const runs_ahead = 8
 
-// Lends the bytes of a range that's inside one block, or returns none if they're a hole.
+// Reads a range that's inside one block, or returns none if it's a hole.
 pub inline fn in_block(
   edit disk: Disk,
   layout: Layout,
   file: u32,
   offset: Int,
   size: Size,
-) -> edit [u8]? {
+) -> Fetched? {
   piece = layout.piece_at(offset, size)
   found = try slots.find(edit disk, layout, RunKey { file, run: piece.run })
   block = layout.block_at(piece.at)
   if not runs.is_written(found.entry.written, block) { return none }
-  skipped = layout.place_in_block(piece.at)
-  disk.read(layout.run_start(found.slot) + block)[skipped..skipped + size]
+  disk.read(layout.run_start(found.slot) + block).part(layout.place_in_block(piece.at), size)
 }
 
 // Passes the bytes of any range to `put`, in order.

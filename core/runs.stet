@@ -40,7 +40,7 @@ pub inline fn start_read(
   span = span_of(layout, at, size)
   if entry.written & span.mask() == 0 { return Stored { blocks: none, start: 0, written: 0 } }
   Stored {
-    blocks: disk.fetch(layout.run_start(slot) + span.first, span.count),
+    blocks: disk.read(layout.run_start(slot) + span.first, span.count),
     start: at - span.skipped,
     written: entry.written,
   }

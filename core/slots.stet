@@ -26,7 +26,8 @@ inline fn find_in(
   key: RunKey,
   tag: Tag,
 ) -> Found? {
-  bytes = disk.read(layout.table_start + block)
+  fetched = disk.read(layout.table_start + block)
+  bytes = disk.bytes_of(fetched)
   index = try table_block.find(bytes, key, tag)
   Found { slot: Slot { block, index }, entry: table_block.entry_at(bytes, index) }
 }
