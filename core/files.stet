@@ -3,12 +3,12 @@
 import ./disk { Disk }
 import ./layout { Layout, record_size, records_start }
 import ./slots { Found }
-import ./table_block { Entry, RunKey }
+import ./table_block { Entry, Link, RunKey }
 
 pub data File {
   number: u32,
   size: Int = 0,
-  newest_run: u64? = none,
+  newest_run: Link? = none,
   // These two aren't stored, since they follow from the chain.
   runs: Int = 0,
   blocks: Int = 0,

@@ -58,7 +58,11 @@ pub type Layout {
   block_shift: Shift,
   run_shift: Shift?,
 }
-  claim @run_shift is none or @run_size.is_power_of_two()
+  claim @run_size == @options.block_size * @options.run_blocks
+  claim @slots_per_block * slot_size == @options.block_size
+  claim (@table_start - records_start) * @options.block_size >= @options.file_limit * record_size
+  claim 1 << @block_shift == @options.block_size
+  claim if @run_shift is some(shift) { 1 << shift == @run_size and @run_size.is_power_of_two() }
 
 pub type SlotCount = Int where 2 <= it <= max_block_size / slot_size
 pub type TableSize = Int where 1 <= it <= 1 << 39
@@ -82,10 +86,15 @@ pub fn Layout.new(options: Options) -> Layout {
 
 pub fn Layout.slot_count(self) -> Size { @table_blocks * @slots_per_block }
 
+pub spec fn Layout.has(self, slot: Slot) -> Bool {
+  slot.block < @table_blocks and slot.index < @slots_per_block
+}
+
 // Returns the first piece of a range.
 pub inline fn Layout.piece_at(self, offset: Int, size: Size) -> Piece {
   require offset >= 0
-  claim result.at == offset % @run_size and result.size == min(size, @run_size - result.at)
+  claim result.run == offset / @run_size and result.at == offset % @run_size
+  claim result.size == min(size, @run_size - result.at)
 
   (run, at) = if @run_shift is some(shift) {
     (offset >> shift, offset & (@run_size - 1))
@@ -100,10 +109,18 @@ pub inline fn Layout.piece_at(self, offset: Int, size: Size) -> Piece {
 pub inline fn Layout.run_at(self, offset: Int) -> u64 { @piece_at(offset, 0).run }
 
 // The block of a run that has byte `at`.
-pub fn Layout.block_at(self, at: RunOffset) -> RunOffset { at >> @block_shift }
+pub fn Layout.block_at(self, at: RunOffset) -> RunOffset {
+  claim result == at / @options.block_size
+
+  at >> @block_shift
+}
 
 // Where a byte of a run or a file is in its block.
-pub fn Layout.place_in_block(self, at: Int) -> Size { at & (@options.block_size - 1) }
+pub fn Layout.place_in_block(self, at: Int) -> Size {
+  claim if at >= 0 { result == at % @options.block_size }
+
+  at & (@options.block_size - 1)
+}
 
 pub fn Layout.is_in_one_block(self, offset: Int, size: Size) -> Bool {
   0 < size <= @options.block_size - @place_in_block(offset)
@@ -120,8 +137,7 @@ fn Layout.data_start(self) -> Size { @table_start + @table_blocks }
 
 // No two slots share a data block, and every run is between the table and the end of the disk.
 pub proof fn runs_are_apart(layout: Layout, a: Slot, b: Slot) {
-  require a.block < layout.table_blocks and a.index < layout.slots_per_block
-  require b.block < layout.table_blocks and b.index < layout.slots_per_block
+  require layout.has(a) and layout.has(b)
   claim layout.table_start + layout.table_blocks <= layout.run_start(a)
   claim layout.run_start(a) + layout.options.run_blocks <= layout.block_count()
   claim a == b or (layout.run_start(a) - layout.run_start(b)).abs() >= layout.options.run_blocks

@@ -12,6 +12,7 @@ const entry_size = 24
 // No offset is large enough to be in this run.
 const end_of_chain: u64 = 0xffff_ffff_ffff_ffff
 
+pub type Link = u64 where it != end_of_chain
 pub type Tag = u8 where it != free_tag
 
 // Names a run by its file, and by its offset in that file divided by the size of a run.
@@ -22,7 +23,38 @@ pub data Entry {
   // Bit i is set if block i of the run has been written. The other blocks may hold anything.
   written: u32,
   // The next run in the file's chain. It's a run and not a slot, so a move breaks no links.
-  next: u64?,
+  next: Link?,
+}
+
+// What a slot that's in use holds.
+pub data Held { tag: Tag, entry: Entry }
+
+// What a block's slot holds, or none if it's free or there's no such slot.
+pub spec fn held(block: [u8], index: Int) -> Held? {
+  opaque
+
+  count = block.size / slot_size
+  if not (0 <= index < count and block.size <= max_block_size) { return none }
+  if block[index] == free_tag { return none }
+  at = count + index * entry_size
+  link = block.load_le64(at + 16)
+  Held {
+    tag: block[index],
+    entry: Entry {
+      key: RunKey { file: block.load_le32(at), run: block.load_le64(at + 8) },
+      written: block.load_le32(at + 4),
+      next: if link == end_of_chain { none } else { link },
+    },
+  }
+}
+
+// Whether two blocks hold the same in every slot but one.
+pub spec fn differ_only_at(a: [u8], b: [u8], index: Int) -> Bool {
+  every other in 0..a.size / slot_size { other == index or held(a, other) == held(b, other) }
+}
+
+pub spec fn holds(block: [u8], index: Int, key: RunKey, tag: Tag) -> Bool {
+  held(block, index) is some(slot) and slot.tag == tag and slot.entry.key == key
 }
 
 // Tags are compared this many at a time. A small block has fewer tags, but it has as many bytes.
@@ -31,6 +63,8 @@ const group_size = 64
 pub inline fn find(block: [u8], key: RunKey, tag: Tag) -> SlotIndex? {
   require group_size <= block.size <= max_block_size
   claim same as plain_find
+  claim if result is some(index) { holds(block, index, key, tag) }
+  claim every index in 0..(result else block.size / slot_size) { not holds(block, index, key, tag) }
 
   find_tagged(block, tag, index => key_at(block, index) == key)
 }
@@ -82,16 +116,31 @@ inline fn find_tagged(block: [u8], tag: Tag, is_wanted: fn(SlotIndex) -> Bool) -
   none
 }
 
-pub fn find_free(block: [u8]) -> Size? { tags(block).find(free_tag) }
+pub fn find_free(block: [u8]) -> Size? {
+  require block.size <= max_block_size
+  claim if result is some(index) {
+    index < block.size / slot_size and held(block, index) is none
+  }
+
+  claim if result is none {
+    every index in 0..block.size / slot_size { held(block, index) is not none }
+  }
+
+  tags(block).find(free_tag)
+}
 
 pub fn count_free(block: [u8]) -> Int { tags(block).count(tag => tag == free_tag) }
 
 pub fn key_at(block: [u8], index: Size) -> RunKey {
+  claim if held(block, index) is some(slot) { result == slot.entry.key }
+
   at = entry_start(block, index)
   RunKey { file: block.load_le32(at), run: block.load_le64(at + 8) }
 }
 
 pub fn entry_at(block: [u8], index: Size) -> Entry {
+  claim if held(block, index) is some(slot) { result == slot.entry }
+
   at = entry_start(block, index)
   Entry {
     key: key_at(block, index),
@@ -101,6 +150,9 @@ pub fn entry_at(block: [u8], index: Size) -> Entry {
 }
 
 pub fn put(edit block: [u8], index: Size, entry: Entry, tag: Tag) {
+  require index < block.size / slot_size and block.size <= max_block_size
+  claim held(block, index) == Held { tag, entry } and differ_only_at(block, old block, index)
+
   at = entry_start(block, index)
   block[index] = tag
   block.store_le32(at, entry.key.file)
@@ -110,14 +162,26 @@ pub fn put(edit block: [u8], index: Size, entry: Entry, tag: Tag) {
 }
 
 pub fn set_written(edit block: [u8], index: Size, written: u32) {
+  require index < block.size / slot_size and block.size <= max_block_size
+  claim if held(old block, index) is some(slot) {
+    held(block, index) == Held { ..slot, entry: Entry { ..slot.entry, written } }
+  }
+
+  claim differ_only_at(block, old block, index)
+
   block.store_le32(entry_start(block, index) + 4, written)
 }
 
-pub fn free(edit block: [u8], index: Size) { block[index] = free_tag }
+pub fn free(edit block: [u8], index: Size) {
+  require index < block.size / slot_size
+  claim held(block, index) is none and differ_only_at(block, old block, index)
 
-pub fn encode_link(run: u64?) -> u64 { run else end_of_chain }
+  block[index] = free_tag
+}
 
-pub fn decode_link(link: u64) -> u64? {
+pub fn encode_link(run: Link?) -> u64 { run else end_of_chain }
+
+pub fn decode_link(link: u64) -> Link? {
   if link == end_of_chain { none } else { link }
 }
 

@@ -20,7 +20,6 @@ test "a freed slot's entry isn't found, though its bytes remain" {
 }
 
 test "neighboring entries read back as they were put" (left: Entry, right: Entry, written: u32) {
-  if left.next == end_of_chain or right.next == end_of_chain { return }
   var block = [u8(0); 64]
   put(edit block, 1, right, 1)
   put(edit block, 0, left, 255)
