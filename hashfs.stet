@@ -4,6 +4,7 @@
 
 pub module
 
+import ./core/contents
 import ./core/copying
 import ./core/disk { Disk }
 import ./core/files { File }
@@ -57,6 +58,7 @@ pub type Volume {
   files: List<File?>,
   pub readonly free_runs: Int,
 }
+  claim contents.fits(@disk, @layout)
 
 // Makes an empty volume on a new disk.
 pub fn Volume.format(options: Options) -> Volume {

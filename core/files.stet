@@ -1,5 +1,6 @@
 // A file's record, and the chain through its runs. The record is the same size however large the
 // file is: it names only the newest run, whose entry names the one before it, and so on.
+import ./contents { fits }
 import ./disk { Disk }
 import ./layout { Layout, record_size, records_start }
 import ./slots { Found }
@@ -17,6 +18,9 @@ pub data File {
 // Gives a file a slot for a run that it doesn't have yet, at the front of its chain. Returns none
 // if there's no room.
 pub fn File.add_run(edit self, edit disk: Disk, layout: Layout, run: u64) -> Found? {
+  proved require fits(disk, layout)
+  claim fits(disk, layout)
+
   entry = Entry { key: RunKey { file: @number, run }, written: 0, next: @newest_run }
   slot = try slots.add(edit disk, layout, entry)
   @newest_run = run
@@ -26,6 +30,9 @@ pub fn File.add_run(edit self, edit disk: Disk, layout: Layout, run: u64) -> Fou
 
 // Frees a file's newest runs, until it has only `kept` of them.
 pub fn File.drop_runs(edit self, edit disk: Disk, layout: Layout, kept: Int) {
+  proved require fits(disk, layout)
+  claim fits(disk, layout)
+
   while @runs > kept {
     run = @newest_run else panic("a file's chain is shorter than its count of runs")
     entry = slots.remove(edit disk, layout, RunKey { file: @number, run })
@@ -38,6 +45,9 @@ pub fn File.drop_runs(edit self, edit disk: Disk, layout: Layout, kept: Int) {
 
 // Frees all of a file's runs, and clears its record.
 pub fn File.delete(edit self, edit disk: Disk, layout: Layout) {
+  proved require fits(disk, layout)
+  claim fits(disk, layout)
+
   @drop_runs(edit disk, layout, 0)
   record_to_write(edit disk, layout, @number).fill(0)
 }

@@ -19,3 +19,30 @@ pub inline fn Homes.second(self, layout: Layout) -> BlockNumber {
   second = @first + 1 + Int(splitmix.mix(@hash).mul_high(u64(count - 1)))
   if second < count { second } else { second - count }
 }
+
+// The same, for claims, which needn't know how the hash works.
+pub spec fn first_home(layout: Layout, key: RunKey) -> BlockNumber {
+  opaque
+
+  claim result < layout.table_blocks
+
+  Homes(layout, key).first
+}
+
+pub spec fn second_home(layout: Layout, key: RunKey) -> BlockNumber {
+  opaque
+
+  claim result < layout.table_blocks
+
+  Homes(layout, key).second(layout)
+}
+
+pub spec fn tag_of(layout: Layout, key: RunKey) -> Tag {
+  opaque
+
+  Homes(layout, key).tag
+}
+
+pub spec fn is_home(layout: Layout, key: RunKey, block: Int) -> Bool {
+  block == first_home(layout, key) or block == second_home(layout, key)
+}

@@ -1,5 +1,6 @@
 // Reads the files of a disk that came from outside, and checks all that the other modules take for
 // granted: each chain ends, each of its runs can be found, and no other slot is in use.
+import ./contents { fits }
 import ./disk { Disk }
 import ./files { File }
 import ./layout { Layout, record_size, records_start }
@@ -23,6 +24,9 @@ pub BadImage is Shown {
 
 // Returns each file by its number, and how many slots are free.
 pub fn load_files(edit disk: Disk, layout: Layout) -> (List<File?>, Int) fails BadImage {
+  proved require fits(disk, layout)
+  claim fits(disk, layout)
+
   var loaded = load_records(edit disk, layout), free_runs: Int = layout.slot_count()
   for edit place in loaded {
     if edit place is some(file) {
@@ -56,11 +60,14 @@ fn load_records(edit disk: Disk, layout: Layout) -> List<File?> fails BadImage {
 
 // Counts a file's runs and blocks. A chain that loops is caught when it passes `most_runs`.
 fn count_chain(edit disk: Disk, layout: Layout, edit file: File, most_runs: Int) fails BadImage {
+  proved require fits(disk, layout)
+  claim fits(disk, layout)
+
   var next = file.newest_run
   while next is some(run) {
     found = slots.find(edit disk, layout, RunKey { file: file.number, run })
       else fail :bad_chain(file.number)
-    if file.runs >= most_runs or not fits(layout, found.entry, file.size) {
+    if file.runs >= most_runs or not is_inside(layout, found.entry, file.size) {
       fail :bad_chain(file.number)
     }
 
@@ -71,7 +78,7 @@ fn count_chain(edit disk: Disk, layout: Layout, edit file: File, most_runs: Int)
 }
 
 // Whether an entry has a written block, and its last one is inside both its run and its file.
-fn fits(layout: Layout, entry: Entry, file_size: Int) -> Bool {
+fn is_inside(layout: Layout, entry: Entry, file_size: Int) -> Bool {
   last_block = entry.written.bit_width() - 1
   0 <= last_block < layout.options.run_blocks
     and i128(entry.key.run) * layout.run_size + last_block * layout.options.block_size < file_size

@@ -3,6 +3,7 @@
 //
 // A move copies a run's data, and looking costs only one table block. So the search is breadth
 // first, and finds a shortest chain of moves before it changes anything.
+import ./contents { fits }
 import ./disk { Disk }
 import ./homes { Homes }
 import ./layout { Layout, Slot }
@@ -17,6 +18,8 @@ data Move { source: Size, index: Size }
 // Returns a slot in one of the homes, for the caller to put an entry in at once. Returns none, and
 // writes nothing, if that would take more than max_moves moves.
 pub fn make_room(edit disk: Disk, layout: Layout, homes: Homes) -> Slot? {
+  proved require fits(disk, layout)
+  claim fits(disk, layout)
   claim if result is none { disk.image() == (old disk).image() }
 
   // The first home is preferred, so that most lookups stop there.
@@ -32,6 +35,9 @@ fn free_slot(edit disk: Disk, layout: Layout, block: Size) -> Slot? {
 
 // Each block is reached only once, so the search ends even if max_moves is huge.
 fn search(edit disk: Disk, layout: Layout, homes: Homes) -> Slot? {
+  proved require fits(disk, layout)
+  claim fits(disk, layout)
+
   var seen = Set.of([homes.first, homes.second(layout)])
   var reached = seen.map(block => Reached { block, moves: 0, last_move: none })
   var source = 0
@@ -69,6 +75,9 @@ fn make_moves(
   end: Reached,
   free: Slot,
 ) -> Slot {
+  proved require fits(disk, layout)
+  claim fits(disk, layout)
+
   var next_move = end.last_move, vacant = free
   while next_move is some(move) {
     source = reached[move.source]
@@ -83,6 +92,9 @@ fn make_moves(
 
 // The old slot isn't freed, since the next move or the new run is about to take it.
 fn move_run(edit disk: Disk, layout: Layout, from: Slot, to: Slot) {
+  proved require fits(disk, layout)
+  claim fits(disk, layout)
+
   fetched = disk.read(layout.table_start + from.block)
   entry = table_block.entry_at(disk.bytes_of(fetched), from.index)
   if entry.written != 0 {

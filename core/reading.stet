@@ -1,4 +1,5 @@
 // Reads a range of a file's bytes.
+import ./contents { fits }
 import ./disk { Disk, Fetched }
 import ./layout { Layout }
 import ./read_queue { ReadQueue }
@@ -17,6 +18,8 @@ pub inline fn in_block(
   offset: Int,
   size: Size,
 ) -> Fetched? {
+  proved require fits(disk, layout)
+
   piece = layout.piece_at(offset, size)
   found = try slots.find(edit disk, layout, RunKey { file, run: piece.run })
   block = layout.block_at(piece.at)
@@ -33,6 +36,8 @@ pub inline fn stream(
   size: Size,
   put: fn([u8]),
 ) {
+  proved require fits(disk, layout)
+
   if size == 0 { return }
   last_run = layout.run_at(offset + size - 1)
   var queue = ReadQueue(), prefetched = layout.run_at(offset), done = 0

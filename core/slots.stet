@@ -1,15 +1,27 @@
 // The volume-wide hash table. A run's key hashes to two table blocks, its homes, and the run is
 // always in a slot of one of them.
+import ./contents { fits, table_of }
 import ./disk { Disk }
-import ./homes { Homes }
+import ./homes { Homes, tag_of }
 import ./layout { BlockNumber, Layout, Slot }
 import ./moves
+import ./table { Table }
 import ./table_block { Entry, RunKey, Tag }
 
 // A run that's in the table. Its slot is only good until another run is added.
 pub data Found { slot: Slot, entry: Entry }
 
+// Whether a run, or none, is what a table has in a slot, or in none.
+pub spec fn is_in(found: Found?, table: Table, slot: Slot?) -> Bool {
+  found?.slot == slot
+    and if found is some(run) { table.at(run.slot)?.entry == run.entry } else { true }
+}
+
 pub inline fn find(edit disk: Disk, layout: Layout, key: RunKey) -> Found? {
+  proved require fits(disk, layout)
+
+  // The answer comes from the run's two homes, and no other block is read.
+  claim is_in(result, table_of(disk, layout), table_of(disk, layout).find(key))
   claim disk.transfers.blocks_read <= old disk.transfers.blocks_read + 2
   claim disk.transfers.reads <= old disk.transfers.reads + 2
   claim disk.image() == (old disk).image() and disk.transfers.writes == old disk.transfers.writes
@@ -26,6 +38,10 @@ inline fn find_in(
   key: RunKey,
   tag: Tag,
 ) -> Found? {
+  proved require fits(disk, layout) and block < layout.table_blocks and tag == tag_of(layout, key)
+  claim is_in(result, table_of(disk, layout), table_of(disk, layout).find_in(block, key))
+
+  proof contents.block_has_slots(disk, layout, block)
   fetched = disk.read(layout.table_start + block)
   bytes = disk.bytes_of(fetched)
   index = try table_block.find(bytes, key, tag)
@@ -44,6 +60,9 @@ pub inline fn prefetch(disk: Disk, layout: Layout, key: RunKey) {
 // Adds a run that isn't in the table, moving others if it has to. Returns none, and writes nothing,
 // if no room can be made.
 pub fn add(edit disk: Disk, layout: Layout, entry: Entry) -> Slot? {
+  proved require fits(disk, layout)
+  claim fits(disk, layout)
+
   homes = Homes(layout, entry.key)
   slot = try moves.make_room(edit disk, layout, homes)
   table_block.put(edit disk.write(layout.table_start + slot.block), slot.index, entry, homes.tag)
@@ -52,6 +71,9 @@ pub fn add(edit disk: Disk, layout: Layout, entry: Entry) -> Slot? {
 
 // Frees a run's slot and returns its entry, or returns none if it isn't in the table.
 pub fn remove(edit disk: Disk, layout: Layout, key: RunKey) -> Entry? {
+  proved require fits(disk, layout)
+  claim fits(disk, layout)
+
   Found { slot, entry } = try find(edit disk, layout, key)
   table_block.free(edit disk.write(layout.table_start + slot.block), slot.index)
   entry

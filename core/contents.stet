@@ -1,0 +1,185 @@
+// Says what a disk's image means, for the other modules' claims. None of this is ever run.
+import ./disk { Disk }
+import ./layout { BlockNumber, Layout, Slot }
+import ./table { Run, Table }
+import ./table_block { Held }
+
+// Whether a disk has the blocks that a layout describes.
+pub spec fn fits(disk: Disk, layout: Layout) -> Bool {
+  disk.block_size == layout.options.block_size
+    and disk.image().size == layout.block_count() * layout.options.block_size
+}
+
+// Whether two images are the same but for a range of their bytes.
+pub spec fn differ_only_in(a: [u8], b: [u8], start: Int, size: Int) -> Bool {
+  a.size == b.size and every at in 0..a.size { start <= at < start + size or a[at] == b[at] }
+}
+
+pub spec fn table_of(disk: Disk, layout: Layout) -> Table { table_in(disk.image(), layout) }
+
+pub spec fn table_in(image: [u8], layout: Layout) -> Table {
+  opaque
+
+  claim result.layout == layout
+  claim every slot: Slot { result.at(slot) == run_in(image, layout, slot) }
+
+  blocks = range_list(0, layout.table_blocks).map(block => {
+    range_list(0, layout.slots_per_block).map(index => {
+      if 0 <= block < layout.table_blocks and 0 <= index < layout.slots_per_block {
+        run_in(image, layout, Slot { block, index })
+      } else {
+        none
+      }
+    })
+  })
+
+  Table { layout, blocks }
+}
+
+pub spec fn run_in(image: [u8], layout: Layout, slot: Slot) -> Run? {
+  opaque
+
+  if not layout.has(slot) { return none }
+  held = try table_block.held(table_bytes(image, layout, slot.block), slot.index)
+  Run {
+    tag: held.tag,
+    entry: held.entry,
+    bytes: visible(data_bytes(image, layout, slot), layout, held.entry.written),
+  }
+}
+
+// What a reader may see of a run's data: the blocks that have been written, and zeros for the rest.
+pub spec fn visible(data: [u8], layout: Layout, written: u32) -> [u8] {
+  opaque
+
+  claim result.size == data.size
+  claim every at in 0..data.size {
+    result[at] == if has_bit32(written, at / layout.options.block_size) { data[at] } else { 0 }
+  }
+
+  range_list(0, data.size).map(at => {
+    if has_bit32(written, at / layout.options.block_size) { data.get(at) else 0 } else { 0 }
+  })
+}
+
+pub spec fn table_start(layout: Layout, block: Int) -> Int {
+  (layout.table_start + block) * layout.options.block_size
+}
+
+pub spec fn data_start(layout: Layout, slot: Slot) -> Int {
+  first = layout.table_start + layout.table_blocks
+  (first + (slot.block * layout.slots_per_block + slot.index) * layout.options.run_blocks)
+    * layout.options.block_size
+}
+
+pub spec fn table_bytes(image: [u8], layout: Layout, block: Int) -> [u8] {
+  range_of(image, table_start(layout, block), layout.options.block_size)
+}
+
+pub spec fn data_bytes(image: [u8], layout: Layout, slot: Slot) -> [u8] {
+  range_of(image, data_start(layout, slot), layout.run_size)
+}
+
+spec fn range_of(image: [u8], start: Int, size: Int) -> [u8] {
+  if 0 <= start <= start + size <= image.size { image[start..start + size] } else { [] }
+}
+
+// A table block's bytes say what's in its slots.
+pub proof fn block_has_slots(disk: Disk, layout: Layout, block: BlockNumber) {
+  require fits(disk, layout) and block < layout.table_blocks
+
+  spec start = table_start(layout, block)
+  spec bytes = table_bytes(disk.image(), layout, block)
+  claim 0 <= start and start + layout.options.block_size <= disk.image().size
+  claim bytes == disk.image()[start..start + layout.options.block_size]
+  claim every index in 0..layout.slots_per_block {
+    table_block.held(bytes, index) == held_of(table_of(disk, layout).at(Slot { block, index }))
+  }
+
+  claim every slot: Slot {
+    if slot.block == block {
+      table_block.held(bytes, slot.index) == held_of(table_of(disk, layout).at(slot))
+    }
+  }
+
+  slot_is_on_disk(layout, Slot { block, index: 0 })
+}
+
+pub spec fn held_of(run: Run?) -> Held? { Held { tag: (try run).tag, entry: (try run).entry } }
+
+// Where a slot's table block and its data are on a disk.
+pub proof fn slot_is_on_disk(layout: Layout, slot: Slot) {
+  require layout.has(slot)
+
+  spec block_size = layout.options.block_size
+  claim 0 <= table_start(layout, 0) <= table_start(layout, slot.block)
+  claim table_start(layout, slot.block) + block_size <= table_start(layout, layout.table_blocks)
+  claim table_start(layout, layout.table_blocks) <= data_start(layout, slot)
+  claim data_start(layout, slot) + layout.run_size <= layout.block_count() * block_size
+  claim data_start(layout, slot) == layout.run_start(slot) * block_size
+}
+
+pub proof fn slots_are_apart(layout: Layout, a: Slot, b: Slot) {
+  require layout.has(a) and layout.has(b)
+  claim a == b or (data_start(layout, a) - data_start(layout, b)).abs() >= layout.run_size
+  claim a.block == b.block
+    or (table_start(layout, a.block) - table_start(layout, b.block)).abs()
+      >= layout.options.block_size
+}
+
+// Writing a slot's data changes no table block, and no other slot.
+pub proof fn data_is_private(now: [u8], was: [u8], layout: Layout, slot: Slot) {
+  require layout.has(slot) and differ_only_in(now, was, data_start(layout, slot), layout.run_size)
+  claim table_bytes(now, layout, slot.block) == table_bytes(was, layout, slot.block)
+  claim every other: Slot {
+    other == slot or run_in(now, layout, other) == run_in(was, layout, other)
+  } by {
+    if layout.has(other) and other != slot {
+      slot_is_on_disk(layout, other)
+      slots_are_apart(layout, slot, other)
+      prove table_bytes(now, layout, other.block) == table_bytes(was, layout, other.block)
+      prove data_bytes(now, layout, other) == data_bytes(was, layout, other)
+    }
+  }
+
+  slot_is_on_disk(layout, slot)
+}
+
+// Writing a slot's entry changes no data, and no other slot.
+pub proof fn entry_is_private(now: [u8], was: [u8], layout: Layout, slot: Slot) {
+  require layout.has(slot)
+  require differ_only_in(now, was, table_start(layout, slot.block), layout.options.block_size)
+  require table_block.differ_only_at(
+    table_bytes(now, layout, slot.block),
+    table_bytes(was, layout, slot.block),
+    slot.index,
+  )
+  claim data_bytes(now, layout, slot) == data_bytes(was, layout, slot)
+  claim every other: Slot {
+    other == slot or run_in(now, layout, other) == run_in(was, layout, other)
+  } by {
+    if layout.has(other) and other != slot {
+      slot_is_on_disk(layout, other)
+      slots_are_apart(layout, slot, other)
+      prove other.block == slot.block
+        or table_bytes(now, layout, other.block) == table_bytes(was, layout, other.block)
+      prove data_bytes(now, layout, other) == data_bytes(was, layout, other)
+    }
+  }
+
+  slot_is_on_disk(layout, slot)
+}
+
+// An image that differs in one slot has the same table, with that slot replaced.
+pub proof fn one_slot_changed(now: [u8], was: [u8], layout: Layout, slot: Slot) {
+  require every other: Slot {
+    other == slot or run_in(now, layout, other) == run_in(was, layout, other)
+  }
+
+  claim table_in(now, layout) == table_in(was, layout).replacing(slot, run_in(now, layout, slot))
+
+  table.same_slots(
+    table_in(now, layout),
+    table_in(was, layout).replacing(slot, run_in(now, layout, slot)),
+  )
+}

@@ -1,0 +1,97 @@
+// The table as claims see it: a run or nothing in each slot, with no disk. None of this is ever
+// run.
+import ./homes { first_home, is_home, second_home, tag_of }
+import ./layout { BlockNumber, Layout, Slot }
+import ./table_block { Entry, RunKey, Tag }
+
+// A run in a slot, with the bytes that a reader should get from it.
+pub spec data Run { tag: Tag, entry: Entry, bytes: List<u8> }
+
+pub spec data Table { layout: Layout, blocks: List<List<Run?>> }
+  where blocks.size == layout.table_blocks
+    and every block in blocks { block.size == layout.slots_per_block }
+
+pub spec fn Table.at(self, slot: Slot) -> Run? {
+  opaque
+
+  claim @layout.has(slot) or result is none
+
+  if @layout.has(slot) { @blocks[slot.block][slot.index] } else { none }
+}
+
+pub spec fn Table.replacing(self, slot: Slot, run: Run?) -> Table {
+  opaque
+
+  claim result.layout == @layout
+  claim every other: Slot {
+    result.at(other) == if other == slot and @layout.has(slot) { run } else { @at(other) }
+  }
+
+  if not @layout.has(slot) { return self }
+  block = @blocks[slot.block].with_item_at(slot.index, run)
+  Table { layout: @layout, blocks: @blocks.with_item_at(slot.block, block) }
+}
+
+// Whether a slot has a run, with the right tag.
+pub spec fn Table.holds(self, slot: Slot, key: RunKey) -> Bool {
+  @at(slot) is some(run) and run.entry.key == key and run.tag == tag_of(@layout, key)
+}
+
+// Where a run is found. This looks at its two homes, and at nothing else.
+pub spec fn Table.find(self, key: RunKey) -> Slot? {
+  opaque
+
+  claim if result is some(slot) { is_home(@layout, key, slot.block) and @holds(slot, key) }
+  claim if result is none {
+    every slot: Slot {
+      not (is_home(@layout, key, slot.block) and @holds(slot, key))
+    }
+  }
+
+  @find_in(first_home(@layout, key), key) else @find_in(second_home(@layout, key), key)
+}
+
+pub spec fn Table.find_in(self, block: BlockNumber, key: RunKey) -> Slot? {
+  opaque
+
+  claim if result is some(slot) { slot.block == block and @holds(slot, key) }
+  claim every slot: Slot {
+    if slot.block == block and @holds(slot, key) {
+      result is some(first) and first.index <= slot.index
+    }
+  }
+
+  for index in 0..@layout.slots_per_block {
+    invariant every slot: Slot {
+      not (slot.block == block and slot.index < index and @holds(slot, key))
+    }
+
+    if @holds(Slot { block, index }, key) { return Slot { block, index } }
+  }
+
+  none
+}
+
+pub spec fn Table.run(self, key: RunKey) -> Run? { @at(try @find(key)) }
+
+// What a file has at an offset.
+pub spec fn Table.byte_at(self, file: u32, offset: Int) -> u8 {
+  opaque
+
+  if not (0 <= offset <= Int.max_value()) { return 0 }
+  run = @run(RunKey { file, run: u64(offset / @layout.run_size) }) else return 0
+  run.bytes.get(offset % @layout.run_size) else 0
+}
+
+pub proof fn same_slots(a: Table, b: Table) {
+  require a.layout == b.layout, every slot: Slot { a.at(slot) == b.at(slot) }
+  claim a == b
+
+  prove every block in 0..a.blocks.size { a.blocks[block] == b.blocks[block] } by {
+    prove every index in 0..a.layout.slots_per_block {
+      a.blocks[block][index] == b.blocks[block][index]
+    } by {
+      prove a.at(Slot { block, index }) == b.at(Slot { block, index })
+    }
+  }
+}
