@@ -4,7 +4,7 @@
 
 pub module
 
-import ./core/contents
+import ./core/contents { table_of }
 import ./core/copying
 import ./core/disk { Disk }
 import ./core/files { File }
@@ -59,6 +59,10 @@ pub type Volume {
   pub readonly free_runs: Int,
 }
   claim contents.fits(@disk, @layout)
+  claim @files.size == @layout.options.file_limit
+  claim every number, place in @files {
+    if place is some(file) { file.number == number }
+  }
 
 // Makes an empty volume on a new disk.
 pub fn Volume.format(options: Options) -> Volume {
@@ -124,8 +128,21 @@ pub fn Volume.info(self, number: Int) -> FileInfo? {
   FileInfo { size: file.size, runs: file.runs, blocks: file.blocks }
 }
 
+// What a file has in a range, which is what the claims below are about.
+pub spec fn Volume.bytes_at(self, number: Int, offset: Int, size: Size) -> [u8] {
+  table_of(@disk, @layout).bytes_at(u32.wrap(number), offset, size)
+}
+
+// Whether a file exists, and a range of bytes is one that a file can have.
+pub spec fn Volume.has_range(self, number: Int, offset: Int, size: Size) -> Bool {
+  @info(number) is not none and 0 <= offset and offset + size < 1 << 63
+}
+
 // Returns `size` bytes of a file. Whatever hasn't been written is zeros, even past the file's size.
 pub simd fn Volume.read(edit self, number: Int, offset: Int, size: Size) -> List<u8> fails Problem {
+  claim succeeds == @has_range(number, offset, size)
+  claim if succeeds { result == @bytes_at(number, offset, size) }
+
   // A read within one run takes three transfers at most, and no read changes the disk.
   claim if offset % @layout.run_size + size <= @layout.run_size {
     @transfers().reads <= (old self).transfers().reads + 3
@@ -145,18 +162,29 @@ pub simd fn Volume.read(edit self, number: Int, offset: Int, size: Size) -> List
 }
 
 simd fn Volume.read_blocks(edit self, file: u32, offset: Int, size: Size) -> List<u8> {
+  proved require 0 <= offset <= Int.max_value() - size
+  spec wanted = (old table_of(@disk, @layout)).bytes_at(file, offset, size)
+  claim result == wanted
   claim if offset % @layout.run_size + size <= @layout.run_size {
     @transfers().reads <= (old self).transfers().reads + 3
   }
 
   var out = List<u8>()
   out.reserve_exact(size)
-  reading.stream(edit @disk, @layout, file, offset, size, bytes => out.extend(bytes))
+  reading.stream(edit @disk, @layout, file, offset, size, (at, bytes) => {
+    invariant 0 <= at <= size and out == wanted[..at]
+
+    out.extend(bytes)
+  })
+
   out
 }
 
 // Does the same as `read`, but fills the caller's buffer.
 pub simd fn Volume.read_into(edit self, number: Int, offset: Int, edit out: [u8]) fails Problem {
+  claim succeeds == @has_range(number, offset, out.size)
+  claim if succeeds { out == @bytes_at(number, offset, out.size) }
+
   // A read within one run takes three transfers at most, and no read changes the disk.
   claim if offset % @layout.run_size + out.size <= @layout.run_size {
     @transfers().reads <= (old self).transfers().reads + 3
@@ -175,14 +203,17 @@ pub simd fn Volume.read_into(edit self, number: Int, offset: Int, edit out: [u8]
 }
 
 simd fn Volume.read_blocks_into(edit self, file: u32, offset: Int, edit out: [u8]) {
+  proved require 0 <= offset <= Int.max_value() - out.size
+  spec wanted = (old table_of(@disk, @layout)).bytes_at(file, offset, old out.size)
+  claim out == wanted
   claim if offset % @layout.run_size + out.size <= @layout.run_size {
     @transfers().reads <= (old self).transfers().reads + 3
   }
 
-  var done: Size = 0
-  reading.stream(edit @disk, @layout, file, offset, out.size, bytes => {
-    copying.copy_bytes(edit out[done..][..bytes.size], bytes)
-    done += bytes.size
+  reading.stream(edit @disk, @layout, file, offset, out.size, (at, bytes) => {
+    invariant 0 <= at <= out.size and out[..at] == wanted[..at]
+
+    copying.copy_bytes(edit out[at..][..bytes.size], bytes)
   })
 }
 

@@ -105,6 +105,27 @@ pub proof fn block_has_slots(disk: Disk, layout: Layout, block: BlockNumber) {
   slot_is_on_disk(layout, Slot { block, index: 0 })
 }
 
+// A run's bytes are those on the disk, in the blocks that have been written.
+pub proof fn run_has_bytes(disk: Disk, layout: Layout, slot: Slot) {
+  require fits(disk, layout) and table_of(disk, layout).at(slot) is not none
+
+  spec start = data_start(layout, slot)
+  claim 0 <= start and start + layout.run_size <= disk.image().size
+  claim start == layout.run_start(slot) * layout.options.block_size
+  claim table_of(disk, layout).at(slot) is some(run)
+    and run.bytes.size == layout.run_size
+    and every at in 0..layout.run_size {
+      run.bytes[at]
+        == if has_bit32(run.entry.written, at / layout.options.block_size) {
+          disk.image()[start + at]
+        } else {
+          0
+        }
+    }
+
+  slot_is_on_disk(layout, slot)
+}
+
 pub spec fn held_of(run: Run?) -> Held? { Held { tag: (try run).tag, entry: (try run).entry } }
 
 // Where a slot's table block and its data are on a disk.

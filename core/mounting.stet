@@ -22,10 +22,17 @@ pub BadImage is Shown {
   }
 }
 
+pub spec fn are_numbered(loaded: [File?], layout: Layout) -> Bool {
+  loaded.size == layout.options.file_limit and every number, place in loaded {
+    if place is some(file) { file.number == number }
+  }
+}
+
 // Returns each file by its number, and how many slots are free.
 pub fn load_files(edit disk: Disk, layout: Layout) -> (List<File?>, Int) fails BadImage {
   proved require fits(disk, layout)
   claim fits(disk, layout)
+  claim if succeeds { are_numbered(result.0, layout) }
 
   var loaded = load_records(edit disk, layout), free_runs: Int = layout.slot_count()
   for edit place in loaded {
@@ -46,6 +53,8 @@ pub fn load_files(edit disk: Disk, layout: Layout) -> (List<File?>, Int) fails B
 }
 
 fn load_records(edit disk: Disk, layout: Layout) -> List<File?> fails BadImage {
+  claim if succeeds { are_numbered(result, layout) }
+
   fetched = disk.read(records_start, layout.table_start - records_start)
   records = disk.bytes_of(fetched)
   var loaded = List<File?>.filled(layout.options.file_limit, none)

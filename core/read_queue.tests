@@ -6,10 +6,10 @@ test "parts come out whole and in order, however many there are" (picks: List<(u
   for (start, length, is_hole) in picks.first_items(20).repeat(4) {
     size = Int(length) % (max_part_size + 1)
     part: Part = if is_hole { :hole(size) } else { :stored(whole.part(Int(start), size)) }
-    queue.push(disk, part, bytes => out.extend(bytes))
+    queue.push(disk, part, proof_only([]), (_, bytes) => out.extend(bytes))
     if is_hole { expected.grow_by(size, 0) } else { expected.extend(image[start..][..size]) }
   }
 
-  queue.drain(disk, bytes => out.extend(bytes))
+  queue.drain(disk, proof_only([]), (_, bytes) => out.extend(bytes))
   expect out == expected
 }

@@ -1,16 +1,24 @@
 // Reads and writes the bytes of one run. A slot's blocks aren't cleared when it's freed, so only
 // its entry's mask of written blocks stands between a reader and another file's old data.
+import ./contents { fits, table_of }
 import ./copying
 import ./disk { Disk, Fetched }
-import ./layout { Layout, RunOffset }
+import ./layout { Layout, Piece, RunOffset }
 import ./read_queue { Part, max_part_size }
 import ./slots { Found }
+import ./table { Run, byte_of_run }
 import ./table_block
 
 // The blocks of a run that a range of bytes touches, and the bytes that it skips in the first.
 data Span { first: Size, count: Size, skipped: Size }
 
 inline fn span_of(layout: Layout, at: Size, size: Size) -> Span {
+  proved require size > 0 and at + size <= layout.run_size
+  spec block_size = layout.options.block_size
+  claim result.count >= 1 and result.first + result.count <= layout.options.run_blocks
+  claim result.first * block_size + result.skipped == at and result.skipped < block_size
+  claim (result.count - 1) * block_size < result.skipped + size <= result.count * block_size
+
   first = layout.block_at(at)
   Span {
     first,
@@ -19,12 +27,44 @@ inline fn span_of(layout: Layout, at: Size, size: Size) -> Span {
   }
 }
 
-fn Span.mask(self) -> u32 { u32(((1 << @count) - 1) << @first) }
+fn Span.mask(self) -> u32 {
+  proved require @first + @count <= 32
+  claim every block in 0..32 {
+    has_bit32(result, block) == (@first <= block < @first + @count)
+  }
 
-pub fn is_written(mask: u32, block: Size) -> Bool { (mask >> block) & 1 == 1 }
+  u32(((1 << @count) - 1) << @first)
+}
+
+pub fn is_written(mask: u32, block: Size) -> Bool {
+  claim result == has_bit32(mask, block)
+
+  (mask >> block) & 1 == 1
+}
 
 // The blocks of a run that were read, which begin at its byte `start`, and its written blocks.
 pub type Stored { blocks: Fetched?, start: Size, written: u32 }
+
+// Whether this has a run's bytes, or the lack of a run, for the range from `from` to `to`.
+pub spec fn Stored.has(self, run: Run?, from: Int, to: Int, image: [u8], layout: Layout) -> Bool {
+  opaque
+
+  if @blocks is some(blocks) {
+    @start <= from
+      and to <= @start + blocks.size
+      and blocks.start + blocks.size <= image.size
+      and every at in from..to {
+        byte_of_run(run, at)
+          == if has_bit32(@written, at / layout.options.block_size) {
+            image[blocks.start + at - @start]
+          } else {
+            0
+          }
+      }
+  } else {
+    every at in from..to { byte_of_run(run, at) == 0 }
+  }
+}
 
 // Makes the one transfer that a range of a run needs, or none if the range is all a hole.
 pub inline fn start_read(
@@ -35,10 +75,27 @@ pub inline fn start_read(
   size: Size,
 ) -> Stored {
   require size > 0, at + size <= layout.run_size
+  proved require fits(disk, layout) and slots.is_in(run, table_of(disk, layout), run?.slot)
+  claim result.has(
+    if run is some(found) { table_of(disk, layout).at(found.slot) } else { none },
+    at,
+    at + size,
+    disk.image(),
+    layout,
+  )
 
   Found { slot, entry } = run else return Stored { blocks: none, start: 0, written: 0 }
   span = span_of(layout, at, size)
-  if entry.written & span.mask() == 0 { return Stored { blocks: none, start: 0, written: 0 } }
+  proof contents.run_has_bytes(disk, layout, slot)
+  if entry.written & span.mask() == 0 {
+    prove every block in span.first..span.first + span.count { not has_bit32(entry.written, block) }
+    prove every i in at..at + size {
+      span.first <= i / layout.options.block_size < span.first + span.count
+    }
+
+    return Stored { blocks: none, start: 0, written: 0 }
+  }
+
   Stored {
     blocks: disk.read(layout.run_start(slot) + span.first, span.count),
     start: at - span.skipped,
@@ -46,18 +103,80 @@ pub inline fn start_read(
   }
 }
 
+// Whether a part is what this has from byte `at` of the run on.
+pub spec fn Stored.has_part(self, part: Part, at: Int, layout: Layout) -> Bool {
+  opaque
+
+  (if part is :stored(fetched) {
+    @blocks is some(blocks) and fetched.start == blocks.start + at - @start
+  } else {
+    true
+  })
+    and every i in at..at + part.size() {
+      (part is :stored(_))
+        == (@blocks is not none and has_bit32(@written, i / layout.options.block_size))
+    }
+}
+
 // Returns the first part of a range of the run, which is either all written or all a hole.
 pub inline fn Stored.part_at(self, layout: Layout, at: RunOffset, size: Size) -> Part {
+  proved require size > 0 and at + size <= layout.run_size
+  claim 0 < result.size() <= size and @has_part(result, at, layout)
+
   block = layout.block_at(at)
   has_data = is_written(@written, block)
-  differing = if has_data { ~u64(@written) } else { u64(@written) }
-  end = (block + (differing >> block).trailing_zeros()) * layout.options.block_size
+  end = end_of_stretch(@written, block) * layout.options.block_size
   part_size = min(min(size, end - at), max_part_size)
+  prove every i in at..at + part_size {
+    block <= i / layout.options.block_size < end_of_stretch(@written, block)
+  }
+
   if has_data and @blocks is some(blocks) {
     :stored(blocks.part(at - @start, part_size))
   } else {
     :hole(part_size)
   }
+}
+
+// If some wanted bytes are a run's, the parts of that run are the wanted bytes.
+pub proof fn part_is_wanted(
+  stored: Stored,
+  run: Run?,
+  piece: Piece,
+  part: Part,
+  at: Int,
+  image: [u8],
+  layout: Layout,
+  wanted: [u8],
+  done: Int,
+) {
+  require 0 <= done <= wanted.size - piece.size
+  require every i in 0..piece.size { wanted[done + i] == byte_of_run(run, piece.at + i) }
+  require stored.has(run, piece.at, piece.at + piece.size, image, layout)
+  require piece.at <= at <= piece.at + piece.size - part.size()
+    and stored.has_part(part, at, layout)
+
+  spec position = done + at - piece.at
+  claim part.is_at(position, wanted, image)
+
+  prove every i in position..position + part.size() {
+    wanted[i] == byte_of_run(run, piece.at + (i - done))
+  } by {
+    prove wanted[done + (i - done)] == byte_of_run(run, piece.at + (i - done))
+  }
+}
+
+// Where the blocks from `first` on stop being all written, or all unwritten. It may be past the
+// run.
+inline fn end_of_stretch(written: u32, first: Size) -> Size {
+  proved require first < 32
+  claim first < result
+  claim every block in 0..32 {
+    if first <= block < result { has_bit32(written, block) == has_bit32(written, first) }
+  }
+
+  differing = if is_written(written, first) { ~u64(written) } else { u64(written) }
+  first + (differing >> first).trailing_zeros()
 }
 
 // Stores bytes from byte `at` of the run, and returns how many blocks were written for the first

@@ -19,7 +19,7 @@ fn the_run(edit disk: Disk, layout: Layout) -> Found {
 
 fn read_range(edit disk: Disk, layout: Layout, at: Size, size: Size) -> List<u8> {
   var out = List<u8>()
-  reading.stream(edit disk, layout, key.file, at, size, bytes => out.extend(bytes))
+  reading.stream(edit disk, layout, key.file, at, size, (_, bytes) => out.extend(bytes))
   out
 }
 

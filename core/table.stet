@@ -79,8 +79,32 @@ pub spec fn Table.byte_at(self, file: u32, offset: Int) -> u8 {
   opaque
 
   if not (0 <= offset <= Int.max_value()) { return 0 }
-  run = @run(RunKey { file, run: u64(offset / @layout.run_size) }) else return 0
-  run.bytes.get(offset % @layout.run_size) else 0
+  byte_of_run(@run(RunKey { file, run: u64(offset / @layout.run_size) }), offset % @layout.run_size)
+}
+
+pub spec fn byte_of_run(run: Run?, at: Int) -> u8 { run?.bytes.get(at) else 0 }
+
+// What a file has in a range.
+pub spec fn Table.bytes_at(self, file: u32, offset: Int, size: Size) -> [u8] {
+  opaque
+
+  claim result.size == size and every i in 0..size { result[i] == @byte_at(file, offset + i) }
+
+  range_list(0, size).map(i => @byte_at(file, offset + i))
+}
+
+// A range that's inside one run is a part of that run's bytes, or zeros if there's no such run.
+pub proof fn range_in_run(table: Table, file: u32, offset: Int, size: Size) {
+  spec run_size = table.layout.run_size
+
+  require 0 <= offset <= Int.max_value() - size and offset % run_size + size <= run_size
+
+  claim every i in 0..size {
+    table.byte_at(file, offset + i)
+      == byte_of_run(table.run(RunKey { file, run: u64(offset / run_size) }), offset % run_size + i)
+  } by {
+    division_is_unique(offset + i, run_size, offset / run_size, offset % run_size + i)
+  }
 }
 
 pub proof fn same_slots(a: Table, b: Table) {
