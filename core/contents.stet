@@ -40,12 +40,16 @@ pub spec fn run_in(image: [u8], layout: Layout, slot: Slot) -> Run? {
   opaque
 
   if not layout.has(slot) { return none }
-  held = try table_block.held(table_bytes(image, layout, slot.block), slot.index)
+  held = try held_in(image, layout, slot)
   Run {
     tag: held.tag,
     entry: held.entry,
     bytes: visible(data_bytes(image, layout, slot), layout, held.entry.written),
   }
+}
+
+pub spec fn held_in(image: [u8], layout: Layout, slot: Slot) -> Held? {
+  table_block.held(table_bytes(image, layout, slot.block), slot.index)
 }
 
 // What a reader may see of a run's data: the blocks that have been written, and zeros for the rest.
@@ -103,6 +107,15 @@ pub proof fn block_has_slots(disk: Disk, layout: Layout, block: BlockNumber) {
   }
 
   slot_is_on_disk(layout, Slot { block, index: 0 })
+}
+
+// Opens up `run_in` for one slot.
+pub proof fn slot_has_run(image: [u8], layout: Layout, slot: Slot) {
+  require layout.has(slot)
+  claim held_of(run_in(image, layout, slot)) == held_in(image, layout, slot)
+  claim if run_in(image, layout, slot) is some(run) {
+    run.bytes == visible(data_bytes(image, layout, slot), layout, run.entry.written)
+  }
 }
 
 // A run's bytes are those on the disk, in the blocks that have been written.

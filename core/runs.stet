@@ -1,23 +1,32 @@
 // Reads and writes the bytes of one run. A slot's blocks aren't cleared when it's freed, so only
 // its entry's mask of written blocks stands between a reader and another file's old data.
-import ./contents { fits, table_of }
+import ./contents { data_bytes, differ_only_in, fits, table_of, visible }
 import ./copying
 import ./disk { Disk, Fetched }
-import ./layout { Layout, Piece, RunOffset }
+import ./layout { Layout, Piece, RunOffset, Slot }
 import ./read_queue { Part, max_part_size }
 import ./slots { Found }
 import ./table { Run, byte_of_run }
-import ./table_block
+import ./table_block { Entry }
 
 // The blocks of a run that a range of bytes touches, and the bytes that it skips in the first.
 data Span { first: Size, count: Size, skipped: Size }
 
+// Whether these are just the blocks that a range of this size touches.
+spec fn Span.covers(self, size: Int, layout: Layout) -> Bool {
+  block_size = layout.options.block_size
+  size > 0
+    and @count >= 1
+    and @first + @count <= layout.options.run_blocks
+    and @skipped < block_size
+    and (@count - 1) * block_size < @skipped + size <= @count * block_size
+    and (@first + @count) * block_size <= layout.run_size
+}
+
 inline fn span_of(layout: Layout, at: Size, size: Size) -> Span {
   proved require size > 0 and at + size <= layout.run_size
-  spec block_size = layout.options.block_size
-  claim result.count >= 1 and result.first + result.count <= layout.options.run_blocks
-  claim result.first * block_size + result.skipped == at and result.skipped < block_size
-  claim (result.count - 1) * block_size < result.skipped + size <= result.count * block_size
+  claim result.covers(size, layout)
+    and result.first * layout.options.block_size + result.skipped == at
 
   first = layout.block_at(at)
   Span {
@@ -183,10 +192,69 @@ inline fn end_of_stretch(written: u32, first: Size) -> Size {
 // time.
 pub inline fn write(edit disk: Disk, layout: Layout, run: Found, at: Size, bytes: [u8]) -> Size {
   require bytes.size > 0, at + bytes.size <= layout.run_size
+  proved require fits(disk, layout) and slots.is_in(run, table_of(disk, layout), run.slot)
+  spec before = table_of(old disk, layout)
 
+  // Only these bytes of this run change. The rest of a new block still reads as zeros.
+  claim fits(disk, layout)
+    and before.at(run.slot) is some(was)
+    and table_of(disk, layout).at(run.slot) is some(now)
+    and table_of(disk, layout) == before.replacing(run.slot, now)
+    and now.is_rewrite_of(was, at, bytes)
+
+  proof contents.run_has_bytes(disk, layout, run.slot)
   span = span_of(layout, at, bytes.size)
-  start = layout.run_start(run.slot) + span.first
   written = run.entry.written
+  store(edit disk, layout, run.slot, written, span, bytes)
+  spec stored = disk.image()
+  proof contents.data_is_private(stored, (old disk).image(), layout, run.slot)
+
+  added = span.mask() & ~written
+  if added != 0 {
+    proof contents.block_has_slots(disk, layout, run.slot.block)
+    edit block = disk.write(layout.table_start + run.slot.block)
+    table_block.set_written(edit block, run.slot.index, written | added)
+    proof contents.entry_is_private(disk.image(), stored, layout, run.slot)
+  }
+
+  prove written | added == written | span.mask() by bits
+  prove if added == 0 { written == written | span.mask() } by bits
+  prove data_bytes(disk.image(), layout, run.slot) == data_bytes(stored, layout, run.slot)
+  proof contents.slot_has_run(disk.image(), layout, run.slot)
+  proof contents.slot_has_run((old disk).image(), layout, run.slot)
+  prove contents.held_in(disk.image(), layout, run.slot) is some(held)
+    and held.entry == Entry { ..run.entry, written: written | span.mask() }
+  proof contents.one_slot_changed(disk.image(), (old disk).image(), layout, run.slot)
+  added.count_ones()
+}
+
+// Writes the blocks of a span, in a run whose `written` blocks have to keep their other bytes.
+inline fn store(
+  edit disk: Disk,
+  layout: Layout,
+  slot: Slot,
+  written: u32,
+  span: Span,
+  bytes: [u8],
+) {
+  proved require fits(disk, layout) and layout.has(slot) and span.covers(bytes.size, layout)
+  spec at = span.first * layout.options.block_size + span.skipped
+  claim fits(disk, layout)
+  claim differ_only_in(
+    disk.image(),
+    (old disk).image(),
+    contents.data_start(layout, slot),
+    layout.run_size,
+  )
+  claim table.is_overwritten(
+    visible(data_bytes(disk.image(), layout, slot), layout, written | span.mask()),
+    visible(data_bytes((old disk).image(), layout, slot), layout, written),
+    at,
+    bytes,
+  )
+
+  proof contents.slot_is_on_disk(layout, slot)
+  start = layout.run_start(slot) + span.first
   end = span.skipped + bytes.size
 
   // The blocks at the two ends may be only partly covered. The rest of such a block keeps its old
@@ -201,11 +269,56 @@ pub inline fn write(edit disk: Disk, layout: Layout, run: Found, at: Size, bytes
   copying.copy_bytes(edit blocks[span.skipped..end], bytes)
   if end < blocks.size and not keeps_tail { blocks[end..].fill(0) }
 
-  added = span.mask() & ~written
-  if added != 0 {
-    edit block = disk.write(layout.table_start + run.slot.block)
-    table_block.set_written(edit block, run.slot.index, written | added)
+  proof span_is_stored(
+    data_bytes(disk.image(), layout, slot),
+    data_bytes((old disk).image(), layout, slot),
+    layout,
+    written,
+    span,
+    bytes,
+  )
+}
+
+// Clearing the rest of a block that's new hides what an earlier run left there.
+proof fn span_is_stored(
+  now: [u8],
+  was: [u8],
+  layout: Layout,
+  written: u32,
+  span: Span,
+  bytes: [u8],
+) {
+  spec block_size = layout.options.block_size
+  spec start = span.first * block_size
+  spec at = start + span.skipped
+  spec end = start + span.count * block_size
+
+  require span.covers(bytes.size, layout) and now.size == layout.run_size
+  require differ_only_in(now, was, start, span.count * block_size)
+  require every i in start..at {
+    now[i] == if has_bit32(written, span.first) { was[i] } else { 0 }
   }
 
-  added.count_ones()
+  require every i in at..at + bytes.size { now[i] == bytes[i - at] }
+  require every i in at + bytes.size..end {
+    now[i] == if has_bit32(written, span.first + span.count - 1) { was[i] } else { 0 }
+  }
+
+  claim table.is_overwritten(
+    visible(now, layout, written | span.mask()),
+    visible(was, layout, written),
+    at,
+    bytes,
+  )
+
+  prove every block in 0..32 {
+    has_bit32(written | span.mask(), block)
+      == (has_bit32(written, block) or span.first <= block < span.first + span.count)
+  }
+
+  prove every i in start..at { i / block_size == span.first }
+  prove every i in at + bytes.size..end { i / block_size == span.first + span.count - 1 }
+  prove every i in 0..now.size {
+    (start <= i < end) == (span.first <= i / block_size < span.first + span.count)
+  }
 }

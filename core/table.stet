@@ -7,6 +7,20 @@ import ./table_block { Entry, RunKey, Tag }
 // A run in a slot, with the bytes that a reader should get from it.
 pub spec data Run { tag: Tag, entry: Entry, bytes: List<u8> }
 
+// Whether `now` is `was` with some bytes put over it.
+pub spec fn is_overwritten(now: [u8], was: [u8], at: Int, bytes: [u8]) -> Bool {
+  now.size == was.size and 0 <= at <= now.size - bytes.size and every i in 0..now.size {
+    now[i] == if at <= i < at + bytes.size { bytes[i - at] } else { was[i] }
+  }
+}
+
+pub spec fn Run.is_rewrite_of(self, was: Run, at: Int, bytes: [u8]) -> Bool {
+  @tag == was.tag
+    and @entry.key == was.entry.key
+    and @entry.next == was.entry.next
+    and is_overwritten(@bytes, was.bytes, at, bytes)
+}
+
 pub spec data Table { layout: Layout, blocks: List<List<Run?>> }
   where blocks.size == layout.table_blocks
     and every block in blocks { block.size == layout.slots_per_block }
