@@ -40,12 +40,12 @@ pub spec fn run_in(image: [u8], layout: Layout, slot: Slot) -> Run? {
   opaque
 
   if not layout.has(slot) { return none }
-  held = try held_in(image, layout, slot)
-  Run {
-    tag: held.tag,
-    entry: held.entry,
-    bytes: visible(data_bytes(image, layout, slot), layout, held.entry.written),
-  }
+  run_with(held_in(image, layout, slot), data_bytes(image, layout, slot), layout)
+}
+
+pub spec fn run_with(held: Held?, data: [u8], layout: Layout) -> Run? {
+  Held { tag, entry } = try held
+  Run { tag, entry, bytes: visible(data, layout, entry.written) }
 }
 
 pub spec fn held_in(image: [u8], layout: Layout, slot: Slot) -> Held? {
@@ -216,4 +216,20 @@ pub proof fn one_slot_changed(now: [u8], was: [u8], layout: Layout, slot: Slot) 
     table_in(now, layout),
     table_in(was, layout).replacing(slot, run_in(now, layout, slot)),
   )
+}
+
+// Writing a slot's entry replaces that slot's run, whose data stays as it was.
+pub proof fn entry_changed(now: [u8], was: [u8], layout: Layout, slot: Slot) {
+  require layout.has(slot)
+  require differ_only_in(now, was, table_start(layout, slot.block), layout.options.block_size)
+  require table_block.differ_only_at(
+    table_bytes(now, layout, slot.block),
+    table_bytes(was, layout, slot.block),
+    slot.index,
+  )
+  claim table_in(now, layout) == table_in(was, layout)
+    .replacing(slot, run_with(held_in(now, layout, slot), data_bytes(was, layout, slot), layout))
+
+  entry_is_private(now, was, layout, slot)
+  one_slot_changed(now, was, layout, slot)
 }

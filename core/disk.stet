@@ -88,6 +88,13 @@ pub fn Disk.write(edit self, first: BlockNumber, count: BlockNumber = 1) -> edit
 
 // Reads blocks and writes them somewhere else.
 pub fn Disk.copy_blocks(edit self, from: Int, to: Int, count: Int) {
+  spec size = count * old @block_size
+  claim @bytes.size == old @bytes.size and every at in 0..@bytes.size {
+    start = to * @block_size
+    @bytes[at]
+      == (old @bytes)[if start <= at < start + size { from * @block_size + at - start } else { at }]
+  }
+
   _ = @read(from, count)
   _ = @write(to, count)
   @bytes.copy_items(from * @block_size, to * @block_size, count * @block_size)

@@ -60,21 +60,49 @@ pub inline fn prefetch(disk: Disk, layout: Layout, key: RunKey) {
 // Adds a run that isn't in the table, moving others if it has to. Returns none, and writes nothing,
 // if no room can be made.
 pub fn add(edit disk: Disk, layout: Layout, entry: Entry) -> Slot? {
-  proved require fits(disk, layout)
+  spec before = table_of(old disk, layout)
+  proved require fits(disk, layout) and before.is_sound()
+  proved require before.run(entry.key) is none and table.is_mask(entry.written, layout)
   claim fits(disk, layout)
+  claim if result is none {
+    disk.image() == (old disk).image() and not moves.has_room(before, entry.key)
+  }
 
-  homes = Homes(layout, entry.key)
-  slot = try moves.make_room(edit disk, layout, homes)
-  table_block.put(edit disk.write(layout.table_start + slot.block), slot.index, entry, homes.tag)
+  // Every other run keeps its entry and its bytes, however it was moved.
+  claim if result is some(slot) {
+    table_of(disk, layout).at(slot) is some(run)
+      and run.entry == entry
+      and table_of(disk, layout).find(entry.key) == slot
+      and table_of(disk, layout).is_update(before, entry.key, run)
+      and if entry.written == 0 {
+        every byte in run.bytes { byte == 0 }
+      }
+  }
+
+  slot = try moves.make_room(edit disk, layout, entry.key)
+  spec vacated = table_of(disk, layout).replacing(slot, none)
+  moves.put_entry(edit disk, layout, slot, entry, Homes(layout, entry.key).tag)
+  proof if table_of(disk, layout).at(slot) is some(run) {
+    table.putting(vacated, slot, run)
+    table.same_slots(table_of(disk, layout), vacated.replacing(slot, run))
+  }
+
   slot
 }
 
 // Frees a run's slot and returns its entry, or returns none if it isn't in the table.
 pub fn remove(edit disk: Disk, layout: Layout, key: RunKey) -> Entry? {
-  proved require fits(disk, layout)
-  claim fits(disk, layout)
+  spec before = table_of(old disk, layout)
+  proved require fits(disk, layout) and before.is_sound()
+  claim fits(disk, layout) and result == before.run(key)?.entry
+  claim table_of(disk, layout).is_update(before, key, none)
+  claim disk.transfers.reads <= old disk.transfers.reads + 2
+    and disk.transfers.writes <= old disk.transfers.writes + 1
 
   Found { slot, entry } = try find(edit disk, layout, key)
+  proof contents.block_has_slots(disk, layout, slot.block)
   table_block.free(edit disk.write(layout.table_start + slot.block), slot.index)
+  proof contents.entry_changed(disk.image(), (old disk).image(), layout, slot)
+  proof table.removing(before, slot)
   entry
 }

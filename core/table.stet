@@ -37,6 +37,10 @@ pub spec fn Table.replacing(self, slot: Slot, run: Run?) -> Table {
   opaque
 
   claim result.layout == @layout
+  claim if @layout.has(slot) {
+    result.free_count() == @free_count() - Int(@at(slot) is none) + Int(run is none)
+  }
+
   claim every other: Slot {
     result.at(other) == if other == slot and @layout.has(slot) { run } else { @at(other) }
   }
@@ -88,6 +92,80 @@ pub spec fn Table.find_in(self, block: BlockNumber, key: RunKey) -> Slot? {
 
 pub spec fn Table.run(self, key: RunKey) -> Run? { @at(try @find(key)) }
 
+// Every run is in one of its homes and in no other slot, so it can be found, moved and removed.
+pub spec fn Table.is_sound(self) -> Bool {
+  opaque
+
+  (every slot: Slot {
+    if @at(slot) is some(run) { run.may_be_in(slot.block, @layout) }
+  })
+    and every a: Slot {
+      every b: Slot {
+        if @at(a) is some(x) and @at(b) is some(y) and x.entry.key == y.entry.key { a == b }
+      }
+    }
+}
+
+pub spec fn Run.may_be_in(self, block: Int, layout: Layout) -> Bool {
+  is_home(layout, @entry.key, block)
+    and @tag == tag_of(layout, @entry.key)
+    and is_mask(@entry.written, layout)
+}
+
+// Whether a mask has no bits but those of a run's blocks.
+pub spec fn is_mask(written: u32, layout: Layout) -> Bool {
+  every block in 0..32 {
+    block < layout.options.run_blocks or not has_bit32(written, block)
+  }
+}
+
+pub spec fn Table.is_full(self, block: BlockNumber) -> Bool {
+  every index in 0..@layout.slots_per_block { @at(Slot { block, index }) is not none }
+}
+
+// Where a slot's run would move to.
+pub spec fn Table.other_home(self, slot: Slot) -> BlockNumber {
+  opaque
+
+  claim result < @layout.table_blocks or result == slot.block
+
+  key = @at(slot)?.entry.key else return slot.block
+  if slot.block == first_home(@layout, key) {
+    second_home(@layout, key)
+  } else {
+    first_home(@layout, key)
+  }
+}
+
+// Whether a slot has a run that may be in a block.
+pub spec fn Table.can_move(self, slot: Slot, block: Int) -> Bool {
+  @at(slot) is some(run) and is_home(@layout, run.entry.key, block)
+}
+
+pub spec fn Table.free_count(self) -> Int {
+  opaque
+
+  @blocks.sum(block => block.count(run => run is none))
+}
+
+// Whether this has just the runs of another table, wherever they are, and as many free slots.
+pub spec fn Table.is_rearranged(self, was: Table) -> Bool {
+  @layout == was.layout
+    and @is_sound()
+    and @free_count() == was.free_count()
+    and every key: RunKey { @run(key) == was.run(key) }
+}
+
+// Whether this is another table, with one run added, replaced or removed.
+pub spec fn Table.is_update(self, was: Table, key: RunKey, run: Run?) -> Bool {
+  @layout == was.layout
+    and @is_sound()
+    and @free_count() == was.free_count() + Int(was.run(key) is not none) - Int(run is not none)
+    and every other: RunKey {
+      @run(other) == if other == key { run } else { was.run(other) }
+    }
+}
+
 // What a file has at an offset.
 pub spec fn Table.byte_at(self, file: u32, offset: Int) -> u8 {
   opaque
@@ -132,4 +210,64 @@ pub proof fn same_slots(a: Table, b: Table) {
       prove a.at(Slot { block, index }) == b.at(Slot { block, index })
     }
   }
+}
+
+pub proof fn run_is_found(table: Table, slot: Slot) {
+  require table.is_sound()
+  claim if table.at(slot) is some(run) {
+    table.find(run.entry.key) == slot and run.may_be_in(slot.block, table.layout)
+  }
+}
+
+pub proof fn removing(table: Table, slot: Slot) {
+  require table.is_sound()
+
+  spec now = table.replacing(slot, none)
+  claim if table.at(slot) is some(run) { now.is_update(table, run.entry.key, none) }
+
+  if table.at(slot) is some(run) {
+    prove now.is_sound()
+    run_is_found(table, slot)
+    prove every key: RunKey { key == run.entry.key or now.find(key) == table.find(key) } by {
+      if table.find(key) is some(found) { run_is_found(now, found) }
+    }
+  }
+}
+
+// Putting a run in a free slot of one of its homes, or over itself.
+pub proof fn putting(table: Table, slot: Slot, run: Run) {
+  require table.is_sound() and table.layout.has(slot) and run.may_be_in(slot.block, table.layout)
+  require table.find(run.entry.key) == slot
+    or (table.find(run.entry.key) is none and table.at(slot) is none)
+
+  spec now = table.replacing(slot, run)
+  claim now.is_update(table, run.entry.key, run) and now.find(run.entry.key) == slot
+
+  prove every other: Slot { other == slot or table.at(other)?.entry.key != run.entry.key } by {
+    run_is_found(table, other)
+  }
+
+  prove now.is_sound()
+  run_is_found(now, slot)
+  prove every key: RunKey { key == run.entry.key or now.find(key) == table.find(key) } by {
+    if table.find(key) is some(found) { run_is_found(now, found) }
+  }
+}
+
+// A run is copied over a slot that's as good as free, and its old slot is then as good as free.
+pub proof fn moving(table: Table, from: Slot, to: Slot, run: Run) {
+  spec was = table.replacing(to, none)
+
+  require was.is_sound() and table.layout.has(to) and from != to and table.at(from) == run
+  require is_home(table.layout, run.entry.key, to.block)
+
+  claim table.replacing(to, run).replacing(from, none).is_rearranged(was)
+
+  run_is_found(was, from)
+  removing(was, from)
+  putting(was.replacing(from, none), to, run)
+  same_slots(
+    table.replacing(to, run).replacing(from, none),
+    was.replacing(from, none).replacing(to, run),
+  )
 }
