@@ -233,3 +233,19 @@ pub proof fn entry_changed(now: [u8], was: [u8], layout: Layout, slot: Slot) {
   entry_is_private(now, was, layout, slot)
   one_slot_changed(now, was, layout, slot)
 }
+
+// Writing the header or a file's record changes no run.
+pub proof fn records_changed(now: [u8], was: [u8], layout: Layout) {
+  require differ_only_in(now, was, 0, table_start(layout, 0))
+  claim table_in(now, layout) == table_in(was, layout)
+
+  prove every slot: Slot { run_in(now, layout, slot) == run_in(was, layout, slot) } by {
+    if layout.has(slot) {
+      slot_is_on_disk(layout, slot)
+      prove table_bytes(now, layout, slot.block) == table_bytes(was, layout, slot.block)
+      prove data_bytes(now, layout, slot) == data_bytes(was, layout, slot)
+    }
+  }
+
+  table.same_slots(table_in(now, layout), table_in(was, layout))
+}

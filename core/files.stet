@@ -1,9 +1,11 @@
 // A file's record, and the chain through its runs. The record is the same size however large the
 // file is: it names only the newest run, whose entry names the one before it, and so on.
-import ./contents { fits }
+import ./contents { fits, table_of }
 import ./disk { Disk }
 import ./layout { Layout, record_size, records_start }
+import ./moves
 import ./slots { Found }
+import ./table { Run, Table }
 import ./table_block { Entry, Link, RunKey }
 
 pub data File {
@@ -13,51 +15,187 @@ pub data File {
   // These two aren't stored, since they follow from the chain.
   runs: Int = 0,
   blocks: Int = 0,
+  // The runs on the chain, oldest first.
+  chain: ProofOnly<List<u64>> = proof_only([]),
+}
+
+pub spec fn File.key(self, run: u64) -> RunKey { RunKey { file: @number, run } }
+
+// Whether the file's chain leads once through each of its runs in a table.
+pub spec fn File.is_chained(self, table: Table) -> Bool {
+  opaque
+
+  claim if result { @runs == @chain.size }
+  claim if result and @runs == 0 {
+    every key: RunKey { key.file != @number or table.run(key) is none }
+  }
+
+  @is_linked(table)
+    and (every j in 0..@chain.size {
+      every i in 0..j { @chain[i] != @chain[j] }
+    })
+    and every run: u64 { table.run(@key(run)) is none or @chain.has(run) }
+}
+
+pub spec fn File.is_linked(self, table: Table) -> Bool {
+  @runs == @chain.size and @newest_run == @chain.last() and every i, run in @chain {
+    table.run(@key(run)) is some(found) and found.entry.next == @chain.get(i - 1)
+  }
+}
+
+// Whether a table has just the runs of these files, each of which is at its own number.
+pub spec fn own_the_runs(files: [File?], table: Table) -> Bool {
+  every number, place in files { owns_its_runs(place, number, table) }
+}
+
+pub spec fn owns_its_runs(place: File?, number: Int, table: Table) -> Bool {
+  if place is some(file) {
+    file.number == number and file.is_chained(table)
+  } else {
+    every key: RunKey { key.file != number or table.run(key) is none }
+  }
+}
+
+pub spec fn have_same_link(a: Run?, b: Run?) -> Bool {
+  (a is none) == (b is none) and a?.entry.next == b?.entry.next
+}
+
+// A chain depends on nothing but its own file's links.
+pub proof fn chain_is_kept(file: File, now: Table, was: Table) {
+  require file.is_chained(was)
+  require every key: RunKey {
+    key.file != file.number or have_same_link(now.run(key), was.run(key))
+  }
+
+  claim file.is_chained(now)
+}
+
+pub proof fn one_file_changed(files: [File?], number: Int, place: File?, now: Table, was: Table) {
+  require own_the_runs(files, was)
+    and 0 <= number < files.size
+    and owns_its_runs(place, number, now)
+  require every key: RunKey {
+    key.file == number or have_same_link(now.run(key), was.run(key))
+  }
+
+  claim own_the_runs(files.with_item_at(number, place), now)
+
+  prove every i, other in files { i == number or owns_its_runs(other, i, now) } by {
+    if i != number and other is some(file) { chain_is_kept(file, now, was) }
+  }
 }
 
 // Gives a file a slot for a run that it doesn't have yet, at the front of its chain. Returns none
 // if there's no room.
 pub fn File.add_run(edit self, edit disk: Disk, layout: Layout, run: u64) -> Found? {
+  spec before = table_of(old disk, layout)
+  spec key = (old self).key(run)
   proved require fits(disk, layout)
-  claim fits(disk, layout)
+    and before.is_sound()
+    and @is_chained(before)
+    and before.run(key) is none
+  claim fits(disk, layout) and @is_chained(table_of(disk, layout))
+  claim if result is none {
+    identical(self, old self)
+      and disk.image() == (old disk).image()
+      and not moves.has_room(before, key)
+  }
+
+  claim if result is some(found) {
+    @chain == old @chain + [run]
+      and slots.is_in(found, table_of(disk, layout), table_of(disk, layout).find(key))
+      and table_of(disk, layout).run(key) is some(added)
+      and added.is_blank()
+      and table_of(disk, layout).is_update(before, key, added)
+  }
 
   entry = Entry { key: RunKey { file: @number, run }, written: 0, next: @newest_run }
   slot = try slots.add(edit disk, layout, entry)
   @newest_run = run
   @runs += 1
+  @chain = proof_only(@chain + [run])
   Found { slot, entry }
 }
 
 // Frees a file's newest runs, until it has only `kept` of them.
 pub fn File.drop_runs(edit self, edit disk: Disk, layout: Layout, kept: Int) {
+  spec before = table_of(old disk, layout)
   proved require fits(disk, layout)
+    and before.is_sound()
+    and @is_chained(before)
+    and 0 <= kept <= @runs
   claim fits(disk, layout)
+    and @runs == kept
+    and @has_dropped_runs(old self, table_of(disk, layout), before)
+  claim disk.transfers.reads <= old disk.transfers.reads + 2 * (old @runs - kept)
+  claim disk.transfers.writes <= old disk.transfers.writes + (old @runs - kept)
 
   while @runs > kept {
-    run = @newest_run else panic("a file's chain is shorter than its count of runs")
-    entry = slots.remove(edit disk, layout, RunKey { file: @number, run })
-      else panic("a file's chain names a run that isn't in the table")
-    @newest_run = entry.next
-    @runs -= 1
-    @blocks -= entry.written.count_ones()
+    invariant fits(disk, layout)
+      and @runs >= kept
+      and @has_dropped_runs(old self, table_of(disk, layout), before)
+    invariant disk.transfers.reads <= old disk.transfers.reads + 2 * (old @runs - @runs)
+    invariant disk.transfers.writes <= old disk.transfers.writes + (old @runs - @runs)
+
+    @drop_newest_run(edit disk, layout)
   }
+}
+
+// Whether the file has lost its newest runs, whose slots are free, and nothing else has changed.
+pub spec fn File.has_dropped_runs(self, file: File, now: Table, was: Table) -> Bool {
+  @is_chained(now)
+    and @chain.is_prefix_of(file.chain)
+    and now.is_sound()
+    and now.free_count() == was.free_count() + file.runs - @runs
+    and every key: RunKey {
+      now.run(key) == was.run(key) or key.file == file.number and now.run(key) is none
+    }
+}
+
+fn File.drop_newest_run(edit self, edit disk: Disk, layout: Layout) {
+  spec before = table_of(old disk, layout)
+  proved require fits(disk, layout) and before.is_sound() and @is_chained(before) and @runs > 0
+  claim fits(disk, layout)
+    and @runs == old @runs - 1
+    and @has_dropped_runs(old self, table_of(disk, layout), before)
+  claim disk.transfers.reads <= old disk.transfers.reads + 2
+    and disk.transfers.writes <= old disk.transfers.writes + 1
+
+  run = @newest_run else panic("a file's chain is shorter than its count of runs")
+  entry = slots.remove(edit disk, layout, RunKey { file: @number, run })
+    else panic("a file's chain names a run that isn't in the table")
+  @newest_run = entry.next
+  @runs -= 1
+  @blocks -= entry.written.count_ones()
+  @chain = proof_only(@chain[..@chain.size - 1])
 }
 
 // Frees all of a file's runs, and clears its record.
 pub fn File.delete(edit self, edit disk: Disk, layout: Layout) {
+  spec before = table_of(old disk, layout)
   proved require fits(disk, layout)
-  claim fits(disk, layout)
+    and before.is_sound()
+    and @is_chained(before)
+    and @number < layout.options.file_limit
+  claim fits(disk, layout) and table_of(disk, layout).is_sound()
+  claim table_of(disk, layout).free_count() == before.free_count() + old @runs
+  claim every key: RunKey {
+    table_of(disk, layout).run(key) == if key.file == @number { none } else { before.run(key) }
+  }
+
+  claim disk.transfers.reads <= old disk.transfers.reads + 2 * old @runs
+  claim disk.transfers.writes <= old disk.transfers.writes + old @runs + 1
 
   @drop_runs(edit disk, layout, 0)
-  record_to_write(edit disk, layout, @number).fill(0)
+  write_record(edit disk, layout, @number, [0; 4])
 }
 
 // A record is 1 if its file exists (8 bytes), the file's size (8) and its newest run (8).
 pub fn File.save(self, edit disk: Disk, layout: Layout) {
-  edit record = record_to_write(edit disk, layout, @number)
-  record.store_le64(0, 1)
-  record.store_le64(8, u64(@size))
-  record.store_le64(16, table_block.encode_link(@newest_run))
+  proved require fits(disk, layout) and @number < layout.options.file_limit
+  claim fits(disk, layout) and table_of(disk, layout) == table_of(old disk, layout)
+
+  write_record(edit disk, layout, @number, [1, u64(@size), table_block.encode_link(@newest_run), 0])
 }
 
 pub fn is_unused(record: [u8]) -> Bool { record.all(byte => byte == 0) }
@@ -73,8 +211,17 @@ pub fn decode(number: u32, record: [u8]) -> File? {
 }
 
 // A volume keeps every record in memory, so it needn't read a block to keep the others in it.
-fn record_to_write(edit disk: Disk, layout: Layout, number: u32) -> edit [u8] {
+fn write_record(edit disk: Disk, layout: Layout, number: u32, words: [u64; 4]) {
+  proved require fits(disk, layout) and number < layout.options.file_limit
+  claim fits(disk, layout) and table_of(disk, layout) == table_of(old disk, layout)
+  claim disk.transfers.writes == old disk.transfers.writes + 1
+
   at = Int(number) * record_size
   block_size = layout.options.block_size
-  disk.write(records_start + at / block_size)[at % block_size..][..record_size]
+  edit record = disk.write(records_start + at / block_size)[at % block_size..][..record_size]
+  record.store_le64(0, words[0])
+  record.store_le64(8, words[1])
+  record.store_le64(16, words[2])
+  record.store_le64(24, words[3])
+  proof contents.records_changed(disk.image(), (old disk).image(), layout)
 }

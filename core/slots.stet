@@ -74,9 +74,7 @@ pub fn add(edit disk: Disk, layout: Layout, entry: Entry) -> Slot? {
       and run.entry == entry
       and table_of(disk, layout).find(entry.key) == slot
       and table_of(disk, layout).is_update(before, entry.key, run)
-      and if entry.written == 0 {
-        every byte in run.bytes { byte == 0 }
-      }
+      and if entry.written == 0 { run.is_blank() }
   }
 
   slot = try moves.make_room(edit disk, layout, entry.key)

@@ -14,6 +14,10 @@ pub spec fn is_overwritten(now: [u8], was: [u8], at: Int, bytes: [u8]) -> Bool {
   }
 }
 
+pub spec fn Run.is_blank(self) -> Bool {
+  every byte in @bytes { byte == 0 }
+}
+
 pub spec fn Run.is_rewrite_of(self, was: Run, at: Int, bytes: [u8]) -> Bool {
   @tag == was.tag
     and @entry.key == was.entry.key
