@@ -11,10 +11,12 @@ import ./core/files { File }
 import ./core/header
 import ./core/layout { Layout }
 import ./core/mounting
+import ./core/moves
 import ./core/reading
 import ./core/runs
-import ./core/slots { Found }
+import ./core/table
 import ./core/table_block { RunKey }
+import ./core/writing
 
 // No call gets at the disk's bytes without a counted transfer, but for the two that hand it over.
 claim never uses Disk.image except [Volume.image]
@@ -60,15 +62,37 @@ pub type Volume {
 }
   claim contents.fits(@disk, @layout)
   claim @files.size == @layout.options.file_limit
-  claim every number, place in @files {
-    if place is some(file) { file.number == number }
+  // Every run can be found, and is on the chain of the file that it belongs to.
+  claim table_of(@disk, @layout).is_sound() and files.own_the_runs(@files, table_of(@disk, @layout))
+  claim @free_runs == table_of(@disk, @layout).free_count()
+
+// What a file has at an offset. The claims below say that a read returns this, and what changes it.
+pub spec fn Volume.byte_at(self, number: u32, offset: Int) -> u8 {
+  table_of(@disk, @layout).byte_at(number, offset)
+}
+
+// Whether every file, but for the one with this number, is just as it was.
+spec fn Volume.keeps_files(self, was: Volume, apart_from: Int?) -> Bool {
+  every number: u32 {
+    Int(number) == apart_from
+      or @info(number) == was.info(number)
+        and every at: Int { @byte_at(number, at) == was.byte_at(number, at) }
   }
+}
+
+spec fn Volume.is_all_zeros(self, number: u32) -> Bool {
+  every at: Int { @byte_at(number, at) == 0 }
+}
 
 // Makes an empty volume on a new disk.
 pub fn Volume.format(options: Options) -> Volume {
   plan = Layout(options)
   var blank = Disk.blank(options.block_size, plan.block_count())
+  spec zeros = blank.image()
   header.encode(options, edit blank.write(0))
+  proof contents.records_changed(blank.image(), zeros, plan)
+  proof contents.zeros_have_no_runs(zeros, plan)
+  proof table.empty_table(table_of(blank, plan))
   Volume {
     disk: blank,
     layout: plan,
@@ -104,18 +128,45 @@ pub fn Volume.transfers(self) -> Transfers { @disk.transfers }
 
 // Makes an empty file with a number of the caller's choice.
 pub fn Volume.create(edit self, number: Int) fails Problem {
+  // A new file reads as zeros, whatever had its number before.
+  claim succeeds == (0 <= number < @options().file_limit and (old self).info(number) is none)
+  claim if succeeds {
+    @info(number) == FileInfo { size: 0, runs: 0, blocks: 0 } and @is_all_zeros(u32(number))
+  }
+
+  claim @keeps_files(old self, if succeeds { number } else { none })
+    and @free_runs == old @free_runs
+
   if not (0 <= number < @files.size) { fail :bad_file_number }
   if @files[number] is not none { fail :file_exists }
   file = File { number: u32(number) }
   file.save(edit @disk, @layout)
+  proof files.new_file_is_chained(file, table_of(@disk, @layout))
   @files[number] = file
 }
 
 // Removes a file and frees its runs, which are found by its chain and not by a scan of the table.
 pub fn Volume.delete(edit self, number: Int) fails Problem {
+  claim @keeps_files(old self, number) and @info(number) is none
+  claim succeeds == ((old self).info(number) is not none)
+
+  // All of its room is freed, at a cost that only its own runs decide.
+  spec held = (old self).info(number)?.runs else 0
+  claim @free_runs == old @free_runs + held
+  claim @transfers().reads <= (old self).transfers().reads + 2 * held
+  claim @transfers().writes <= (old self).transfers().writes + held + 1
+
   var file = @file(number) else fail :no_such_file
   @free_runs += file.runs
   file.delete(edit @disk, @layout)
+  proof files.one_file_changed(
+    @files,
+    number,
+    none,
+    table_of(@disk, @layout),
+    old table_of(@disk, @layout),
+  )
+  proof table.same_runs_have_same_bytes(table_of(@disk, @layout), old table_of(@disk, @layout))
   @files[number] = none
 }
 
@@ -219,49 +270,70 @@ simd fn Volume.read_blocks_into(edit self, file: u32, offset: Int, edit out: [u8
 
 // Stores all of the bytes in a file, or fails and leaves every file as it was.
 pub simd fn Volume.write(edit self, number: Int, offset: Int, bytes: [u8]) fails Problem {
-  // A write that fails has stored none of its bytes, and no file has grown.
-  claim if fails { runs.write never called and File.save never called }
+  // A write that fails leaves every file as it was, and uses up no room.
   claim if fails {
-    identical(@files, old @files) and @free_runs == old @free_runs
+    @keeps_files(old self, none) and @free_runs == old @free_runs
   }
+
+  claim if fails { runs.write never called and File.save never called }
+  claim if fails { identical(@files, old @files) }
+
+  // One that succeeds changes just its own range of its own file.
+  claim @keeps_files(old self, number)
+  claim if succeeds {
+    every at: Int {
+      @byte_at(u32(number), at)
+        == if offset <= at < offset + bytes.size {
+          bytes[at - offset]
+        } else {
+          (old self).byte_at(u32(number), at)
+        }
+    }
+  }
+
+  claim if succeeds {
+    (old self).info(number) is some(was)
+      and @info(number) is some(now)
+      and now.size == (if bytes.is_empty() { was.size } else { max(was.size, offset + bytes.size) })
+      and now.runs - was.runs == old @free_runs - @free_runs
+  }
+
+  claim if succeeds { (old self).has_range(number, offset, bytes.size) }
+  claim if (old self).must_accept(number, offset, bytes.size) { succeeds }
 
   before = @file_for_range(number, offset, bytes.size)
   if bytes.is_empty() { return }
 
-  // Every run gets its slot before any byte is stored, so that a failure has only slots to give
-  // back. The first run goes last, which leaves its slot good for the loop below.
-  var file = copy before, found: Found? = none
   end = offset + bytes.size
-  for run in reverse @layout.run_at(offset)..@layout.run_at(end - 1) + 1 {
-    found = slots.find(edit @disk, @layout, RunKey { file: file.number, run })
-
-    // With no slot free, a search for moves could read the whole table in vain.
-    if found is none and file.runs - before.runs < @free_runs {
-      found = file.add_run(edit @disk, @layout, run)
-    }
-
-    if found is none {
-      file.drop_runs(edit @disk, @layout, before.runs)
-      fail :no_room
-    }
+  var file = copy before
+  (first_run, last_run) = (@layout.run_at(offset), @layout.run_at(end - 1))
+  spec was = table_of(@disk, @layout)
+  first = writing.reserve(edit @disk, @layout, edit file, first_run, last_run, @free_runs) else {
+    proof files.all_chains_are_kept(@files, table_of(@disk, @layout), was)
+    proof table.same_runs_have_same_bytes(table_of(@disk, @layout), was)
+    fail :no_room
   }
 
-  var done = 0
-  while done < bytes.size {
-    piece = @layout.piece_at(offset + done, bytes.size - done)
-    if done > 0 {
-      found = slots.find(edit @disk, @layout, RunKey { file: file.number, run: piece.run })
-    }
-
-    run = found else panic("a run has lost the slot that it was just given")
-    file.blocks += runs.write(edit @disk, @layout, run, piece.at, bytes[done..done + piece.size])
-    done += piece.size
-  }
-
+  spec reserved = table_of(@disk, @layout)
+  proof writing.blanks_change_no_byte(reserved, was, file.number)
+  file.blocks += writing.store(edit @disk, @layout, first, offset, bytes)
   file.size = max(file.size, end)
   if file.size != before.size or file.runs != before.runs { file.save(edit @disk, @layout) }
+  proof files.chain_is_kept(file, table_of(@disk, @layout), reserved)
+  proof files.one_file_changed(@files, number, file, table_of(@disk, @layout), was)
   @free_runs -= file.runs - before.runs
   @files[number] = file
+}
+
+// Whether a write is sure of room: it needs no new run, or it's within one run and some chain of
+// moves would make room for that.
+spec fn Volume.must_accept(self, number: Int, offset: Int, size: Size) -> Bool {
+  if not @has_range(number, offset, size) { return false }
+  if size == 0 { return true }
+  (first, last) = (u64(offset / @layout.run_size), u64((offset + size - 1) / @layout.run_size))
+  now = table_of(@disk, @layout)
+  writing.has_runs(now, u32.wrap(number), first, last)
+    or first == last and moves.has_room(now, RunKey { file: u32.wrap(number), run: first })
 }
 
 fn Volume.file(self, number: Int) -> File? { try @files.get(number) }

@@ -249,3 +249,11 @@ pub proof fn records_changed(now: [u8], was: [u8], layout: Layout) {
 
   table.same_slots(table_in(now, layout), table_in(was, layout))
 }
+
+pub proof fn zeros_have_no_runs(image: [u8], layout: Layout) {
+  require every byte in image { byte == 0 }
+  claim every slot: Slot { table_in(image, layout).at(slot) is none } by {
+    unfold run_in(image, layout, slot)
+    unfold table_block.held(table_bytes(image, layout, slot.block), slot.index)
+  }
+}

@@ -34,7 +34,9 @@ pub spec fn File.is_chained(self, table: Table) -> Bool {
     and (every j in 0..@chain.size {
       every i in 0..j { @chain[i] != @chain[j] }
     })
-    and every run: u64 { table.run(@key(run)) is none or @chain.has(run) }
+    and every key: RunKey {
+      key.file != @number or table.run(key) is none or @chain.has(key.run)
+    }
 }
 
 pub spec fn File.is_linked(self, table: Table) -> Bool {
@@ -68,6 +70,28 @@ pub proof fn chain_is_kept(file: File, now: Table, was: Table) {
   }
 
   claim file.is_chained(now)
+}
+
+pub proof fn same_chain_has_same_runs(a: File, in_a: Table, b: File, in_b: Table) {
+  require a.is_chained(in_a) and b.is_chained(in_b) and a.number == b.number and a.chain == b.chain
+  claim every key: RunKey {
+    key.file != a.number or (in_a.run(key) is none) == (in_b.run(key) is none)
+  }
+}
+
+pub proof fn new_file_is_chained(file: File, table: Table) {
+  require owns_its_runs(none, file.number, table)
+  require file.runs == 0 and file.newest_run is none and file.chain.is_empty()
+  claim file.is_chained(table)
+}
+
+pub proof fn all_chains_are_kept(files: [File?], now: Table, was: Table) {
+  require own_the_runs(files, was) and now.is_rearranged(was)
+  claim own_the_runs(files, now)
+
+  prove every number, place in files { owns_its_runs(place, number, now) } by {
+    if place is some(file) { chain_is_kept(file, now, was) }
+  }
 }
 
 pub proof fn one_file_changed(files: [File?], number: Int, place: File?, now: Table, was: Table) {

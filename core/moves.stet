@@ -357,3 +357,20 @@ pub fn put_entry(edit disk: Disk, layout: Layout, slot: Slot, entry: Entry, tag:
   table_block.put(edit disk.write(layout.table_start + slot.block), slot.index, entry, tag)
   proof contents.entry_changed(disk.image(), (old disk).image(), layout, slot)
 }
+
+pub proof fn full_table_has_no_room(table: Table, key: RunKey) {
+  claim table.free_count() > 0 or not has_room(table, key)
+
+  if table.free_count() <= 0 {
+    full_table_stays_full(table, Int(table.layout.options.max_moves))
+  }
+}
+
+proof fn full_table_stays_full(full: Table, moves: Int) {
+  require full.free_count() <= 0 and moves >= 0
+  decreases moves
+  claim every block in 0..full.layout.table_blocks { not can_vacate(full, block, moves) }
+
+  table.no_slot_is_free(full)
+  if moves > 0 { full_table_stays_full(full, moves - 1) }
+}

@@ -201,6 +201,7 @@ pub inline fn write(edit disk: Disk, layout: Layout, run: Found, at: Size, bytes
     and table_of(disk, layout).at(run.slot) is some(now)
     and table_of(disk, layout) == before.replacing(run.slot, now)
     and now.is_rewrite_of(was, at, bytes)
+    and if table.is_mask(was.entry.written, layout) { table.is_mask(now.entry.written, layout) }
 
   proof contents.run_has_bytes(disk, layout, run.slot)
   span = span_of(layout, at, bytes.size)

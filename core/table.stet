@@ -275,3 +275,46 @@ pub proof fn moving(table: Table, from: Slot, to: Slot, run: Run) {
     was.replacing(from, none).replacing(to, run),
   )
 }
+
+pub proof fn no_slot_is_free(table: Table) {
+  require table.free_count() <= 0
+  claim every slot: Slot { not table.layout.has(slot) or table.at(slot) is not none }
+}
+
+pub proof fn empty_table(table: Table) {
+  require every slot: Slot { table.at(slot) is none }
+  claim table.is_sound() and table.free_count() == table.layout.slot_count()
+  claim every key: RunKey { table.run(key) is none }
+
+  prove every block in 0..table.blocks.size {
+    table.blocks[block].count(run => run is none) == table.layout.slots_per_block
+  } by {
+    prove every index in 0..table.layout.slots_per_block { table.blocks[block][index] is none } by {
+      prove table.at(Slot { block, index }) is none
+    }
+  }
+}
+
+pub proof fn same_runs_have_same_bytes(a: Table, b: Table) {
+  require a.layout == b.layout
+  claim every file: u32 {
+    if every key: RunKey { key.file != file or a.run(key) == b.run(key) } {
+      every at: Int { a.byte_at(file, at) == b.byte_at(file, at) }
+    }
+  }
+}
+
+pub proof fn every_slot_is_free(table: Table) {
+  require table.free_count() == table.layout.slot_count()
+  claim every slot: Slot { table.at(slot) is none } by {
+    if table.at(slot) is not none { free_count_is_bounded(table.replacing(slot, none)) }
+  }
+}
+
+proof fn free_count_is_bounded(table: Table) {
+  claim table.free_count() <= table.layout.slot_count()
+
+  prove every block in table.blocks {
+    block.count(run => run is none) <= table.layout.slots_per_block
+  }
+}

@@ -129,7 +129,16 @@ pub fn find_free(block: [u8]) -> Size? {
   tags(block).find(free_tag)
 }
 
-pub fn count_free(block: [u8]) -> Int { tags(block).count(tag => tag == free_tag) }
+pub spec fn free_count(block: [u8]) -> Int {
+  range_list(0, block.size / slot_size).count(index => held(block, index) is none)
+}
+
+pub fn count_free(block: [u8]) -> Int {
+  require block.size <= max_block_size
+  claim result == free_count(block)
+
+  tags(block).count(tag => tag == free_tag)
+}
 
 pub fn key_at(block: [u8], index: Size) -> RunKey {
   claim if held(block, index) is some(slot) { result == slot.entry.key }

@@ -1,0 +1,223 @@
+// Writes a range of a file's bytes. Every run gets its slot before any byte is stored, so that a
+// failure has only slots to give back.
+import ./contents { fits, table_of }
+import ./disk { Disk }
+import ./files { File, have_same_link }
+import ./layout { Layout }
+import ./moves
+import ./runs
+import ./slots { Found }
+import ./table { Run, Table }
+import ./table_block { RunKey }
+
+// Whether a table is another one with some of a file's runs added, which all read as zeros.
+pub spec fn has_added_blanks(now: Table, was: Table, file: u32) -> Bool {
+  now.is_sound() and every key: RunKey {
+    now.run(key) == was.run(key)
+      or key.file == file and was.run(key) is none and now.run(key) is some(run) and run.is_blank()
+  }
+}
+
+pub spec fn has_runs(table: Table, file: u32, first: u64, last: u64) -> Bool {
+  every key: RunKey {
+    key.file != file or not (first <= key.run <= last) or table.run(key) is not none
+  }
+}
+
+// Gives a file a slot for each run from `first` to `last` that it lacks, and returns the first run.
+// If one can't be had, it gives back those that it took, and returns none.
+pub inline fn reserve(
+  edit disk: Disk,
+  layout: Layout,
+  edit file: File,
+  first: u64,
+  last: u64,
+  free_runs: Int,
+) -> Found? {
+  spec before = table_of(old disk, layout)
+  spec key = (old file).key(first)
+  proved require fits(disk, layout) and before.is_sound() and file.is_chained(before)
+  proved require first <= last <= Int.max_value() and free_runs == before.free_count()
+  claim fits(disk, layout)
+  claim if result is some(found) {
+    slots.is_in(found, table_of(disk, layout), table_of(disk, layout).find(key))
+      and has_runs(table_of(disk, layout), file.number, first, last)
+      and has_reserved(file, old file, table_of(disk, layout), before)
+  }
+
+  // A failure leaves the same runs, with the same bytes, and as many slots free.
+  claim if result is none { table_of(disk, layout).is_rearranged(before) }
+
+  // It only fails for a run that the file lacks, and for a single run only if no moves make room.
+  claim if result is none { not has_runs(before, file.number, first, last) }
+  claim if result is none and first == last { not moves.has_room(before, key) }
+
+  // The first run goes last, since adding a run may move any other.
+  kept = file.runs
+  var found: Found? = none
+  for run in reverse first..last + 1 {
+    invariant fits(disk, layout) and has_reserved(file, old file, table_of(disk, layout), before)
+    invariant has_runs(table_of(disk, layout), file.number, run, last)
+    invariant if run == last + 1 {
+      disk.image() == (old disk).image()
+    } else {
+      found is not none
+        and slots.is_in(found, table_of(disk, layout), table_of(disk, layout).find(file.key(run)))
+    }
+
+    found = slots.find(edit disk, layout, RunKey { file: file.number, run })
+
+    // With no slot free, a search for moves could read the whole table in vain.
+    if found is none and file.runs - kept < free_runs {
+      found = file.add_run(edit disk, layout, run)
+    }
+
+    if found is none {
+      prove before.run(file.key(run)) is none
+      proof moves.full_table_has_no_room(before, key)
+      file.drop_runs(edit disk, layout, kept)
+      proof files.same_chain_has_same_runs(file, table_of(disk, layout), old file, before)
+      return none
+    }
+  }
+
+  found
+}
+
+pub spec fn has_reserved(file: File, old_file: File, now: Table, was: Table) -> Bool {
+  file.is_chained(now)
+    and old_file.chain.is_prefix_of(file.chain)
+    and has_added_blanks(now, was, file.number)
+    and now.free_count() == was.free_count() - (file.runs - old_file.runs)
+}
+
+// Whether a table is another one with some bytes written to a file.
+pub spec fn has_written(now: Table, was: Table, file: u32, offset: Int, bytes: [u8]) -> Bool {
+  every other: u32 {
+    every at: Int {
+      now.byte_at(other, at)
+        == if other == file and offset <= at < offset + bytes.size {
+          bytes[at - offset]
+        } else {
+          was.byte_at(other, at)
+        }
+    }
+  }
+}
+
+pub spec fn has_same_links(now: Table, was: Table) -> Bool {
+  now.is_sound()
+    and now.free_count() == was.free_count()
+    and every key: RunKey { have_same_link(now.run(key), was.run(key)) }
+}
+
+// Stores bytes in runs that the file has, the first of which is given. Returns how many blocks were
+// written for the first time.
+pub inline fn store(
+  edit disk: Disk,
+  layout: Layout,
+  first: Found,
+  offset: Int,
+  bytes: [u8],
+) -> Int {
+  spec before = table_of(old disk, layout)
+  spec key = first.entry.key
+  proved require fits(disk, layout)
+    and before.is_sound()
+    and slots.is_in(first, before, before.find(key))
+  proved require bytes.size > 0
+    and 0 <= offset <= Int.max_value() - bytes.size
+    and key.run == offset / layout.run_size
+  claim fits(disk, layout) and has_same_links(table_of(disk, layout), before)
+  claim has_written(table_of(disk, layout), before, key.file, offset, bytes)
+
+  var found = first, done = 0, blocks = 0
+  while done < bytes.size {
+    invariant fits(disk, layout) and 0 <= done <= bytes.size
+    invariant done > 0 or disk.image() == (old disk).image() and found == first
+    invariant has_same_links(table_of(disk, layout), before)
+    invariant has_written(table_of(disk, layout), before, key.file, offset, bytes[..done])
+
+    piece = layout.piece_at(offset + done, bytes.size - done)
+    if done > 0 {
+      found = slots.find(edit disk, layout, RunKey { file: first.entry.key.file, run: piece.run })
+        else panic("a run has lost the slot that it was just given")
+    }
+
+    blocks += store_piece(
+      edit disk,
+      layout,
+      found,
+      piece.at,
+      bytes[done..done + piece.size],
+      proof_only(offset + done),
+    )
+    done += piece.size
+  }
+
+  blocks
+}
+
+inline fn store_piece(
+  edit disk: Disk,
+  layout: Layout,
+  run: Found,
+  at: Size,
+  bytes: [u8],
+  offset: ProofOnly<Int>,
+) -> Size {
+  spec before = table_of(old disk, layout)
+  spec key = run.entry.key
+  proved require fits(disk, layout)
+    and before.is_sound()
+    and slots.is_in(run, before, before.find(key))
+  proved require 0 <= offset <= Int.max_value() - bytes.size
+  proved require key.run == offset / layout.run_size and at == offset % layout.run_size
+  claim fits(disk, layout) and has_same_links(table_of(disk, layout), before)
+  claim has_written(table_of(disk, layout), before, key.file, offset, bytes)
+
+  added = runs.write(edit disk, layout, run, at, bytes)
+  proof if table_of(disk, layout).at(run.slot) is some(now) {
+    table.run_is_found(before, run.slot)
+    table.putting(before, run.slot, now)
+    run_is_written(table_of(disk, layout), before, key, offset, bytes)
+  }
+
+  added
+}
+
+proof fn run_is_written(now: Table, was: Table, key: RunKey, offset: Int, bytes: [u8]) {
+  spec run_size = was.layout.run_size
+
+  require 0 <= offset <= Int.max_value() - bytes.size and key.run == offset / run_size
+  require offset % run_size + bytes.size <= run_size
+  require now.is_update(was, key, now.run(key))
+  require now.run(key) is some(after)
+    and was.run(key) is some(before)
+    and table.is_overwritten(after.bytes, before.bytes, offset % run_size, bytes)
+
+  claim has_written(now, was, key.file, offset, bytes)
+
+  prove every file: u32 {
+    every at: Int {
+      now.byte_at(file, at)
+        == if file == key.file and offset <= at < offset + bytes.size {
+          bytes[at - offset]
+        } else {
+          was.byte_at(file, at)
+        }
+    }
+  } by {
+    unfold now.byte_at(file, at)
+    unfold was.byte_at(file, at)
+    if offset <= at < offset + bytes.size {
+      division_is_unique(at, run_size, offset / run_size, offset % run_size + at - offset)
+    }
+  }
+}
+
+// Runs of zeros read just as holes do.
+pub proof fn blanks_change_no_byte(now: Table, was: Table, file: u32) {
+  require now.layout == was.layout and has_added_blanks(now, was, file)
+  claim has_written(now, was, file, 0, [])
+}
