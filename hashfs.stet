@@ -71,6 +71,21 @@ pub spec fn Volume.byte_at(self, number: u32, offset: Int) -> u8 {
   table_of(@disk, @layout).byte_at(number, offset)
 }
 
+pub spec fn Volume.bytes_at(self, number: Int, offset: Int, size: Size) -> [u8] {
+  claim result.size == size
+  claim every i in 0..size { result[i] == @byte_at(u32.wrap(number), offset + i) }
+
+  table_of(@disk, @layout).bytes_at(u32.wrap(number), offset, size)
+}
+
+// Whether a file exists, and a range of bytes is one that a file can have.
+pub spec fn Volume.has_range(self, number: Int, offset: Int, size: Size) -> Bool {
+  @info(number) is not none and 0 <= offset and offset + size < 1 << 63
+}
+
+// Whether a run takes up a slot.
+spec fn Volume.has_run(self, key: RunKey) -> Bool { table_of(@disk, @layout).run(key) is not none }
+
 // Whether every file, but for the one with this number, is just as it was.
 spec fn Volume.keeps_files(self, was: Volume, apart_from: Int?) -> Bool {
   every number: u32 {
@@ -86,6 +101,9 @@ spec fn Volume.is_all_zeros(self, number: u32) -> Bool {
 
 // Makes an empty volume on a new disk.
 pub fn Volume.format(options: Options) -> Volume {
+  claim result.options() == options and result.free_runs == result.total_runs()
+  claim every number: Int { result.info(number) is none }
+
   plan = Layout(options)
   var blank = Disk.blank(options.block_size, plan.block_count())
   spec zeros = blank.image()
@@ -104,6 +122,8 @@ pub fn Volume.format(options: Options) -> Volume {
 // Opens a volume from the bytes that `image` gave, and checks its table and its chains. Data blocks
 // have no checksums, so damage to one isn't noticed.
 pub fn Volume.mount(take image: List<u8>) -> Volume fails BadImage {
+  claim if succeeds { result.image() == image }
+
   options = header.decode(image) else fail :bad_header
   plan = Layout(options)
   if image.size != plan.block_count() * options.block_size { fail :wrong_size }
@@ -179,20 +199,11 @@ pub fn Volume.info(self, number: Int) -> FileInfo? {
   FileInfo { size: file.size, runs: file.runs, blocks: file.blocks }
 }
 
-// What a file has in a range, which is what the claims below are about.
-pub spec fn Volume.bytes_at(self, number: Int, offset: Int, size: Size) -> [u8] {
-  table_of(@disk, @layout).bytes_at(u32.wrap(number), offset, size)
-}
-
-// Whether a file exists, and a range of bytes is one that a file can have.
-pub spec fn Volume.has_range(self, number: Int, offset: Int, size: Size) -> Bool {
-  @info(number) is not none and 0 <= offset and offset + size < 1 << 63
-}
-
 // Returns `size` bytes of a file. Whatever hasn't been written is zeros, even past the file's size.
 pub simd fn Volume.read(edit self, number: Int, offset: Int, size: Size) -> List<u8> fails Problem {
   claim succeeds == @has_range(number, offset, size)
   claim if succeeds { result == @bytes_at(number, offset, size) }
+  claim @keeps_files(old self, none)
 
   // A read within one run takes three transfers at most, and no read changes the disk.
   claim if offset % @layout.run_size + size <= @layout.run_size {
@@ -235,6 +246,7 @@ simd fn Volume.read_blocks(edit self, file: u32, offset: Int, size: Size) -> Lis
 pub simd fn Volume.read_into(edit self, number: Int, offset: Int, edit out: [u8]) fails Problem {
   claim succeeds == @has_range(number, offset, out.size)
   claim if succeeds { out == @bytes_at(number, offset, out.size) }
+  claim @keeps_files(old self, none)
 
   // A read within one run takes three transfers at most, and no read changes the disk.
   claim if offset % @layout.run_size + out.size <= @layout.run_size {
@@ -298,6 +310,16 @@ pub simd fn Volume.write(edit self, number: Int, offset: Int, bytes: [u8]) fails
       and now.runs - was.runs == old @free_runs - @free_runs
   }
 
+  // Only the runs that it stores bytes in take up more room.
+  claim every key: RunKey {
+    @has_run(key)
+      == ((old self).has_run(key)
+        or succeeds
+          and key.file == number
+          and not bytes.is_empty()
+          and offset / @layout.run_size <= key.run <= (offset + bytes.size - 1) / @layout.run_size)
+  }
+
   claim if succeeds { (old self).has_range(number, offset, bytes.size) }
   claim if (old self).must_accept(number, offset, bytes.size) { succeeds }
 
@@ -315,7 +337,7 @@ pub simd fn Volume.write(edit self, number: Int, offset: Int, bytes: [u8]) fails
   }
 
   spec reserved = table_of(@disk, @layout)
-  proof writing.blanks_change_no_byte(reserved, was, file.number)
+  proof writing.blanks_change_no_byte(reserved, was, file.number, first_run, last_run)
   file.blocks += writing.store(edit @disk, @layout, first, offset, bytes)
   file.size = max(file.size, end)
   if file.size != before.size or file.runs != before.runs { file.save(edit @disk, @layout) }

@@ -185,6 +185,8 @@ fn File.drop_newest_run(edit self, edit disk: Disk, layout: Layout) {
   claim disk.transfers.reads <= old disk.transfers.reads + 2
     and disk.transfers.writes <= old disk.transfers.writes + 1
 
+  // So neither panic can happen.
+  prove @newest_run is some(newest) and before.run(@key(newest)) is not none
   run = @newest_run else panic("a file's chain is shorter than its count of runs")
   entry = slots.remove(edit disk, layout, RunKey { file: @number, run })
     else panic("a file's chain names a run that isn't in the table")

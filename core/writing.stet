@@ -10,11 +10,15 @@ import ./slots { Found }
 import ./table { Run, Table }
 import ./table_block { RunKey }
 
-// Whether a table is another one with some of a file's runs added, which all read as zeros.
-pub spec fn has_added_blanks(now: Table, was: Table, file: u32) -> Bool {
+// Whether a table is another one with some of a range of runs added, which all read as zeros.
+pub spec fn has_added_blanks(now: Table, was: Table, file: u32, first: u64, last: u64) -> Bool {
   now.is_sound() and every key: RunKey {
     now.run(key) == was.run(key)
-      or key.file == file and was.run(key) is none and now.run(key) is some(run) and run.is_blank()
+      or key.file == file
+        and first <= key.run <= last
+        and was.run(key) is none
+        and now.run(key) is some(run)
+        and run.is_blank()
   }
 }
 
@@ -42,7 +46,7 @@ pub inline fn reserve(
   claim if result is some(found) {
     slots.is_in(found, table_of(disk, layout), table_of(disk, layout).find(key))
       and has_runs(table_of(disk, layout), file.number, first, last)
-      and has_reserved(file, old file, table_of(disk, layout), before)
+      and has_reserved(file, old file, table_of(disk, layout), before, first, last)
   }
 
   // A failure leaves the same runs, with the same bytes, and as many slots free.
@@ -56,7 +60,8 @@ pub inline fn reserve(
   kept = file.runs
   var found: Found? = none
   for run in reverse first..last + 1 {
-    invariant fits(disk, layout) and has_reserved(file, old file, table_of(disk, layout), before)
+    invariant fits(disk, layout)
+      and has_reserved(file, old file, table_of(disk, layout), before, first, last)
     invariant has_runs(table_of(disk, layout), file.number, run, last)
     invariant if run == last + 1 {
       disk.image() == (old disk).image()
@@ -84,10 +89,17 @@ pub inline fn reserve(
   found
 }
 
-pub spec fn has_reserved(file: File, old_file: File, now: Table, was: Table) -> Bool {
+pub spec fn has_reserved(
+  file: File,
+  old_file: File,
+  now: Table,
+  was: Table,
+  first: u64,
+  last: u64,
+) -> Bool {
   file.is_chained(now)
     and old_file.chain.is_prefix_of(file.chain)
-    and has_added_blanks(now, was, file.number)
+    and has_added_blanks(now, was, file.number, first, last)
     and now.free_count() == was.free_count() - (file.runs - old_file.runs)
 }
 
@@ -128,6 +140,12 @@ pub inline fn store(
   proved require bytes.size > 0
     and 0 <= offset <= Int.max_value() - bytes.size
     and key.run == offset / layout.run_size
+  proved require has_runs(
+    before,
+    key.file,
+    key.run,
+    u64((offset + bytes.size - 1) / layout.run_size),
+  )
   claim fits(disk, layout) and has_same_links(table_of(disk, layout), before)
   claim has_written(table_of(disk, layout), before, key.file, offset, bytes)
 
@@ -140,6 +158,8 @@ pub inline fn store(
 
     piece = layout.piece_at(offset + done, bytes.size - done)
     if done > 0 {
+      // So the panic below can't happen.
+      prove table_of(disk, layout).find(RunKey { file: key.file, run: piece.run }) is not none
       found = slots.find(edit disk, layout, RunKey { file: first.entry.key.file, run: piece.run })
         else panic("a run has lost the slot that it was just given")
     }
@@ -217,7 +237,7 @@ proof fn run_is_written(now: Table, was: Table, key: RunKey, offset: Int, bytes:
 }
 
 // Runs of zeros read just as holes do.
-pub proof fn blanks_change_no_byte(now: Table, was: Table, file: u32) {
-  require now.layout == was.layout and has_added_blanks(now, was, file)
+pub proof fn blanks_change_no_byte(now: Table, was: Table, file: u32, first: u64, last: u64) {
+  require now.layout == was.layout and has_added_blanks(now, was, file, first, last)
   claim has_written(now, was, file, 0, [])
 }

@@ -1,0 +1,91 @@
+// Laws about several calls, in a player's terms. They use only the calls that a program can make,
+// so they don't depend on how the other claims describe a file. Nothing imports this file.
+import ./hashfs { Problem, Volume }
+
+pub data Range { file: Int, offset: Int, size: Size }
+
+pub type Call = create(Int) | delete(Int) | read(Range) | write(Int, Int, List<u8>)
+
+// Whether a call would leave a range alone, even if it succeeded.
+spec fn spares(call: Call, range: Range) -> Bool {
+  match call {
+    :create(_) | :read(_) => true
+    :delete(file) => file != range.file
+    :write(file, offset, bytes) => file != range.file
+      or offset + bytes.size <= range.offset
+      or range.offset + range.size <= offset
+  }
+}
+
+fn make(edit volume: Volume, call: Call, range: ProofOnly<Range>) {
+  claim if spares(call, range) and (old volume).has_range(range.file, range.offset, range.size) {
+    volume.has_range(range.file, range.offset, range.size)
+      and volume.bytes_at(range.file, range.offset, range.size)
+        == (old volume).bytes_at(range.file, range.offset, range.size)
+  }
+
+  match call {
+    :create(file) => volume.create(file) catch _ {}
+    :delete(file) => volume.delete(file) catch _ {}
+    :read(other) => _ = volume.read(other.file, other.offset, other.size) catch _ { return }
+    :write(file, offset, bytes) => volume.write(file, offset, bytes) catch _ {}
+  }
+}
+
+// What I wrote is still there after any number of calls about other bytes, which may fail or move
+// it.
+pub fn written_bytes_stay(
+  edit volume: Volume,
+  file: Int,
+  offset: Int,
+  bytes: [u8],
+  later: [Call],
+) -> Bool {
+  claim if every call in later { spares(call, Range { file, offset, size: bytes.size }) } { result }
+
+  volume.write(file, offset, bytes) catch _ { return true }
+  range = Range { file, offset, size: bytes.size }
+  for done, call in later {
+    invariant if every earlier in later[..done] { spares(earlier, range) } {
+      volume.has_range(file, offset, bytes.size)
+        and volume.bytes_at(file, offset, bytes.size) == bytes
+    }
+
+    make(edit volume, call, proof_only(range))
+  }
+
+  (volume.read(file, offset, bytes.size) catch _ { return false }) == bytes
+}
+
+// No read of any file can tell that a write was tried and failed.
+pub fn failed_write_leaves_no_trace(
+  edit volume: Volume,
+  file: Int,
+  offset: Int,
+  bytes: [u8],
+  seen: Range,
+) -> Bool {
+  claim result
+
+  before = volume.read(seen.file, seen.offset, seen.size) catch _ { return true }
+  volume.write(file, offset, bytes) catch _ {
+    return (volume.read(seen.file, seen.offset, seen.size) catch _ { return false }) == before
+  }
+
+  true
+}
+
+// A new file never shows an older one's bytes, even right beside the first that are written to it.
+pub fn new_file_shows_no_old_bytes(
+  edit volume: Volume,
+  offset: Int,
+  bytes: [u8],
+  seen: Range,
+) -> Bool {
+  claim if seen.offset + seen.size <= offset or offset + bytes.size <= seen.offset { result }
+
+  volume.delete(seen.file) catch _ {}
+  volume.create(seen.file) catch _ { return true }
+  volume.write(seen.file, offset, bytes) catch _ {}
+  (volume.read(seen.file, seen.offset, seen.size) catch _ { return true }).all(byte => byte == 0)
+}
