@@ -8,6 +8,8 @@ import ./slots { Found }
 import ./table { Run, Table }
 import ./table_block { Entry, Link, RunKey }
 
+part proofs/files
+
 pub data File {
   number: u32,
   size: Int = 0,
@@ -60,53 +62,6 @@ pub spec fn owns_its_runs(place: File?, number: Int, table: Table) -> Bool {
 
 pub spec fn have_same_link(a: Run?, b: Run?) -> Bool {
   (a is none) == (b is none) and a?.entry.next == b?.entry.next
-}
-
-// A chain depends on nothing but its own file's links.
-pub proof fn chain_is_kept(file: File, now: Table, was: Table) {
-  require file.is_chained(was)
-  require every key: RunKey {
-    key.file != file.number or have_same_link(now.run(key), was.run(key))
-  }
-
-  claim file.is_chained(now)
-}
-
-pub proof fn same_chain_has_same_runs(a: File, in_a: Table, b: File, in_b: Table) {
-  require a.is_chained(in_a) and b.is_chained(in_b) and a.number == b.number and a.chain == b.chain
-  claim every key: RunKey {
-    key.file != a.number or (in_a.run(key) is none) == (in_b.run(key) is none)
-  }
-}
-
-pub proof fn new_file_is_chained(file: File, table: Table) {
-  require owns_its_runs(none, file.number, table)
-  require file.runs == 0 and file.newest_run is none and file.chain.is_empty()
-  claim file.is_chained(table)
-}
-
-pub proof fn all_chains_are_kept(files: [File?], now: Table, was: Table) {
-  require own_the_runs(files, was) and now.is_rearranged(was)
-  claim own_the_runs(files, now)
-
-  prove every number, place in files { owns_its_runs(place, number, now) } by {
-    if place is some(file) { chain_is_kept(file, now, was) }
-  }
-}
-
-pub proof fn one_file_changed(files: [File?], number: Int, place: File?, now: Table, was: Table) {
-  require own_the_runs(files, was)
-    and 0 <= number < files.size
-    and owns_its_runs(place, number, now)
-  require every key: RunKey {
-    key.file == number or have_same_link(now.run(key), was.run(key))
-  }
-
-  claim own_the_runs(files.with_item_at(number, place), now)
-
-  prove every i, other in files { i == number or owns_its_runs(other, i, now) } by {
-    if i != number and other is some(file) { chain_is_kept(file, now, was) }
-  }
 }
 
 // Gives a file a slot for a run that it doesn't have yet, at the front of its chain. Returns none

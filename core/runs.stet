@@ -9,6 +9,8 @@ import ./slots { Found }
 import ./table { Run, byte_of_run }
 import ./table_block { Entry }
 
+part proofs/runs
+
 // The blocks of a run that a range of bytes touches, and the bytes that it skips in the first.
 data Span { first: Size, count: Size, skipped: Size }
 
@@ -147,34 +149,6 @@ pub inline fn Stored.part_at(self, layout: Layout, at: RunOffset, size: Size) ->
   }
 }
 
-// If some wanted bytes are a run's, the parts of that run are the wanted bytes.
-pub proof fn part_is_wanted(
-  stored: Stored,
-  run: Run?,
-  piece: Piece,
-  part: Part,
-  at: Int,
-  image: [u8],
-  layout: Layout,
-  wanted: [u8],
-  done: Int,
-) {
-  require 0 <= done <= wanted.size - piece.size
-  require every i in 0..piece.size { wanted[done + i] == byte_of_run(run, piece.at + i) }
-  require stored.has(run, piece.at, piece.at + piece.size, image, layout)
-  require piece.at <= at <= piece.at + piece.size - part.size()
-    and stored.has_part(part, at, layout)
-
-  spec position = done + at - piece.at
-  claim part.is_at(position, wanted, image)
-
-  prove every i in position..position + part.size() {
-    wanted[i] == byte_of_run(run, piece.at + (i - done))
-  } by {
-    prove wanted[done + (i - done)] == byte_of_run(run, piece.at + (i - done))
-  }
-}
-
 // Where the blocks from `first` on stop being all written, or all unwritten. It may be past the
 // run.
 inline fn end_of_stretch(written: u32, first: Size) -> Size {
@@ -278,48 +252,4 @@ inline fn store(
     span,
     bytes,
   )
-}
-
-// Clearing the rest of a block that's new hides what an earlier run left there.
-proof fn span_is_stored(
-  now: [u8],
-  was: [u8],
-  layout: Layout,
-  written: u32,
-  span: Span,
-  bytes: [u8],
-) {
-  spec block_size = layout.options.block_size
-  spec start = span.first * block_size
-  spec at = start + span.skipped
-  spec end = start + span.count * block_size
-
-  require span.covers(bytes.size, layout) and now.size == layout.run_size
-  require differ_only_in(now, was, start, span.count * block_size)
-  require every i in start..at {
-    now[i] == if has_bit32(written, span.first) { was[i] } else { 0 }
-  }
-
-  require every i in at..at + bytes.size { now[i] == bytes[i - at] }
-  require every i in at + bytes.size..end {
-    now[i] == if has_bit32(written, span.first + span.count - 1) { was[i] } else { 0 }
-  }
-
-  claim table.is_overwritten(
-    visible(now, layout, written | span.mask()),
-    visible(was, layout, written),
-    at,
-    bytes,
-  )
-
-  prove every block in 0..32 {
-    has_bit32(written | span.mask(), block)
-      == (has_bit32(written, block) or span.first <= block < span.first + span.count)
-  }
-
-  prove every i in start..at { i / block_size == span.first }
-  prove every i in at + bytes.size..end { i / block_size == span.first + span.count - 1 }
-  prove every i in 0..now.size {
-    (start <= i < end) == (span.first <= i / block_size < span.first + span.count)
-  }
 }
