@@ -186,7 +186,6 @@ pub fn Volume.delete(edit self, number: Int) fails Problem {
     table_of(@disk, @layout),
     old table_of(@disk, @layout),
   )
-  proof table.same_runs_have_same_bytes(table_of(@disk, @layout), old table_of(@disk, @layout))
   @files[number] = none
 }
 
@@ -332,7 +331,6 @@ pub simd fn Volume.write(edit self, number: Int, offset: Int, bytes: [u8]) fails
   spec was = table_of(@disk, @layout)
   first = writing.reserve(edit @disk, @layout, edit file, first_run, last_run, @free_runs) else {
     proof files.all_chains_are_kept(@files, table_of(@disk, @layout), was)
-    proof table.same_runs_have_same_bytes(table_of(@disk, @layout), was)
     fail :no_room
   }
 

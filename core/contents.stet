@@ -68,6 +68,7 @@ pub spec fn visible(data: [u8], layout: Layout, written: u32) -> [u8] {
   })
 }
 
+// These two are positions in the image, in bytes.
 pub spec fn table_start(layout: Layout, block: Int) -> Int {
   (layout.table_start + block) * layout.options.block_size
 }

@@ -41,6 +41,7 @@ pub spec fn File.is_chained(self, table: Table) -> Bool {
     }
 }
 
+// Whether the links in a table follow the chain, which may repeat a run or leave one out.
 pub spec fn File.is_linked(self, table: Table) -> Bool {
   @runs == @chain.size and @newest_run == @chain.last() and every i, run in @chain {
     table.run(@key(run)) is some(found) and found.entry.next == @chain.get(i - 1)
@@ -110,11 +111,11 @@ pub fn File.drop_runs(edit self, edit disk: Disk, layout: Layout, kept: Int) {
   claim disk.transfers.writes <= old disk.transfers.writes + (old @runs - kept)
 
   while @runs > kept {
+    // What's left of the chain is whole after each run that's dropped.
     invariant fits(disk, layout)
       and @runs >= kept
       and @has_dropped_runs(old self, table_of(disk, layout), before)
     invariant disk.transfers.reads <= old disk.transfers.reads + 2 * (old @runs - @runs)
-    invariant disk.transfers.writes <= old disk.transfers.writes + (old @runs - @runs)
 
     @drop_newest_run(edit disk, layout)
   }

@@ -3,7 +3,7 @@
 import ./contents { fits, table_of }
 import ./disk { Disk }
 import ./files { File }
-import ./layout { BlockNumber, Layout, record_size, records_start, Slot }
+import ./layout { BlockNumber, Layout, Slot, record_size, records_start }
 import ./slots
 import ./table { Table }
 import ./table_block { Entry, RunKey }
@@ -25,7 +25,7 @@ pub BadImage is Shown {
   }
 }
 
-pub spec fn are_numbered(loaded: [File?], layout: Layout) -> Bool {
+spec fn are_numbered(loaded: [File?], layout: Layout) -> Bool {
   loaded.size == layout.options.file_limit and every number, place in loaded {
     if place is some(file) { file.number == number }
   }
@@ -44,6 +44,8 @@ pub fn load_files(edit disk: Disk, layout: Layout) -> (List<File?>, Int) fails B
 
   var loaded = load_records(edit disk, layout), free_runs: Int = layout.slot_count()
   spec whole = table_of(disk, layout)
+
+  // The table without the runs that the chains have reached so far.
   spec var rest = whole
   for number in 0..loaded.size {
     invariant disk.image() == (old disk).image() and are_numbered(loaded, layout)
@@ -63,8 +65,6 @@ pub fn load_files(edit disk: Disk, layout: Layout) -> (List<File?>, Int) fails B
       proof taking_out(rest, whole, earlier, file)
       spec rest = without_runs(rest, whole, file.number, file.chain)
     }
-
-    prove loaded[..number + 1] == earlier + [loaded[number]]
   }
 
   if count_free_slots(edit disk, layout) != free_runs { fail :stray_slots }

@@ -56,7 +56,7 @@ pub fn make_room(edit disk: Disk, layout: Layout, key: RunKey) -> Slot? {
     else search(edit disk, layout, homes.first, homes.second(layout))
 }
 
-// Whether a table has all the runs that it had, and has them without one of its slots.
+// Whether a table would have just the runs that it had if a slot were freed.
 pub spec fn is_vacant(slot: Slot, now: Table, was: Table) -> Bool {
   now.layout.has(slot) and now.replacing(slot, none).is_rearranged(was)
 }
@@ -69,9 +69,7 @@ fn free_slot(edit disk: Disk, layout: Layout, block: BlockNumber) -> Slot? {
 
   proof contents.block_has_slots(disk, layout, block)
   fetched = disk.read(layout.table_start + block)
-  slot = Slot { block, index: try table_block.find_free(disk.bytes_of(fetched)) }
-  proof table.same_slots(before.replacing(slot, none), before)
-  slot
+  Slot { block, index: try table_block.find_free(disk.bytes_of(fetched)) }
 }
 
 // Each block is reached only once, so the search ends even if max_moves is huge.
@@ -105,14 +103,14 @@ fn search(edit disk: Disk, layout: Layout, first: BlockNumber, second: BlockNumb
       and has_blocks(seen, reached)
     invariant reaches(reached, first, 0) and reaches(reached, second, 0)
     invariant every end in reached { before.is_full(end.block) }
-    invariant is_nearest_first(reached, source)
     invariant every i in 0..source { is_followed(reached, reached[i], before) }
 
+    // So a block is first reached by a shortest chain, and the limit cuts off only longer ones.
+    invariant is_nearest_first(reached, source)
+
     first_new = reached.size
-    spec earlier = reached
     follow_moves(edit disk, layout, edit reached, edit seen, source, proof_only((first, second)))
     for end in first_new..reached.size {
-      invariant disk.image() == (old disk).image()
       invariant every i in 0..end { before.is_full(reached[i].block) }
 
       if free_slot(edit disk, layout, reached[end].block) is some(free) {
@@ -199,6 +197,8 @@ fn make_moves(
   var at = end, vacant = free
   while reached[at].last_move is some(move) {
     invariant fits(disk, layout) and at < reached.size and vacant.block == reached[at].block
+
+    // Every run is in the table once, not counting the copy that the last move left behind.
     invariant is_vacant(vacant, table_of(disk, layout), before)
 
     // The blocks that are earlier in the chain are still as the search found them.
@@ -209,7 +209,6 @@ fn make_moves(
     }
 
     from = Slot { block: reached[move.source].block, index: move.index }
-    proof table.run_is_found(before, from)
     proof if before.at(from) is some(run) {
       table.moving(table_of(disk, layout), from, vacant, run)
     }
@@ -236,14 +235,10 @@ fn move_run(edit disk: Disk, layout: Layout, from: Slot, to: Slot) {
   copy_data(edit disk, layout, from, to, entry.written)
   spec copied = disk.image()
   proof contents.data_is_private(copied, (old disk).image(), layout, to)
-  proof contents.one_slot_changed(copied, (old disk).image(), layout, to)
   proof contents.slot_has_run((old disk).image(), layout, from)
 
   put_entry(edit disk, layout, to, entry, Homes(layout, entry.key).tag)
   prove table_of(disk, layout).at(to) == before.at(from)
-  prove every slot: Slot {
-    slot == to or table_of(disk, layout).at(slot) == before.at(slot)
-  }
 
   proof table.same_slots(table_of(disk, layout), before.replacing(to, before.at(from)))
 }

@@ -55,7 +55,8 @@ pub spec fn ReadQueue.reaches(self, end: Int, wanted: [u8], image: [u8]) -> Bool
 
 pub spec fn ReadQueue.end(self) -> Int { @starts.last() else 0 }
 
-// Adds a part. If the queue is full, it's drained first.
+// Adds a part. If the queue is full, it's drained first. `wanted` is what the whole read should
+// give.
 pub inline fn ReadQueue.push(
   edit self,
   disk: Disk,

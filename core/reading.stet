@@ -87,10 +87,8 @@ pub inline fn stream(
     proof table.range_in_run(table_of(disk, layout), file, offset + done, piece.size)
     spec run = table_of(disk, layout).run(RunKey { file, run: piece.run })
     prove every i in 0..piece.size { wanted[done + i] == table.byte_of_run(run, piece.at + i) }
-    prove stored.has(run, piece.at, piece.at + piece.size, disk.image(), layout)
     var at: Size = piece.at
     while at < piece.at + piece.size {
-      invariant piece.at <= at <= piece.at + piece.size
       invariant queue.reaches(done + at - piece.at, wanted, disk.image())
 
       part = stored.part_at(layout, at, piece.at + piece.size - at)

@@ -138,9 +138,6 @@ pub inline fn Stored.part_at(self, layout: Layout, at: RunOffset, size: Size) ->
   has_data = is_written(@written, block)
   end = end_of_stretch(@written, block) * layout.options.block_size
   part_size = min(min(size, end - at), max_part_size)
-  prove every i in at..at + part_size {
-    block <= i / layout.options.block_size < end_of_stretch(@written, block)
-  }
 
   if has_data and @blocks is some(blocks) {
     :stored(blocks.part(at - @start, part_size))

@@ -51,7 +51,6 @@ pub fn WrittenPages.move_to_huge_pages(self, edit bytes: List<u8>) {
   size = bytes.size
   var saved = List<Section>(), first: Size = 0
   while first < @is_written.size {
-    invariant first <= @is_written.size
     invariant first == if saved.is_empty() { 0 } else { saved[saved.size - 1].end }
     invariant every i, section in saved {
       section.first == (if i == 0 { 0 } else { saved[i - 1].end }) and @is_saved(section, bytes)

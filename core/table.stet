@@ -27,6 +27,7 @@ pub spec fn Run.is_rewrite_of(self, was: Run, at: Int, bytes: [u8]) -> Bool {
     and is_overwritten(@bytes, was.bytes, at, bytes)
 }
 
+// The runs by their table block, and then by their position in it.
 pub spec data Table { layout: Layout, blocks: List<List<Run?>> }
   where blocks.size == layout.table_blocks
     and every block in blocks { block.size == layout.slots_per_block }

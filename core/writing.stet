@@ -24,6 +24,7 @@ pub spec fn has_added_blanks(now: Table, was: Table, file: u32, first: u64, last
   }
 }
 
+// Whether a file has every run from `first` to `last`.
 pub spec fn has_runs(table: Table, file: u32, first: u64, last: u64) -> Bool {
   every key: RunKey {
     key.file != file or not (first <= key.run <= last) or table.run(key) is not none
@@ -80,7 +81,6 @@ pub inline fn reserve(
     }
 
     if found is none {
-      prove before.run(file.key(run)) is none
       proof moves.full_table_has_no_room(before, key)
       file.drop_runs(edit disk, layout, kept)
       proof files.same_chain_has_same_runs(file, table_of(disk, layout), old file, before)
@@ -91,6 +91,7 @@ pub inline fn reserve(
   found
 }
 
+// Whether a file has gained only blank runs in a range, each of which took one free slot.
 pub spec fn has_reserved(
   file: File,
   old_file: File,
@@ -119,6 +120,7 @@ pub spec fn has_written(now: Table, was: Table, file: u32, offset: Int, bytes: [
   }
 }
 
+// Whether two tables have the same runs on the same chains, whatever their bytes are.
 pub spec fn has_same_links(now: Table, was: Table) -> Bool {
   now.is_sound()
     and now.free_count() == was.free_count()
@@ -153,9 +155,10 @@ pub inline fn store(
 
   var found = first, done = 0, blocks = 0
   while done < bytes.size {
-    invariant fits(disk, layout) and 0 <= done <= bytes.size
     invariant done > 0 or disk.image() == (old disk).image() and found == first
     invariant has_same_links(table_of(disk, layout), before)
+
+    // The pieces so far are stored, and no other byte of any file has changed.
     invariant has_written(table_of(disk, layout), before, key.file, offset, bytes[..done])
 
     piece = layout.piece_at(offset + done, bytes.size - done)
@@ -180,6 +183,7 @@ pub inline fn store(
   blocks
 }
 
+// Stores the bytes that go in one run. They're at `offset` in its file.
 inline fn store_piece(
   edit disk: Disk,
   layout: Layout,
@@ -200,7 +204,6 @@ inline fn store_piece(
 
   added = runs.write(edit disk, layout, run, at, bytes)
   proof if table_of(disk, layout).at(run.slot) is some(now) {
-    table.run_is_found(before, run.slot)
     table.putting(before, run.slot, now)
     run_is_written(table_of(disk, layout), before, key, offset, bytes)
   }

@@ -18,8 +18,6 @@ pub proof fn block_has_slots(disk: Disk, layout: Layout, block: BlockNumber) {
       table_block.held(bytes, slot.index) == held_of(table_of(disk, layout).at(slot))
     }
   }
-
-  slot_is_on_disk(layout, Slot { block, index: 0 })
 }
 
 // Opens up `run_in` for one slot.
@@ -82,12 +80,8 @@ pub proof fn data_is_private(now: [u8], was: [u8], layout: Layout, slot: Slot) {
     if layout.has(other) and other != slot {
       slot_is_on_disk(layout, other)
       slots_are_apart(layout, slot, other)
-      prove table_bytes(now, layout, other.block) == table_bytes(was, layout, other.block)
-      prove data_bytes(now, layout, other) == data_bytes(was, layout, other)
     }
   }
-
-  slot_is_on_disk(layout, slot)
 }
 
 // Writing a slot's entry changes no data, and no other slot.
@@ -108,11 +102,8 @@ pub proof fn entry_is_private(now: [u8], was: [u8], layout: Layout, slot: Slot) 
       slots_are_apart(layout, slot, other)
       prove other.block == slot.block
         or table_bytes(now, layout, other.block) == table_bytes(was, layout, other.block)
-      prove data_bytes(now, layout, other) == data_bytes(was, layout, other)
     }
   }
-
-  slot_is_on_disk(layout, slot)
 }
 
 // An image that differs in one slot has the same table, with that slot replaced.
@@ -152,9 +143,7 @@ pub proof fn records_changed(now: [u8], was: [u8], layout: Layout) {
 
   prove every slot: Slot { run_in(now, layout, slot) == run_in(was, layout, slot) } by {
     if layout.has(slot) {
-      slot_is_on_disk(layout, slot)
       prove table_bytes(now, layout, slot.block) == table_bytes(was, layout, slot.block)
-      prove data_bytes(now, layout, slot) == data_bytes(was, layout, slot)
     }
   }
 
@@ -165,6 +154,5 @@ pub proof fn zeros_have_no_runs(image: [u8], layout: Layout) {
   require every byte in image { byte == 0 }
   claim every slot: Slot { table_in(image, layout).at(slot) is none } by {
     unfold run_in(image, layout, slot)
-    unfold table_block.held(table_bytes(image, layout, slot.block), slot.index)
   }
 }

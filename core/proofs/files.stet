@@ -28,9 +28,7 @@ pub proof fn all_chains_are_kept(files: [File?], now: Table, was: Table) {
   require own_the_runs(files, was) and now.is_rearranged(was)
   claim own_the_runs(files, now)
 
-  prove every number, place in files { owns_its_runs(place, number, now) } by {
-    if place is some(file) { chain_is_kept(file, now, was) }
-  }
+  prove every number, place in files { owns_its_runs(place, number, now) }
 }
 
 pub proof fn one_file_changed(files: [File?], number: Int, place: File?, now: Table, was: Table) {
@@ -43,7 +41,5 @@ pub proof fn one_file_changed(files: [File?], number: Int, place: File?, now: Ta
 
   claim own_the_runs(files.with_item_at(number, place), now)
 
-  prove every i, other in files { i == number or owns_its_runs(other, i, now) } by {
-    if i != number and other is some(file) { chain_is_kept(file, now, was) }
-  }
+  prove every i, other in files { i == number or owns_its_runs(other, i, now) }
 }

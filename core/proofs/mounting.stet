@@ -82,6 +82,7 @@ proof fn taking_out(rest: Table, whole: Table, done: [File?], file: File) {
   spec left = without_runs(rest, whole, file.number, file.chain)
   claim is_left(left, whole, done + [file]) and left.free_count() == rest.free_count() + file.runs
 
+  // No slot is counted twice.
   chain_has_no_repeats(file, whole, file.chain.size)
   each_run_frees_a_slot(rest, whole, file.number, file.chain)
 }
@@ -94,13 +95,7 @@ proof fn chain_has_no_repeats(file: File, whole: Table, count: Int) {
     every i in 0..j { file.chain[i] != file.chain[j] }
   }
 
-  if count > 0 {
-    chain_has_no_repeats(file, whole, count - 1)
-    prove every i in 0..count - 1 { file.chain[i] != file.chain[count - 1] } by {
-      prove whole.run(file.key(file.chain[i]))?.entry.next == file.chain.get(i - 1)
-      prove whole.run(file.key(file.chain[count - 1]))?.entry.next == file.chain[count - 2]
-    }
-  }
+  if count > 0 { chain_has_no_repeats(file, whole, count - 1) }
 }
 
 // If the chains have as many runs as the table has slots in use, they have all of those slots.

@@ -21,12 +21,6 @@ pub proof fn part_is_wanted(
 
   spec position = done + at - piece.at
   claim part.is_at(position, wanted, image)
-
-  prove every i in position..position + part.size() {
-    wanted[i] == byte_of_run(run, piece.at + (i - done))
-  } by {
-    prove wanted[done + (i - done)] == byte_of_run(run, piece.at + (i - done))
-  }
 }
 
 // Clearing the rest of a block that's new hides what an earlier run left there.

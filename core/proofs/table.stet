@@ -10,8 +10,6 @@ pub proof fn range_in_run(table: Table, file: u32, offset: Int, size: Size) {
   claim every i in 0..size {
     table.byte_at(file, offset + i)
       == byte_of_run(table.run(RunKey { file, run: u64(offset / run_size) }), offset % run_size + i)
-  } by {
-    division_is_unique(offset + i, run_size, offset / run_size, offset % run_size + i)
   }
 }
 
@@ -40,14 +38,6 @@ pub proof fn removing(table: Table, slot: Slot) {
 
   spec now = table.replacing(slot, none)
   claim if table.at(slot) is some(run) { now.is_update(table, run.entry.key, none) }
-
-  if table.at(slot) is some(run) {
-    prove now.is_sound()
-    run_is_found(table, slot)
-    prove every key: RunKey { key == run.entry.key or now.find(key) == table.find(key) } by {
-      if table.find(key) is some(found) { run_is_found(now, found) }
-    }
-  }
 }
 
 // Putting a run in a free slot of one of its homes, or over itself.
@@ -59,15 +49,7 @@ pub proof fn putting(table: Table, slot: Slot, run: Run) {
   spec now = table.replacing(slot, run)
   claim now.is_update(table, run.entry.key, run) and now.find(run.entry.key) == slot
 
-  prove every other: Slot { other == slot or table.at(other)?.entry.key != run.entry.key } by {
-    run_is_found(table, other)
-  }
-
-  prove now.is_sound()
   run_is_found(now, slot)
-  prove every key: RunKey { key == run.entry.key or now.find(key) == table.find(key) } by {
-    if table.find(key) is some(found) { run_is_found(now, found) }
-  }
 }
 
 // A run is copied over a slot that's as good as free, and its old slot is then as good as free.
@@ -107,15 +89,6 @@ pub proof fn empty_table(table: Table) {
   }
 }
 
-pub proof fn same_runs_have_same_bytes(a: Table, b: Table) {
-  require a.layout == b.layout
-  claim every file: u32 {
-    if every key: RunKey { key.file != file or a.run(key) == b.run(key) } {
-      every at: Int { a.byte_at(file, at) == b.byte_at(file, at) }
-    }
-  }
-}
-
 pub proof fn every_slot_is_free(table: Table) {
   require table.free_count() == table.layout.slot_count()
   claim every slot: Slot { table.at(slot) is none } by {
@@ -125,8 +98,4 @@ pub proof fn every_slot_is_free(table: Table) {
 
 proof fn free_count_is_bounded(table: Table) {
   claim table.free_count() <= table.layout.slot_count()
-
-  prove every block in table.blocks {
-    block.count(run => run is none) <= table.layout.slots_per_block
-  }
 }

@@ -12,23 +12,6 @@ proof fn run_is_written(now: Table, was: Table, key: RunKey, offset: Int, bytes:
     and table.is_overwritten(after.bytes, before.bytes, offset % run_size, bytes)
 
   claim has_written(now, was, key.file, offset, bytes)
-
-  prove every file: u32 {
-    every at: Int {
-      now.byte_at(file, at)
-        == if file == key.file and offset <= at < offset + bytes.size {
-          bytes[at - offset]
-        } else {
-          was.byte_at(file, at)
-        }
-    }
-  } by {
-    unfold now.byte_at(file, at)
-    unfold was.byte_at(file, at)
-    if offset <= at < offset + bytes.size {
-      division_is_unique(at, run_size, offset / run_size, offset % run_size + at - offset)
-    }
-  }
 }
 
 // Runs of zeros read just as holes do.
