@@ -65,6 +65,8 @@ pub type Volume {
   // Every run can be found, and is on the chain of the file that it belongs to.
   claim table_of(@disk, @layout).is_sound() and files.own_the_runs(@files, table_of(@disk, @layout))
   claim @free_runs == table_of(@disk, @layout).free_count()
+  // So the limits that the claims name are those that the volume was made with.
+  claim every pub method { @options() == (old self).options() }
 
 // What a file has at an offset. The claims below say that a read returns this, and what changes it.
 pub spec fn Volume.byte_at(self, number: u32, offset: Int) -> u8 {
