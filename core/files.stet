@@ -150,6 +150,7 @@ fn File.drop_newest_run(edit self, edit disk: Disk, layout: Layout) {
   @runs -= 1
   @blocks -= entry.written.count_ones()
   @chain = proof_only(@chain[..@chain.size - 1])
+  proof newest_run_is_dropped(self, old self, table_of(disk, layout), before)
 }
 
 // Frees all of a file's runs, and clears its record.

@@ -34,7 +34,13 @@ pub inline fn in_block(
   proof contents.run_has_bytes(disk, layout, found.slot)
   block = layout.block_at(piece.at)
   if not runs.is_written(found.entry.written, block) { return none }
-  disk.read(layout.run_start(found.slot) + block).part(layout.place_in_block(piece.at), size)
+  fetched =
+    disk.read(layout.run_start(found.slot) + block).part(layout.place_in_block(piece.at), size)
+
+  // The bytes are at their own place in the run's data.
+  prove fetched.start == contents.data_start(layout, found.slot) + piece.at
+  prove every i in 0..size { wanted[i] == disk.image()[fetched.start + i] }
+  fetched
 }
 
 proof fn block_is_in_run(layout: Layout, offset: Int, size: Size) {

@@ -40,6 +40,8 @@ inline fn find_in(
 ) -> Found? {
   proved require fits(disk, layout) and block < layout.table_blocks and tag == tag_of(layout, key)
   claim is_in(result, table_of(disk, layout), table_of(disk, layout).find_in(block, key))
+  claim disk.transfers.blocks_read == old disk.transfers.blocks_read + 1
+  claim disk.transfers.reads == old disk.transfers.reads + 1
 
   proof contents.block_has_slots(disk, layout, block)
   fetched = disk.read(layout.table_start + block)

@@ -43,3 +43,20 @@ pub proof fn one_file_changed(files: [File?], number: Int, place: File?, now: Ta
 
   prove every i, other in files { i == number or owns_its_runs(other, i, now) }
 }
+
+proof fn newest_run_is_dropped(file: File, old_file: File, now: Table, was: Table) {
+  require old_file.is_chained(was) and old_file.runs > 0 and file.number == old_file.number
+
+  spec key = old_file.key(old_file.chain[old_file.runs - 1])
+
+  require now.is_update(was, key, none) and file.newest_run == was.run(key)?.entry.next
+  require file.runs == old_file.runs - 1 and file.chain == old_file.chain[..file.runs]
+
+  claim file.is_chained(now)
+
+  // Each part is stated apart, which keeps the search short for a program that proves this again.
+  prove file.is_linked(now)
+  prove every other: RunKey {
+    other.file != file.number or now.run(other) is none or file.chain.has(other.run)
+  }
+}
