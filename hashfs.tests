@@ -117,6 +117,16 @@ test "a full volume refuses a write without searching its table" {
     == Transfers { ..before, reads: before.reads + 2, blocks_read: before.blocks_read + 2 }
 }
 
+test "a write that needs more runs than are free is refused before any run is moved" {
+  var volume = tiny_volume(64)
+  volume.write(0, 0, List.filled(32 * 128, u8(1)))
+  (image, before) = (copy volume.image(), volume.transfers())
+  expect volume.write(1, 0, List.filled(33 * 128, u8(2))) fails :no_room
+  expect volume.transfers().writes == before.writes
+  expect volume.transfers().reads - before.reads <= 2 * 33
+  expect volume.image() == image
+}
+
 test "a write that the move limit stops leaves free slots, and every file as it was" {
   var volume =
     Volume.format(Options { capacity: 4096, block_size: 64, run_blocks: 1, max_moves: 1 })
