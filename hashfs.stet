@@ -291,6 +291,16 @@ pub simd fn Volume.write(edit self, number: Int, offset: Int, bytes: [u8]) fails
   claim if fails { runs.write never called and File.save never called }
   claim if fails { identical(@files, old @files) }
 
+  // One that's too big for the free room moves nothing, and only costs a lookup of each of its
+  // runs.
+  spec first_of_range = offset / old @layout.run_size
+  spec end_of_range = (offset + bytes.size - 1) / old @layout.run_size + 1
+  claim if (old self).new_runs(number, offset, bytes.size) > old @free_runs {
+    fails
+      and @image() == (old self).image()
+      and @transfers().reads <= (old self).transfers().reads + 2 * (end_of_range - first_of_range)
+  }
+
   // One that succeeds changes just its own range of its own file.
   claim @keeps_files(old self, number)
   claim if succeeds {
@@ -345,6 +355,13 @@ pub simd fn Volume.write(edit self, number: Int, offset: Int, bytes: [u8]) fails
   proof files.one_file_changed(@files, number, file, table_of(@disk, @layout), was)
   @free_runs -= file.runs - before.runs
   @files[number] = file
+}
+
+// How many of the runs that a range touches have no slot yet.
+spec fn Volume.new_runs(self, number: Int, offset: Int, size: Size) -> Int {
+  if size == 0 or not @has_range(number, offset, size) { return 0 }
+  (first, last) = (u64(offset / @layout.run_size), u64((offset + size - 1) / @layout.run_size))
+  writing.count_lacking(table_of(@disk, @layout), u32.wrap(number), first, last + 1)
 }
 
 // Whether a write is sure of room: it needs no new run, or it's within one run and some chain of

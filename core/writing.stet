@@ -31,6 +31,15 @@ pub spec fn has_runs(table: Table, file: u32, first: u64, last: u64) -> Bool {
   }
 }
 
+// How many runs a file lacks, from `first` up to but not including `end`.
+pub spec fn count_lacking(table: Table, file: u32, first: u64, end: u64) -> Int {
+  decreases end
+  claim 0 <= result <= max(end - first, 0)
+
+  if end <= first { return 0 }
+  count_lacking(table, file, first, end - 1) + Int(table.run(RunKey { file, run: end - 1 }) is none)
+}
+
 // Gives a file a slot for each run from `first` to `last` that it lacks, and returns the first run.
 // If one can't be had, it gives back those that it took, and returns none.
 pub inline fn reserve(
