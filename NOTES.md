@@ -17,7 +17,7 @@
 - A file's size is the end of its furthest write, and can reach 2^63 - 1. An empty write doesn't change it.
 - Zeros that are written take room like any other bytes. Only deleting a file frees room.
 - Bytes can always be written to a run that the file already has, even on a full volume.
-- A write that fails may have moved runs to other slots. So the image can differ, though no file does.
+- A write that fails at the limit of moves may have moved runs to other slots. So the image can differ, though no file does.
 - A write's new runs are placed one at a time, each with its own limit of moves.
 - Deleting a file doesn't erase its bytes from the image, though no read can return them.
 - Options outside their ranges are a caller's mistake, which panics. In an image, they make `mount` fail.

@@ -291,14 +291,13 @@ pub simd fn Volume.write(edit self, number: Int, offset: Int, bytes: [u8]) fails
   claim if fails { runs.write never called and File.save never called }
   claim if fails { identical(@files, old @files) }
 
-  // One that's too big for the free room moves nothing, and only costs a lookup of each of its
-  // runs.
-  spec first_of_range = offset / old @layout.run_size
-  spec end_of_range = (offset + bytes.size - 1) / old @layout.run_size + 1
+  // One that's too big for the free room moves nothing, and costs only a lookup of each run.
+  spec spanned =
+    (offset + bytes.size - 1) / old @layout.run_size - offset / old @layout.run_size + 1
   claim if (old self).new_runs(number, offset, bytes.size) > old @free_runs {
     fails
       and @image() == (old self).image()
-      and @transfers().reads <= (old self).transfers().reads + 2 * (end_of_range - first_of_range)
+      and @transfers().reads <= (old self).transfers().reads + 2 * spanned
   }
 
   // One that succeeds changes just its own range of its own file.

@@ -68,6 +68,14 @@ pub inline fn reserve(
   claim if result is none { not has_runs(before, file.number, first, last) }
   claim if result is none and first == last { not moves.has_room(before, key) }
 
+  // If too few slots are free, it only looks.
+  spec lacking = count_lacking(before, old file.number, first, last + 1)
+  claim if lacking > free_runs {
+    result is none
+      and disk.image() == (old disk).image()
+      and disk.transfers.reads <= old disk.transfers.reads + 2 * (last + 1 - first)
+  }
+
   // The first run goes last, since adding a run may move any other.
   kept = file.runs
   var found: Found? = none
@@ -82,10 +90,20 @@ pub inline fn reserve(
         and slots.is_in(found, table_of(disk, layout), table_of(disk, layout).find(file.key(run)))
     }
 
+    invariant if file.runs == kept {
+      disk.image() == (old disk).image()
+        and disk.transfers.reads <= old disk.transfers.reads + 2 * (last + 1 - run)
+        and count_lacking(before, file.number, first, run) == lacking
+    } else {
+      lacking <= free_runs
+    }
+
     found = slots.find(edit disk, layout, RunKey { file: file.number, run })
 
-    // With no slot free, a search for moves could read the whole table in vain.
-    if found is none and file.runs - kept < free_runs {
+    // Before it takes its first slot, a write checks that enough are free. Otherwise it would fill
+    // the table in vain, by ever longer searches, and leave other runs in their second homes.
+    if found is none
+        and (file.runs > kept or has_slots(edit disk, layout, file.number, first, run, free_runs)) {
       found = file.add_run(edit disk, layout, run)
     }
 
@@ -98,6 +116,36 @@ pub inline fn reserve(
   }
 
   found
+}
+
+// Whether enough slots are free for a file's run `last`, which it lacks, and for those that it
+// lacks from `first` on. It looks runs up only until the answer is certain.
+fn has_slots(
+  edit disk: Disk,
+  layout: Layout,
+  file: u32,
+  first: u64,
+  last: u64,
+  free_runs: Int,
+) -> Bool {
+  spec before = table_of(old disk, layout)
+  proved require fits(disk, layout) and first <= last <= Int.max_value()
+  claim result == (count_lacking(before, file, first, last) < free_runs)
+  claim disk.image() == (old disk).image()
+  claim disk.transfers.reads <= old disk.transfers.reads + 2 * (last - first)
+
+  var spare = free_runs, run = last
+  while 0 < spare <= run - first {
+    invariant disk.image() == (old disk).image() and first <= run <= last
+    invariant spare - count_lacking(before, file, first, run)
+      == free_runs - count_lacking(before, file, first, last)
+    invariant disk.transfers.reads <= old disk.transfers.reads + 2 * (last - run)
+
+    run -= 1
+    if slots.find(edit disk, layout, RunKey { file, run }) is none { spare -= 1 }
+  }
+
+  spare > 0
 }
 
 // Whether a file has gained only blank runs in a range, each of which took one free slot.

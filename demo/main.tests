@@ -12,7 +12,7 @@ test "the world survives a night and a flood" {
     (-52000, 913): an iron mine, in 2 transfers
     (8000000, 8000000): a lighthouse, in 2 transfers
     A 9 MiB flood is refused: the volume is full, or the option max_moves allows too few moves to make room.
-    (0, 0): a campfire, in 3 transfers
+    (0, 0): a campfire, in 2 transfers
     The world is deleted.
     512 of 512 runs are free.
 
