@@ -50,7 +50,8 @@ pub spec fn File.is_linked(self, table: Table) -> Bool {
 
 // Whether a table has just the runs of these files, each of which is at its own number.
 pub spec fn own_the_runs(files: [File?], table: Table) -> Bool {
-  every number, place in files { owns_its_runs(place, number, table) }
+  (every number, place in files { owns_its_runs(place, number, table) })
+    and every key: RunKey { key.file < files.size or table.run(key) is none }
 }
 
 pub spec fn owns_its_runs(place: File?, number: Int, table: Table) -> Bool {
