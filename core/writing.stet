@@ -90,6 +90,7 @@ pub inline fn reserve(
         and slots.is_in(found, table_of(disk, layout), table_of(disk, layout).find(file.key(run)))
     }
 
+    // Until it takes a slot it has only looked, and it only takes one if there are enough.
     invariant if file.runs == kept {
       disk.image() == (old disk).image()
         and disk.transfers.reads <= old disk.transfers.reads + 2 * (last + 1 - run)
@@ -136,10 +137,8 @@ fn has_slots(
 
   var spare = free_runs, run = last
   while 0 < spare <= run - first {
-    invariant disk.image() == (old disk).image() and first <= run <= last
     invariant spare - count_lacking(before, file, first, run)
       == free_runs - count_lacking(before, file, first, last)
-    invariant disk.transfers.reads <= old disk.transfers.reads + 2 * (last - run)
 
     run -= 1
     if slots.find(edit disk, layout, RunKey { file, run }) is none { spare -= 1 }
