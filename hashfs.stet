@@ -12,6 +12,7 @@ import ./core/header
 import ./core/layout { Layout }
 import ./core/mounting
 import ./core/moves
+import ./core/outline { Outline }
 import ./core/reading
 import ./core/runs
 import ./core/table
@@ -28,6 +29,7 @@ pub type BlockSize = layout.BlockSize
 pub type RunBlocks = layout.RunBlocks
 pub type FileLimit = layout.FileLimit
 pub type Transfers = disk.Transfers
+pub type Range = outline.Range
 pub type BadImage = mounting.BadImage
 
 pub type Problem = no_such_file | file_exists | bad_file_number | bad_range | no_room
@@ -372,6 +374,17 @@ spec fn Volume.must_accept(self, number: Int, offset: Int, size: Size) -> Bool {
   now = table_of(@disk, @layout)
   writing.has_runs(now, u32.wrap(number), first, last)
     or first == last and moves.has_room(now, RunKey { file: u32.wrap(number), run: first })
+}
+
+// Where a file has been written, in whole blocks but for the last, which stops at the file's size.
+// The ranges rise, and no two touch.
+pub fn Volume.written_ranges(edit self, number: Int) -> List<Range> fails Problem {
+  @outline(number).ranges()
+}
+
+fn Volume.outline(edit self, number: Int) -> Outline fails Problem {
+  file = @file(number) else fail :no_such_file
+  Outline.of(edit @disk, @layout, file)
 }
 
 fn Volume.file(self, number: Int) -> File? { try @files.get(number) }

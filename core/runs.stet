@@ -148,7 +148,7 @@ pub inline fn Stored.part_at(self, layout: Layout, at: RunOffset, size: Size) ->
 
 // Where the blocks from `first` on stop being all written, or all unwritten. It may be past the
 // run.
-inline fn end_of_stretch(written: u32, first: Size) -> Size {
+pub inline fn end_of_stretch(written: u32, first: Size) -> Size {
   proved require first < 32
   claim first < result
   claim every block in 0..32 {

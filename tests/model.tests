@@ -1,6 +1,6 @@
 // Compares a volume with a plain version, which keeps a Map of each file's written bytes and knows
 // nothing of hashing.
-import hashfs { FileInfo, Options, Problem, Volume }
+import hashfs { FileInfo, Options, Problem, Range, Volume }
 import random
 import ./placement { Placement, Run }
 
@@ -37,6 +37,21 @@ fn Model.info(self, file: Int) -> FileInfo? {
     runs: @touched(file, @run_size).size,
     blocks: @touched(file, block_size).size,
   }
+}
+
+fn Model.ranges(self, file: Int) -> List<Range> {
+  size = @info(file)?.size else panic("the caller checked")
+  var ranges = List<Range>()
+  for block in @touched(file, block_size).keys().sorted() {
+    range = Range { offset: block * block_size, size: min(block_size, size - block * block_size) }
+    if ranges.last() is some(last) and last.offset + last.size == range.offset {
+      ranges[ranges.size - 1].size += range.size
+    } else {
+      ranges.push(range)
+    }
+  }
+
+  ranges
 }
 
 fn Model.free_runs(self) -> Int {
@@ -133,6 +148,7 @@ fn expect_same_files(edit volume: Volume, model: Model) {
   for file in 0..file_limit {
     expect volume.info(file) == model.info(file)
     if not model.files.has(file) { continue }
+    expect volume.written_ranges(file) == model.ranges(file)
     for offset in landmarks {
       expect_read(edit volume, model, Access { file, offset, size: reach })
     }
