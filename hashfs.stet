@@ -382,6 +382,12 @@ pub fn Volume.written_ranges(edit self, number: Int) -> List<Range> fails Proble
   @outline(number).ranges()
 }
 
+// How many runs a copy of a file would hold, in a volume with these options. Only their sizes of
+// block and run matter.
+pub fn Volume.runs_needed(edit self, number: Int, options: Options) -> Int fails Problem {
+  @outline(number).count_runs(Layout(options))
+}
+
 fn Volume.outline(edit self, number: Int) -> Outline fails Problem {
   file = @file(number) else fail :no_such_file
   Outline.of(edit @disk, @layout, file)

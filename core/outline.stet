@@ -46,6 +46,25 @@ pub fn Outline.ranges(self) -> List<Range> {
   ranges
 }
 
+// How many runs the file's written bytes would be in, on a volume with another layout.
+pub fn Outline.count_runs(self, target: Layout) -> Int {
+  var count = 0, next: u64 = 0
+  while @runs_from(next, target) is some((first, end)) {
+    count += Int(end - first)
+    next = end
+  }
+
+  count
+}
+
+// The next runs of another layout that have written bytes, starting at run `from`. They're
+// consecutive, from the first up to but not including the end.
+pub fn Outline.runs_from(self, from: u64, target: Layout) -> (u64, u64)? {
+  offset = try Int(from).checked_mul(target.run_size)
+  range = try @range_from(offset)
+  (target.run_at(range.offset), target.run_at(range.end() - 1) + 1)
+}
+
 // The first written bytes at an offset or after it, up to the next hole or the file's size.
 pub fn Outline.range_from(self, from: Int) -> Range? {
   start = @skip(from, is_written: false)

@@ -149,6 +149,7 @@ fn expect_same_files(edit volume: Volume, model: Model) {
     expect volume.info(file) == model.info(file)
     if not model.files.has(file) { continue }
     expect volume.written_ranges(file) == model.ranges(file)
+    expect volume.runs_needed(file, volume.options()) == model.info(file)?.runs
     for offset in landmarks {
       expect_read(edit volume, model, Access { file, offset, size: reach })
     }

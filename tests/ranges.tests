@@ -61,3 +61,26 @@ test "listing takes just the transfers that find the file's runs, and changes no
   expect volume.transfers() == reader.transfers() and volume.image() == image
   expect volume.transfers().reads - before.reads <= 2 * 150
 }
+
+test "the runs that a copy needs depend on its options" {
+  var volume = scattered()
+  expect volume.runs_needed(0, Options { capacity: 1 }) == 3
+  expect volume.runs_needed(0, Options { capacity: 1, run_blocks: 1 }) == 5
+  expect volume.runs_needed(0, Options { capacity: 1, block_size: 64, run_blocks: 1 }) == 5 * 64
+
+  // No such volume is made, so its size costs nothing.
+  expect volume.runs_needed(0, Options { capacity: 1 << 46, file_limit: 0xffff_ffff }) == 3
+}
+
+test "an empty file needs no runs, and a missing one is reported" {
+  var volume = with_empty_file(Options { capacity: 1 })
+  expect volume.runs_needed(0, volume.options()) == 0
+  expect volume.runs_needed(each(-1, 1, 1024, 1 << 32), volume.options()) fails :no_such_file
+}
+
+test "counting runs takes the same transfers as listing, and changes nothing" {
+  var listed = scattered(), counted = scattered()
+  _ = listed.written_ranges(0)
+  _ = counted.runs_needed(0, Options { capacity: 1, block_size: 64, run_blocks: 3 })
+  expect counted.transfers() == listed.transfers() and counted.image() == scattered().image()
+}
