@@ -4,6 +4,7 @@
 
 pub module
 
+import ./core/cloning
 import ./core/contents { table_of }
 import ./core/copying
 import ./core/disk { Disk }
@@ -161,9 +162,7 @@ pub fn Volume.create(edit self, number: Int) fails Problem {
   claim @keeps_files(old self, if succeeds { number } else { none })
     and @free_runs == old @free_runs
 
-  if not (0 <= number < @files.size) { fail :bad_file_number }
-  if @files[number] is not none { fail :file_exists }
-  file = File { number: u32(number) }
+  file = @new_file(number)
   file.save(edit @disk, @layout)
   proof files.new_file_is_chained(file, table_of(@disk, @layout))
   @files[number] = file
@@ -388,12 +387,35 @@ pub fn Volume.runs_needed(edit self, number: Int, options: Options) -> Int fails
   @outline(number).count_runs(Layout(options))
 }
 
+// Copies a file into another volume, whose options may all differ, as a new file there. Holes stay
+// holes. If it fails, there's no new file, and every other is as it was.
+pub fn Volume.copy_file(edit self, number: Int, edit target: Volume, new_number: Int)
+    fails Problem {
+  source = @file(number) else fail :no_such_file
+  var file = target.new_file(new_number)
+  original = Outline.of(edit @disk, @layout, source)
+  if original.count_runs(target.layout) > target.free_runs { fail :no_room }
+  if not cloning.reserve(edit target.disk, target.layout, edit file, original) { fail :no_room }
+  file.blocks = cloning.fill(edit target.disk, target.layout, file.number, original, edit @disk)
+  file.size = source.size
+  file.save(edit target.disk, target.layout)
+  target.free_runs -= file.runs
+  target.files[new_number] = file
+}
+
 fn Volume.outline(edit self, number: Int) -> Outline fails Problem {
   file = @file(number) else fail :no_such_file
   Outline.of(edit @disk, @layout, file)
 }
 
 fn Volume.file(self, number: Int) -> File? { try @files.get(number) }
+
+// Returns an empty file that the volume doesn't have yet, if its number can be used.
+fn Volume.new_file(self, number: Int) -> File fails Problem {
+  if not (0 <= number < @files.size) { fail :bad_file_number }
+  if @files[number] is not none { fail :file_exists }
+  File { number: u32(number) }
+}
 
 // Returns the file that a read or a write names, if both it and the range of bytes are valid.
 fn Volume.file_for_range(self, number: Int, offset: Int, size: Size) -> File fails Problem {

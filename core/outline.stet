@@ -17,7 +17,12 @@ data Mask { run: u64, written: u32 }
 
 // A file's masks, in the order of their runs. One run can have sixteen ranges, so those are worked
 // out one at a time, and aren't kept.
-pub type Outline { layout: Layout, pub readonly size: Int, masks: List<Mask> }
+pub type Outline {
+  pub readonly layout: Layout,
+  pub readonly file: u32,
+  pub readonly size: Int,
+  masks: List<Mask>,
+}
 
 pub fn Outline.of(edit disk: Disk, layout: Layout, file: File) -> Outline {
   proved require fits(disk, layout) and file.is_chained(table_of(disk, layout))
@@ -32,7 +37,7 @@ pub fn Outline.of(edit disk: Disk, layout: Layout, file: File) -> Outline {
   }
 
   masks.sort_by(mask => mask.run)
-  Outline { layout, size: file.size, masks }
+  Outline { layout, file: file.number, size: file.size, masks }
 }
 
 // The file's written ranges, in rising order.
