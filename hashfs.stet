@@ -403,6 +403,22 @@ pub fn Volume.copy_file(edit self, number: Int, edit target: Volume, new_number:
   target.files[new_number] = file
 }
 
+// Returns a new volume with these options, and a copy of every file under its own number. It can be
+// larger, to go on when this one is full, or smaller, to be saved.
+pub fn Volume.copy_volume(edit self, options: Options) -> Volume fails Problem {
+  numbers = @list()
+  if numbers.any(number => number >= options.file_limit) { fail :bad_file_number }
+
+  // Files that can't all fit are refused before a disk is made, and filled in vain.
+  var needed = 0
+  for number in numbers { needed += @runs_needed(number, options) }
+  if needed > Layout(options).slot_count() { fail :no_room }
+
+  var target = Volume.format(options)
+  for number in numbers { @copy_file(number, edit target, number) }
+  target
+}
+
 fn Volume.outline(edit self, number: Int) -> Outline fails Problem {
   file = @file(number) else fail :no_such_file
   Outline.of(edit @disk, @layout, file)

@@ -120,3 +120,78 @@ test "each volume counts its own transfers" {
     blocks_written: to.blocks_written + 7,
   }
 }
+
+test "a full volume grows, with its empty files too" {
+  var full = with_lone_bytes(2 * mebibyte, 7, 128)
+  full.create(3)
+  expect full.write(7, 1 << 50, "x") fails :no_room
+
+  options = Options { capacity: 4 * mebibyte }
+  var grown = full.copy_volume(options)
+  expect grown.options() == options and grown.list() == [3, 7]
+  expect grown.free_runs == 128 and grown.total_runs() == 256
+
+  grown.write(7, 1 << 50, "x")
+  if each(false, true) { grown = Volume.mount(grown.unmount()) }
+  for i in 0..128 { expect grown.read(7, i << 40, 1) == [u8(i + 1)] }
+  expect grown.read(7, 1 << 50, 1) == "x"
+}
+
+fn chunk(i: Int) -> List<u8> { List.filled_by(4096, at => u8((i + at) % 251)) }
+
+test "a roomy volume has a small copy, which later writes don't reach" {
+  set_time_limit(120s)
+  var roomy = with_file(Options { capacity: 1 << 30 }, 0, 0, "")
+  for i in 0..1000 { roomy.write(0, i << 20, chunk(i)) }
+
+  var small = roomy.copy_volume(Options { capacity: 4 * mebibyte, run_blocks: 1 })
+  expect small.free_runs == 24 and small.total_runs() == 1024 and small.image().size == 4_263_936
+  roomy.write(0, 0, "later")
+  for i in 0..1000 {
+    before = small.transfers().reads
+    expect small.read(0, i << 20, 4096) == chunk(i)
+    expect small.transfers().reads - before <= 3
+  }
+}
+
+test "a volume's copy fails for a file's number before it fails for room" {
+  var volume = with_lone_bytes(4 * mebibyte, 900, 129)
+  expect volume.copy_volume(Options { capacity: 2 * mebibyte }) fails :no_room
+  expect volume.copy_volume(Options { capacity: 4 * mebibyte, file_limit: 901 }).list() == [900]
+
+  // This is so even if an earlier file has no room.
+  if each(false, true) {
+    volume.create(0)
+    volume.write(0, 0, List.filled(mebibyte, u8(1)))
+  }
+
+  (capacity, run_blocks) = each((2 * mebibyte, 4), (4 * mebibyte, 4), (1, 1))
+  expect volume.copy_volume(Options {
+    capacity,
+    run_blocks,
+    file_limit: 900,
+  }) fails :bad_file_number
+}
+
+test "files that fit one by one but not together are refused before any is read" {
+  var volume = with_lone_bytes(4 * mebibyte, 0, 128)
+  volume.create(1)
+  volume.write(1, 0, "x")
+  before = volume.transfers()
+  expect volume.copy_volume(Options { capacity: 2 * mebibyte }) fails :no_room
+  expect volume.transfers().blocks_read - before.blocks_read <= 2 * 129
+}
+
+test "a volume's copy has none of a deleted file's bytes in its image" {
+  var volume = reused()
+  expect volume.image().contains([u8(0xab); 8])
+  var clean = volume.copy_volume(volume.options())
+  expect not clean.image().contains([u8(0xab); 8]) and clean.read(2, 0, 7) == "\0\0\0\0\0x\0"
+}
+
+test "a volume with no files is copied as a newly formatted one" {
+  var volume = reused()
+  volume.delete(2)
+  options = Options { capacity: 1, block_size: 64, file_limit: 1 }
+  expect volume.copy_volume(options).image() == Volume.format(options).image()
+}

@@ -138,3 +138,30 @@ test "a copy that fits by count is refused exactly when a run has no chain of mo
   target.write(0, 0, rng.bytes(128))
   compare_file_copies(edit source, edit target)
 }
+
+test "a volume's copy agrees with the plain version, whatever its options" (seed: u64) {
+  set_time_limit(120s)
+  var rng = random.new(seed)
+  var source = random_volume(edit rng)
+  if rng.chance(0.3) { source.delete(0) }
+  if rng.chance(0.5) { source.create(2) }
+  options = random_options(edit rng)
+  image = copy source.image()
+
+  var expected = Volume.format(options)
+  if source.list().all(file => plain_copy(edit source, file, edit expected, file)) {
+    var copied = source.copy_volume(options)
+    expect copied.options() == options and copied.image().size == expected.image().size
+    expect not copied.image().contains([u8(0xab); 8])
+    var mounted = Volume.mount(copy copied.image())
+    expect_same_files(edit copied, edit expected)
+    expect_same_files(edit mounted, edit expected)
+
+    // The same volume gives the same copy.
+    expect source.copy_volume(options).image() == copied.image()
+  } else {
+    expect source.copy_volume(options) fails :no_room
+  }
+
+  expect source.image() == image
+}
