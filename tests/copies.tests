@@ -1,4 +1,5 @@
 import hashfs { FileInfo, Options, Problem, Range, Transfers, Volume }
+import sim
 
 const mebibyte = 1 << 20
 
@@ -194,4 +195,17 @@ test "a volume with no files is copied as a newly formatted one" {
   volume.delete(2)
   options = Options { capacity: 1, block_size: 64, file_limit: 1 }
   expect volume.copy_volume(options).image() == Volume.format(options).image()
+}
+
+test "a copy takes a few numbers for each run, however long or many its ranges are" {
+  (runs, run_size) = (2000, 2048)
+  options = Options { capacity: 2 * runs * run_size, block_size: 64, run_blocks: 32 }
+  var source = with_file(options, 0, 0, "")
+  (step, bytes) = each((128, List.filled(1, u8(1))), (run_size, List.filled(run_size, u8(1))))
+  for offset in 0..runs * run_size by step { source.write(0, offset, bytes) }
+
+  // A mounted disk never moves to huge pages, and one this roomy has no searches for room.
+  var target = Volume.mount(Volume.format(Options { capacity: 8 << 20 }).unmount())
+  allocated = sim.bytes_allocated(() => source.copy_file(0, edit target, 0))
+  expect allocated < 48 * runs + 2 * 65_536
 }
