@@ -104,6 +104,26 @@ spec fn Volume.is_all_zeros(self, number: u32) -> Bool {
   every at: Int { @byte_at(number, at) == 0 }
 }
 
+// For each of a file's bytes, up to its size, whether it's in a block that has been written.
+spec fn Volume.written_bytes(self, number: Int) -> [Bool] {
+  table_of(@disk, @layout).written_bytes(u32.wrap(number), @info(number)?.size else 0)
+}
+
+// Whether nothing has changed but the counts of transfers.
+spec fn Volume.is_unchanged(self, was: Volume) -> Bool {
+  @image() == was.image()
+    and @layout == was.layout
+    and identical(@files, was.files)
+    and @free_runs == was.free_runs
+    and @transfers().writes == was.transfers().writes
+}
+
+// Whether that's so, with no more reads than it takes to find each of a file's runs.
+spec fn Volume.has_only_listed(self, was: Volume, number: Int) -> Bool {
+  @is_unchanged(was)
+    and @transfers().reads <= was.transfers().reads + 2 * (was.info(number)?.runs else 0)
+}
+
 // Makes an empty volume on a new disk.
 pub fn Volume.format(options: Options) -> Volume {
   claim result.options() == options and result.free_runs == result.total_runs()
@@ -378,6 +398,11 @@ spec fn Volume.must_accept(self, number: Int, offset: Int, size: Size) -> Bool {
 // Where a file has been written, in whole blocks but for the last, which stops at the file's size.
 // The ranges rise, and no two touch.
 pub fn Volume.written_ranges(edit self, number: Int) -> List<Range> fails Problem {
+  spec written = (old self).written_bytes(number)
+  claim if @info(number) is none { fails :no_such_file } else { succeeds }
+  claim if succeeds { outline.are_ranges_of(result, written, written.size) }
+  claim @has_only_listed(old self, number)
+
   @outline(number).ranges()
 }
 
@@ -420,6 +445,10 @@ pub fn Volume.copy_volume(edit self, options: Options) -> Volume fails Problem {
 }
 
 fn Volume.outline(edit self, number: Int) -> Outline fails Problem {
+  claim if @info(number) is none { fails :no_such_file } else { succeeds }
+  claim if succeeds { result.written() == (old self).written_bytes(number) }
+  claim @has_only_listed(old self, number)
+
   file = @file(number) else fail :no_such_file
   Outline.of(edit @disk, @layout, file)
 }

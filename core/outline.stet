@@ -2,18 +2,30 @@
 import ./contents { fits, table_of }
 import ./disk { Disk }
 import ./files { File }
-import ./layout { Layout }
+import ./layout { Layout, RunOffset }
 import ./runs
 import ./slots
+import ./table { Table }
 import ./table_block { RunKey }
+
+part proofs/outline
 
 // Some consecutive bytes of a file.
 pub data Range { offset: Int, size: Size }
 
 pub fn Range.end(self) -> Int { @offset + @size }
 
-// The blocks that have been written in one of a file's runs.
-data Mask { run: u64, written: u32 }
+// The blocks that have been written in the run that starts at an offset.
+data Mask { start: Int, written: u32 }
+
+spec fn Mask.has(self, at: Int, layout: Layout) -> Bool {
+  opaque
+
+  claim if result { @start <= at < @start + layout.run_size }
+
+  @start <= at < @start + layout.run_size
+    and has_bit32(@written, (at - @start) / layout.options.block_size)
+}
 
 // A file's masks, in the order of their runs. One run can have sixteen ranges, so those are worked
 // out one at a time, and aren't kept.
@@ -23,27 +35,73 @@ pub type Outline {
   pub readonly size: Int,
   masks: List<Mask>,
 }
+  claim @size >= 0 and every j in 0..@masks.size {
+    every i in 0..j { @masks[i].start + @layout.run_size <= @masks[j].start }
+  }
+
+// For each of the file's bytes, whether it's in a written block.
+pub spec fn Outline.written(self) -> [Bool] {
+  opaque
+
+  claim result.size == @size
+  claim every at in 0..@size {
+    result[at] == any mask in @masks { mask.has(at, @layout) }
+  }
+
+  range_list(0, @size).map(at => @masks.any(mask => mask.has(at, @layout)))
+}
+
+// Whether some ranges rise, don't touch, and have just the written bytes that are below `end`.
+pub spec fn are_ranges_of(ranges: [Range], written: [Bool], end: Int) -> Bool {
+  (every range in ranges { 0 <= range.offset < range.offset + range.size <= end })
+    and (every i in 1..ranges.size { ranges[i - 1].offset + ranges[i - 1].size < ranges[i].offset })
+    and end <= written.size
+    and every at in 0..end {
+      written[at] == any range in ranges { range.offset <= at < range.offset + range.size }
+    }
+}
 
 pub fn Outline.of(edit disk: Disk, layout: Layout, file: File) -> Outline {
-  proved require fits(disk, layout) and file.is_chained(table_of(disk, layout))
+  require file.size >= 0
+  spec whole = table_of(old disk, layout)
+  proved require fits(disk, layout) and file.is_chained(whole)
+  claim result.layout == layout and result.file == file.number and result.size == file.size
+  claim result.written() == whole.written_bytes(file.number, file.size)
+  claim disk.image() == (old disk).image() and disk.transfers.writes == old disk.transfers.writes
+  claim disk.transfers.reads <= old disk.transfers.reads + 2 * file.runs
 
   var masks = List<Mask>(), next = file.newest_run
   masks.reserve_exact(file.runs)
+  prove file.is_linked(whole)
   while next is some(run) {
+    invariant disk.image() == (old disk).image()
+    invariant disk.transfers.reads <= old disk.transfers.reads + 2 * masks.size
+    invariant masks.size <= file.runs and next == file.chain.get(file.runs - 1 - masks.size)
+    invariant every i, mask in masks {
+      is_mask_of(mask, file.key(file.chain[file.runs - 1 - i]), whole)
+    }
+
     found = slots.find(edit disk, layout, RunKey { file: file.number, run })
       else panic("a file's chain names a run that isn't in the table")
-    masks.push(Mask { run, written: found.entry.written })
+    masks.push(Mask { start: Int(run) * layout.run_size, written: found.entry.written })
     next = found.entry.next
   }
 
-  masks.sort_by(mask => mask.run)
+  proof masks_are_apart(masks, file, whole)
+  proof masks_have_the_bytes(masks, file, whole)
+  masks.sort_by(mask => mask.start)
   Outline { layout, file: file.number, size: file.size, masks }
 }
 
 // The file's written ranges, in rising order.
 pub fn Outline.ranges(self) -> List<Range> {
+  claim are_ranges_of(result, @written(), @size)
+
   var ranges = List<Range>(), at = 0
   while @range_from(at) is some(range) {
+    invariant 0 <= at <= @size and are_ranges_of(ranges, @written(), at)
+    invariant ranges.is_empty() or at == @size or not @written()[at]
+
     ranges.push(range)
     at = range.end()
   }
@@ -72,31 +130,61 @@ pub fn Outline.runs_from(self, from: u64, target: Layout) -> (u64, u64)? {
 
 // The first written bytes at an offset or after it, up to the next hole or the file's size.
 pub fn Outline.range_from(self, from: Int) -> Range? {
+  require from >= 0
+  claim if result is some(range) {
+    from <= range.offset < range.offset + range.size <= @size
+      and (every at in range.offset..range.offset + range.size { @written()[at] })
+      and (range.offset + range.size == @size or not @written()[range.offset + range.size])
+  }
+
+  claim every at in from..(result?.offset else @size) { not @written()[at] }
+
+  if from >= @size { return none }
   start = @skip(from, is_written: false)
-  if start >= @size { return none }
+  if start == @size { return none }
   Range { offset: start, size: @skip(start, is_written: true) - start }
 }
 
 // Where the bytes from an offset on stop being all written, or all unwritten. That's at the file's
 // size, if not before.
 fn Outline.skip(self, from: Int, is_written: Bool) -> Int {
-  first_run = @layout.run_at(from)
+  require 0 <= from < @size
+  claim from <= result <= @size and every at in from..result { @written()[at] == is_written }
+  claim result == @size or @written()[result] != is_written
+
   var at = from
-  for mask in @masks[@masks.partition_point(mask => mask.run < first_run)..] {
-    start = Int(mask.run) * @layout.run_size
+  for i in @masks.partition_point(mask => mask.start <= from - @layout.run_size)..@masks.size {
+    invariant from <= at < @size and every other in from..at { @written()[other] == is_written }
+    invariant every j in 0..i { @masks[j].start + @layout.run_size <= at }
+    invariant i == @masks.size or at < @masks[i].start + @layout.run_size
+
+    Mask { start, written } = @masks[i]
     if at < start {
+      prove every other in at..min(start, @size) { not @written()[other] }
       if is_written { return at }
       at = start
     }
 
     // Sizes are compared, and not ends, since the last run may end past the largest Int.
-    block = @layout.block_at(at - start)
-    if runs.is_written(mask.written, block) != is_written { return at }
-    stretch = runs.end_of_stretch(mask.written, block) * @layout.options.block_size
-    if min(stretch, @layout.run_size) >= @size - start { return @size }
-    if stretch < @layout.run_size { return start + stretch }
-    at = start + @layout.run_size
+    end = skip_in_run(@layout, written, at - start, is_written)
+    proof run_has_its_own_mask(self, i)
+    if end >= @size - start { return @size }
+    at = start + end
+    if end < @layout.run_size { return at }
   }
 
   if is_written { at } else { @size }
+}
+
+// Does the same within one run, from its byte `from`.
+fn skip_in_run(layout: Layout, written: u32, from: RunOffset, is_written: Bool) -> Size {
+  require from < layout.run_size
+  spec block_size = layout.options.block_size
+  claim from <= result <= layout.run_size
+  claim every at in from..result { has_bit32(written, at / block_size) == is_written }
+  claim result == layout.run_size or has_bit32(written, result / block_size) != is_written
+
+  block = layout.block_at(from)
+  if runs.is_written(written, block) != is_written { return from }
+  min(runs.end_of_stretch(written, block), layout.options.run_blocks) * layout.options.block_size
 }

@@ -155,6 +155,8 @@ pub inline fn end_of_stretch(written: u32, first: Size) -> Size {
     if first <= block < result { has_bit32(written, block) == has_bit32(written, first) }
   }
 
+  claim result >= 32 or has_bit32(written, result) != has_bit32(written, first)
+
   differing = if is_written(written, first) { ~u64(written) } else { u64(written) }
   first + (differing >> first).trailing_zeros()
 }

@@ -191,3 +191,21 @@ pub spec fn Table.bytes_at(self, file: u32, offset: Int, size: Size) -> [u8] {
 
   range_list(0, size).map(i => @byte_at(file, offset + i))
 }
+
+// Whether a file's byte is in a block that has been written.
+pub spec fn Table.is_written(self, file: u32, offset: Int) -> Bool {
+  opaque
+
+  0 <= offset <= Int.max_value()
+    and @run(RunKey { file, run: u64(offset / @layout.run_size) }) is some(run)
+    and has_bit32(run.entry.written, offset % @layout.run_size / @layout.options.block_size)
+}
+
+// The same, for each byte below a size.
+pub spec fn Table.written_bytes(self, file: u32, size: Int) -> [Bool] {
+  opaque
+
+  claim result.size == max(size, 0) and every at in 0..size { result[at] == @is_written(file, at) }
+
+  range_list(0, size).map(at => @is_written(file, at))
+}
