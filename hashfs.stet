@@ -109,6 +109,11 @@ spec fn Volume.written_bytes(self, number: Int) -> [Bool] {
   table_of(@disk, @layout).written_bytes(u32.wrap(number), @info(number)?.size else 0)
 }
 
+// How many runs those bytes would be in, with other options.
+spec fn Volume.runs_in_copy(self, number: Int, options: Options) -> Int {
+  outline.count_touched(@written_bytes(number), options.block_size * options.run_blocks)
+}
+
 // Whether nothing has changed but the counts of transfers.
 spec fn Volume.is_unchanged(self, was: Volume) -> Bool {
   @image() == was.image()
@@ -409,6 +414,10 @@ pub fn Volume.written_ranges(edit self, number: Int) -> List<Range> fails Proble
 // How many runs a copy of a file would hold, in a volume with these options. Only their sizes of
 // block and run matter.
 pub fn Volume.runs_needed(edit self, number: Int, options: Options) -> Int fails Problem {
+  claim if @info(number) is none { fails :no_such_file } else { succeeds }
+  claim if succeeds { result == (old self).runs_in_copy(number, options) }
+  claim @has_only_listed(old self, number)
+
   @outline(number).count_runs(Layout(options))
 }
 

@@ -2,7 +2,7 @@
 import ./contents { fits, table_of }
 import ./disk { Disk }
 import ./files { File }
-import ./layout { Layout, RunOffset }
+import ./layout { Layout, RunOffset, RunSize }
 import ./runs
 import ./slots
 import ./table { Table }
@@ -61,6 +61,42 @@ pub spec fn are_ranges_of(ranges: [Range], written: [Bool], end: Int) -> Bool {
     }
 }
 
+// Whether a run of some size would have a written byte.
+pub spec fn touches(written: [Bool], run_size: RunSize, run: Int) -> Bool {
+  opaque
+
+  any at in 0..written.size { written[at] and at / run_size == run }
+}
+
+// How many runs would, in all or below `end`.
+pub spec fn count_touched(written: [Bool], run_size: RunSize) -> Int {
+  count_touched_below(written, run_size, written.size.ceil_div(run_size))
+}
+
+pub spec fn count_touched_below(written: [Bool], run_size: RunSize, end: Int) -> Int {
+  decreases max(end, 0)
+  claim result >= 0
+
+  if end <= 0 { return 0 }
+  count_touched_below(written, run_size, end - 1) + Int(touches(written, run_size, end - 1))
+}
+
+// Whether the runs from `first` to `end` are touched, and none before them is, starting at `from`.
+pub spec fn is_next_stretch(
+  written: [Bool],
+  run_size: RunSize,
+  from: Int,
+  first: Int,
+  end: Int,
+) -> Bool {
+  0 <= from <= first < end
+    and every run in from..end { touches(written, run_size, run) == (run >= first) }
+}
+
+pub spec fn touches_none_from(written: [Bool], run_size: RunSize, from: Int) -> Bool {
+  every at in 0..written.size { not written[at] or at / run_size < from }
+}
+
 pub fn Outline.of(edit disk: Disk, layout: Layout, file: File) -> Outline {
   require file.size >= 0
   spec whole = table_of(old disk, layout)
@@ -111,20 +147,39 @@ pub fn Outline.ranges(self) -> List<Range> {
 
 // How many runs the file's written bytes would be in, on a volume with another layout.
 pub fn Outline.count_runs(self, target: Layout) -> Int {
+  claim result == count_touched(@written(), target.run_size)
+
   var count = 0, next: u64 = 0
   while @runs_from(next, target) is some((first, end)) {
+    invariant count == count_touched_below(@written(), target.run_size, next)
+
+    proof counting_a_stretch(@written(), target.run_size, next, first, end)
     count += Int(end - first)
     next = end
   }
 
+  proof counting_the_rest(@written(), target.run_size, next)
   count
 }
 
 // The next runs of another layout that have written bytes, starting at run `from`. They're
 // consecutive, from the first up to but not including the end.
 pub fn Outline.runs_from(self, from: u64, target: Layout) -> (u64, u64)? {
+  claim if result is some((first, end)) {
+    is_next_stretch(@written(), target.run_size, from, first, end)
+  } else {
+    touches_none_from(@written(), target.run_size, from)
+  }
+
   offset = try Int(from).checked_mul(target.run_size)
   range = try @range_from(offset)
+  proof range_is_a_stretch(
+    @written(),
+    target.run_size,
+    from,
+    range.offset,
+    range.offset + range.size,
+  )
   (target.run_at(range.offset), target.run_at(range.end() - 1) + 1)
 }
 

@@ -42,3 +42,44 @@ proof fn run_has_its_own_mask(outline: Outline, index: Int) {
       == has_bit32(mask.written, (at - mask.start) / outline.layout.options.block_size)
   }
 }
+
+proof fn range_is_a_stretch(written: [Bool], run_size: RunSize, from: Int, start: Int, end: Int) {
+  require from >= 0 and from * run_size <= start < end <= written.size
+  require every at in from * run_size..end { written[at] == (at >= start) }
+
+  claim is_next_stretch(written, run_size, from, start / run_size, (end - 1) / run_size + 1)
+
+  prove every run in from..start / run_size { not touches(written, run_size, run) }
+  prove every run in start / run_size..(end - 1) / run_size + 1 {
+    touches(written, run_size, run)
+  } by {
+    spec at = max(start, run * run_size)
+    prove at < end and written[at] and at / run_size == run
+  }
+}
+
+pub proof fn counting_a_stretch(
+  written: [Bool],
+  run_size: RunSize,
+  from: Int,
+  first: Int,
+  end: Int,
+) {
+  require 0 <= from <= first <= end
+  require every run in from..end { touches(written, run_size, run) == (run >= first) }
+  decreases end
+  claim count_touched_below(written, run_size, end)
+    == count_touched_below(written, run_size, from) + end - first
+
+  if end > from {
+    counting_a_stretch(written, run_size, from, min(first, end - 1), end - 1)
+  }
+}
+
+pub proof fn counting_the_rest(written: [Bool], run_size: RunSize, from: Int) {
+  require from >= 0 and touches_none_from(written, run_size, from)
+  claim count_touched_below(written, run_size, from) == count_touched(written, run_size)
+
+  spec all = written.size.ceil_div(run_size)
+  counting_a_stretch(written, run_size, min(from, all), max(from, all), max(from, all))
+}
