@@ -114,6 +114,18 @@ spec fn Volume.runs_in_copy(self, number: Int, options: Options) -> Int {
   outline.count_touched(@written_bytes(number), options.block_size * options.run_blocks)
 }
 
+// Whether a file has the size and the bytes of another volume's, in the runs that those need.
+spec fn Volume.has_copy(self, number: Int, source: Volume, source_number: Int) -> Bool {
+  @info(number) is some(copied)
+    and source.info(source_number) is some(original)
+    and copied.size == original.size
+    and copied.runs == source.runs_in_copy(source_number, @options())
+    and every at: Int {
+      @byte_at(u32.wrap(number), at)
+        == if at < original.size { source.byte_at(u32.wrap(source_number), at) } else { 0 }
+    }
+}
+
 // Whether nothing has changed but the counts of transfers.
 spec fn Volume.is_unchanged(self, was: Volume) -> Bool {
   @image() == was.image()
@@ -425,14 +437,62 @@ pub fn Volume.runs_needed(edit self, number: Int, options: Options) -> Int fails
 // holes. If it fails, there's no new file, and every other is as it was.
 pub fn Volume.copy_file(edit self, number: Int, edit target: Volume, new_number: Int)
     fails Problem {
+  spec was = old target
+  spec needed = (old self).runs_in_copy(number, was.options())
+  claim if @info(number) is none {
+    fails :no_such_file
+  } else if not (0 <= new_number < was.options().file_limit) {
+    fails :bad_file_number
+  } else if was.info(new_number) is not none {
+    fails :file_exists
+  } else {
+    succeeds or fails :no_room
+  }
+
+  claim @is_unchanged(old self) and target.options() == was.options()
+
+  // A copy that fails leaves every file as it was, and uses up no room. One that's too big for the
+  // free room moves nothing either.
+  claim if fails {
+    target.keeps_files(was, none) and target.free_runs == was.free_runs
+  }
+
+  claim if needed > was.free_runs { fails and target.is_unchanged(was) }
+
+  // One that succeeds changes no other file, and takes just the runs that `runs_needed` counts.
+  claim target.keeps_files(was, new_number)
+  claim if succeeds {
+    target.has_copy(new_number, old self, number) and target.free_runs == was.free_runs - needed
+  }
+
   source = @file(number) else fail :no_such_file
   var file = target.new_file(new_number)
   original = Outline.of(edit @disk, @layout, source)
   if original.count_runs(target.layout) > target.free_runs { fail :no_room }
-  if not cloning.reserve(edit target.disk, target.layout, edit file, original) { fail :no_room }
+  prove source.number == u32.wrap(number) and original.written() == (old self).written_bytes(number)
+  prove needed == outline.count_touched(original.written(), target.layout.run_size)
+  spec before = table_of(target.disk, target.layout)
+  proof files.new_file_is_chained(file, before)
+  if not cloning.reserve(edit target.disk, target.layout, edit file, original) {
+    proof files.all_chains_are_kept(target.files, table_of(target.disk, target.layout), before)
+    fail :no_room
+  }
+
+  spec reserved = table_of(target.disk, target.layout)
+  proof writing.blanks_change_no_byte(reserved, before, file.number, 0, u64.max_value())
+  proof contents.holes_are_zeros(@disk, @layout, source.number)
   file.blocks = cloning.fill(edit target.disk, target.layout, file.number, original, edit @disk)
   file.size = source.size
   file.save(edit target.disk, target.layout)
+  spec filled = table_of(target.disk, target.layout)
+  prove every at: Int { before.byte_at(file.number, at) == 0 }
+  prove every at: Int {
+    filled.byte_at(file.number, at)
+      == if at < source.size { (old self).byte_at(source.number, at) } else { 0 }
+  }
+
+  proof files.chain_is_kept(file, filled, reserved)
+  proof files.one_file_changed(target.files, new_number, file, filled, before)
   target.free_runs -= file.runs
   target.files[new_number] = file
 }

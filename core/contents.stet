@@ -2,7 +2,7 @@
 import ./disk { Disk }
 import ./layout { BlockNumber, Layout, Slot }
 import ./table { Run, Table }
-import ./table_block { Held }
+import ./table_block { Held, RunKey }
 
 part proofs/contents
 

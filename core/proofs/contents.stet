@@ -156,3 +156,15 @@ pub proof fn zeros_have_no_runs(image: [u8], layout: Layout) {
     unfold run_in(image, layout, slot)
   }
 }
+
+// A block that hasn't been written reads as zeros, so a copy can leave it out.
+pub proof fn holes_are_zeros(disk: Disk, layout: Layout, file: u32) {
+  require fits(disk, layout)
+
+  spec whole = table_of(disk, layout)
+  claim every at: Int { whole.is_written(file, at) or whole.byte_at(file, at) == 0 } by {
+    if at >= 0 and whole.find(RunKey { file, run: u64(at / layout.run_size) }) is some(slot) {
+      run_has_bytes(disk, layout, slot)
+    }
+  }
+}

@@ -50,7 +50,13 @@ proof fn range_is_a_stretch(written: [Bool], run_size: RunSize, from: Int, start
   claim is_next_stretch(written, run_size, from, start / run_size, (end - 1) / run_size + 1)
 
   prove every run in from..start / run_size { not touches(written, run_size, run) }
-  prove every run in start / run_size..(end - 1) / run_size + 1 {
+
+  range_touches_its_runs(written, run_size, start, end)
+}
+
+pub proof fn range_touches_its_runs(written: [Bool], run_size: RunSize, start: Int, end: Int) {
+  require 0 <= start < end <= written.size and every at in start..end { written[at] }
+  claim every run in start / run_size..(end - 1) / run_size + 1 {
     touches(written, run_size, run)
   } by {
     spec at = max(start, run * run_size)
