@@ -126,6 +126,10 @@ spec fn Volume.has_copy(self, number: Int, source: Volume, source_number: Int) -
     }
 }
 
+spec fn Volume.has_file_from(self, first: Int) -> Bool {
+  any number: Int { number >= first and @info(number) is not none }
+}
+
 // Whether nothing has changed but the counts of transfers.
 spec fn Volume.is_unchanged(self, was: Volume) -> Bool {
   @image() == was.image()
@@ -230,7 +234,14 @@ pub fn Volume.delete(edit self, number: Int) fails Problem {
 }
 
 // The numbers of the files that exist, in order.
-pub fn Volume.list(self) -> List<Int> { @files.filter_map(file => Int((try file).number)) }
+pub fn Volume.list(self) -> List<Int> {
+  claim every number: Int { result.has(number) == (@info(number) is not none) }
+  claim every j in 0..result.size {
+    every i in 0..j { result[i] < result[j] }
+  }
+
+  @files.filter_map(file => Int((try file).number))
+}
 
 // Describes a file, or returns none if there's no such file.
 pub fn Volume.info(self, number: Int) -> FileInfo? {
@@ -500,16 +511,45 @@ pub fn Volume.copy_file(edit self, number: Int, edit target: Volume, new_number:
 // Returns a new volume with these options, and a copy of every file under its own number. It can be
 // larger, to go on when this one is full, or smaller, to be saved.
 pub fn Volume.copy_volume(edit self, options: Options) -> Volume fails Problem {
+  claim if (old self).has_file_from(options.file_limit) {
+    fails :bad_file_number
+  } else {
+    succeeds or fails :no_room
+  }
+
+  claim @is_unchanged(old self)
+  claim if succeeds {
+    result.options() == options and every number: Int {
+      if @info(number) is none {
+        result.info(number) is none
+      } else {
+        result.has_copy(number, old self, number)
+      }
+    }
+  }
+
   numbers = @list()
   if numbers.any(number => number >= options.file_limit) { fail :bad_file_number }
 
   // Files that can't all fit are refused before a disk is made, and filled in vain.
   var needed = 0
-  for number in numbers { needed += @runs_needed(number, options) }
+  for number in numbers {
+    invariant @is_unchanged(old self)
+
+    needed += @runs_needed(number, options)
+  }
+
   if needed > Layout(options).slot_count() { fail :no_room }
 
   var target = Volume.format(options)
-  for number in numbers { @copy_file(number, edit target, number) }
+  for done, number in numbers {
+    invariant @is_unchanged(old self) and target.options() == options
+    invariant every other: Int { numbers[..done].has(other) or target.info(other) is none }
+    invariant every i in 0..done { target.has_copy(numbers[i], old self, numbers[i]) }
+
+    @copy_file(number, edit target, number)
+  }
+
   target
 }
 
