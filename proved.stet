@@ -1,6 +1,6 @@
 // Laws about several calls, in a player's terms. They use only the calls that a program can make,
 // so they don't depend on how the other claims describe a file. Nothing imports this file.
-import ./hashfs { Problem, Volume }
+import ./hashfs { Options, Problem, Volume }
 
 pub data Range { file: Int, offset: Int, size: Size }
 
@@ -17,12 +17,20 @@ spec fn spares(call: Call, range: Range) -> Bool {
   }
 }
 
+// Whether a file, if it exists, has only zeros past its size. A damaged image's may not.
+spec fn ends_in_zeros(volume: Volume, file: Int) -> Bool {
+  size = volume.info(file)?.size else return true
+  every at: Int { at < size or volume.byte_at(u32.wrap(file), at) == 0 }
+}
+
 fn make(edit volume: Volume, call: Call, range: ProofOnly<Range>) {
   claim if spares(call, range) and (old volume).has_range(range.file, range.offset, range.size) {
     volume.has_range(range.file, range.offset, range.size)
       and volume.bytes_at(range.file, range.offset, range.size)
         == (old volume).bytes_at(range.file, range.offset, range.size)
   }
+
+  claim if ends_in_zeros(old volume, range.file) { ends_in_zeros(volume, range.file) }
 
   match call {
     :create(file) => volume.create(file) catch _ {}
@@ -88,4 +96,48 @@ pub fn new_file_shows_no_old_bytes(
   volume.create(seen.file) catch _ { return true }
   volume.write(seen.file, offset, bytes) catch _ {}
   (volume.read(seen.file, seen.offset, seen.size) catch _ { return true }).all(byte => byte == 0)
+}
+
+// Whatever I've done since I made a file, no read can tell it from its copy, even past its size.
+pub fn world_survives_a_move(
+  edit volume: Volume,
+  played: [Call],
+  options: Options,
+  seen: Range,
+) -> Bool {
+  claim result
+
+  volume.create(seen.file) catch _ { return true }
+  for call in played {
+    invariant ends_in_zeros(volume, seen.file)
+
+    make(edit volume, call, proof_only(seen))
+  }
+
+  before = volume.read(seen.file, seen.offset, seen.size) catch _ { return true }
+  var moved = volume.copy_volume(options) catch _ { return true }
+  (moved.read(seen.file, seen.offset, seen.size) catch _ { return false }) == before
+}
+
+// No read of either volume can tell that a copy was tried and failed, and no room is lost.
+pub fn failed_copy_leaves_no_trace(
+  edit source: Volume,
+  file: Int,
+  edit target: Volume,
+  new_file: Int,
+  seen: Range,
+) -> Bool {
+  claim result
+
+  before = (look(edit source, seen), look(edit target, seen), source.free_runs, target.free_runs)
+  source.copy_file(file, edit target, new_file) catch _ {
+    return before
+      == (look(edit source, seen), look(edit target, seen), source.free_runs, target.free_runs)
+  }
+
+  true
+}
+
+fn look(edit volume: Volume, seen: Range) -> List<u8>? {
+  volume.read(seen.file, seen.offset, seen.size) catch _ { return none }
 }
