@@ -483,7 +483,6 @@ pub fn Volume.copy_file(edit self, number: Int, edit target: Volume, new_number:
   prove source.number == u32.wrap(number) and original.written() == (old self).written_bytes(number)
   prove needed == outline.count_touched(original.written(), target.layout.run_size)
   spec before = table_of(target.disk, target.layout)
-  proof files.new_file_is_chained(file, before)
   if not cloning.reserve(edit target.disk, target.layout, edit file, original) {
     proof files.all_chains_are_kept(target.files, table_of(target.disk, target.layout), before)
     fail :no_room
@@ -533,17 +532,11 @@ pub fn Volume.copy_volume(edit self, options: Options) -> Volume fails Problem {
 
   // Files that can't all fit are refused before a disk is made, and filled in vain.
   var needed = 0
-  for number in numbers {
-    invariant @is_unchanged(old self)
-
-    needed += @runs_needed(number, options)
-  }
-
+  for number in numbers { needed += @runs_needed(number, options) }
   if needed > Layout(options).slot_count() { fail :no_room }
 
   var target = Volume.format(options)
   for done, number in numbers {
-    invariant @is_unchanged(old self) and target.options() == options
     invariant every other: Int { numbers[..done].has(other) or target.info(other) is none }
     invariant every i in 0..done { target.has_copy(numbers[i], old self, numbers[i]) }
 

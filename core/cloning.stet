@@ -49,14 +49,11 @@ pub fn reserve(edit disk: Disk, layout: Layout, edit file: File, original: Outli
 
     proof outline.counting_a_stretch(written, layout.run_size, next, first, end)
     for run in first..end {
-      invariant fits(disk, layout)
-        and has_reserved(file, old file, table_of(disk, layout), before, 0, u64.max_value())
       invariant has_runs_below(table_of(disk, layout), file.number, written, run)
       invariant file.runs == count_touched_below(written, layout.run_size, next) + run - first
 
       if file.add_run(edit disk, layout, run) is none {
         file.drop_runs(edit disk, layout, 0)
-        proof files.same_chain_has_same_runs(file, table_of(disk, layout), old file, before)
         return false
       }
     }
@@ -109,17 +106,10 @@ pub simd fn fill(
 
   var buffer = List<u8>(), at = 0, blocks = 0
   while original.range_from(at) is some(range) {
-    invariant at >= 0 and source.image() == (old source).image()
-    invariant fits(disk, layout) and has_same_links(table_of(disk, layout), before)
     invariant has_copied(table_of(disk, layout), before, file, original, from, at)
 
     at = range.offset
     while at < range.end() {
-      invariant range.offset <= at <= range.offset + range.size
-      invariant source.image() == (old source).image()
-      invariant fits(disk, layout) and has_same_links(table_of(disk, layout), before)
-      invariant has_copied(table_of(disk, layout), before, file, original, from, at)
-
       size = min(range.end() - at, chunk_size - at % chunk_size)
       load_chunk(edit source, original, at, size, edit buffer)
       proof chunk_has_runs(table_of(disk, layout), before, file, original.written(), at, size)

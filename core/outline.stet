@@ -108,11 +108,10 @@ pub fn Outline.of(edit disk: Disk, layout: Layout, file: File) -> Outline {
 
   var masks = List<Mask>(), next = file.newest_run
   masks.reserve_exact(file.runs)
-  prove file.is_linked(whole)
   while next is some(run) {
-    invariant disk.image() == (old disk).image()
-    invariant disk.transfers.reads <= old disk.transfers.reads + 2 * masks.size
     invariant masks.size <= file.runs and next == file.chain.get(file.runs - 1 - masks.size)
+
+    // The masks so far are those of the chain's newest runs.
     invariant every i, mask in masks {
       is_mask_of(mask, file.key(file.chain[file.runs - 1 - i]), whole)
     }
@@ -151,6 +150,7 @@ pub fn Outline.count_runs(self, target: Layout) -> Int {
 
   var count = 0, next: u64 = 0
   while @runs_from(next, target) is some((first, end)) {
+    // A run that two ranges share is counted once, since the next search starts past it.
     invariant count == count_touched_below(@written(), target.run_size, next)
 
     proof counting_a_stretch(@written(), target.run_size, next, first, end)
@@ -209,13 +209,12 @@ fn Outline.skip(self, from: Int, is_written: Bool) -> Int {
 
   var at = from
   for i in @masks.partition_point(mask => mask.start <= from - @layout.run_size)..@masks.size {
+    // The bytes so far are all alike, and the masks so far end before the next of them.
     invariant from <= at < @size and every other in from..at { @written()[other] == is_written }
     invariant every j in 0..i { @masks[j].start + @layout.run_size <= at }
-    invariant i == @masks.size or at < @masks[i].start + @layout.run_size
 
     Mask { start, written } = @masks[i]
     if at < start {
-      prove every other in at..min(start, @size) { not @written()[other] }
       if is_written { return at }
       at = start
     }

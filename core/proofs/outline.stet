@@ -49,8 +49,6 @@ proof fn range_is_a_stretch(written: [Bool], run_size: RunSize, from: Int, start
 
   claim is_next_stretch(written, run_size, from, start / run_size, (end - 1) / run_size + 1)
 
-  prove every run in from..start / run_size { not touches(written, run_size, run) }
-
   range_touches_its_runs(written, run_size, start, end)
 }
 
@@ -85,7 +83,4 @@ pub proof fn counting_a_stretch(
 pub proof fn counting_the_rest(written: [Bool], run_size: RunSize, from: Int) {
   require from >= 0 and touches_none_from(written, run_size, from)
   claim count_touched_below(written, run_size, from) == count_touched(written, run_size)
-
-  spec all = written.size.ceil_div(run_size)
-  counting_a_stretch(written, run_size, min(from, all), max(from, all), max(from, all))
 }
