@@ -89,3 +89,28 @@ test "an image with any bit flipped is refused, or else is safe to use" {
     }
   }
 }
+
+test "a file on any such image that mounts can be copied, with its size and its bytes" {
+  set_time_limit(120s)
+  intact = sample()
+  for at in 0..384 {
+    for bit in 0..8 {
+      var image = copy intact
+      image[at] ^= u8(1 << bit)
+      var volume = Volume.mount(image) catch BadImage(_) { continue }
+      size = volume.info(1)?.size else panic("file 1 has runs, so it can't be lost")
+      copied =
+        volume.copy_volume(Options { ..options, capacity: 2048, block_size: 64, file_limit: 8 })
+      var mounted = Volume.mount(copied.unmount())
+      expect mounted.info(1)?.size == size
+      expect mounted.read(1, 0, min(size, 1024)) == volume.read(1, 0, min(size, 1024))
+    }
+  }
+}
+
+test "bytes that damage has left past a file's size aren't copied" {
+  // The size goes from 644 to 642.
+  var volume = Volume.mount(with_byte(record_1 + 8, 0x82))
+  var copied = volume.copy_volume(options)
+  expect volume.read(1, 640, 4) == "cave" and copied.read(1, 640, 4) == "ca\0\0"
+}
