@@ -1,9 +1,9 @@
-// Reads and writes the bytes of one run. A slot's blocks aren't cleared when it's freed, so only
-// its entry's mask of written blocks stands between a reader and another file's old data.
+// Reads, writes and clears the bytes of one run. A slot's blocks aren't erased when it's freed, so
+// only its entry's mask of written blocks stands between a reader and another file's old data.
 import ./contents { data_bytes, differ_only_in, fits, table_of, visible }
 import ./copying
 import ./disk { Disk, Fetched }
-import ./layout { Layout, Piece, RunOffset, Slot }
+import ./layout { BlockNumber, Layout, Piece, RunOffset, Slot }
 import ./read_queue { Part, max_part_size }
 import ./slots { Found }
 import ./table { Run, byte_of_run }
@@ -252,3 +252,41 @@ inline fn store(
     bytes,
   )
 }
+
+// Makes a range of the run read as zeros, and a hole of each block that it touches and leaves with
+// only zeros. Returns the mask of the blocks that are still written.
+pub fn clear(edit disk: Disk, layout: Layout, run: Found, at: Size, size: Size) -> u32 {
+  require size > 0, at + size <= layout.run_size
+
+  span = span_of(layout, at, size)
+  var written = run.entry.written
+  for block in span.first..span.first + span.count {
+    if not is_written(written, block) { continue }
+    start = block * layout.options.block_size
+    (from, to) = (max(at - start, 0), min(at + size - start, layout.options.block_size))
+    if not erase_if_kept(edit disk, layout.run_start(run.slot) + block, from, to) {
+      written &= ~(u32(1) << block)
+    }
+  }
+
+  if written != run.entry.written {
+    slots.update(edit disk, layout, Found { ..run, entry: Entry { ..run.entry, written } })
+  }
+
+  written
+}
+
+// Returns whether a disk block has to be kept, for a byte outside a range that isn't zero. Only
+// then is the range erased, since a hole's bytes are never seen.
+fn erase_if_kept(edit disk: Disk, block: BlockNumber, from: Size, to: Size) -> Bool {
+  require from < to <= disk.block_size
+
+  if to - from == disk.block_size { return false }
+  fetched = disk.read(block)
+  bytes = disk.bytes_of(fetched)
+  if is_zeros(bytes[..from]) and is_zeros(bytes[to..]) { return false }
+  disk.write(block)[from..to].fill(0)
+  true
+}
+
+fn is_zeros(bytes: [u8]) -> Bool { bytes.all(byte => byte == 0) }

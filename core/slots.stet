@@ -90,6 +90,11 @@ pub fn add(edit disk: Disk, layout: Layout, entry: Entry) -> Slot? {
   slot
 }
 
+// Puts a run's changed entry back in its slot.
+pub fn update(edit disk: Disk, layout: Layout, run: Found) {
+  moves.put_entry(edit disk, layout, run.slot, run.entry, Homes(layout, run.entry.key).tag)
+}
+
 // Frees a run's slot and returns its entry, or returns none if it isn't in the table.
 pub fn remove(edit disk: Disk, layout: Layout, key: RunKey) -> Entry? {
   spec before = table_of(old disk, layout)
