@@ -154,6 +154,48 @@ fn File.drop_newest_run(edit self, edit disk: Disk, layout: Layout) {
   proof newest_run_is_dropped(self, old self, table_of(disk, layout), before)
 }
 
+// Frees those of a file's runs that are from `first` up to but not including `end`. They're found
+// by its chain, which is only followed until it ends or has given every run in that range.
+pub fn File.drop_runs_in(edit self, edit disk: Disk, layout: Layout, first: u64, end: u64) {
+  require first <= end
+
+  var newer: Found? = none, next = @newest_run, unseen = end - first
+  while unseen > 0 and next is some(run) {
+    if first <= run < end {
+      next = @drop_run(edit disk, layout, run, edit newer)
+      unseen -= 1
+    } else {
+      found = slots.find(edit disk, layout, RunKey { file: @number, run })
+        else panic("a file's chain names a run that isn't in the table")
+      newer = copy found
+      next = found.entry.next
+    }
+  }
+}
+
+// Frees a run, and returns its link. That goes to the newer run that named it, or else to the file.
+fn File.drop_run(
+  edit self,
+  edit disk: Disk,
+  layout: Layout,
+  run: u64,
+  edit newer: Found?,
+) -> Link? {
+  entry = slots.remove(edit disk, layout, RunKey { file: @number, run })
+    else panic("a file's chain names a run that isn't in the table")
+  if edit newer is some(found) {
+    found.entry.next = entry.next
+    slots.update(edit disk, layout, found)
+  } else {
+    @newest_run = entry.next
+  }
+
+  @runs -= 1
+  @blocks -= entry.written.count_ones()
+  @chain = proof_only(@chain.filter(other => other != run))
+  entry.next
+}
+
 // Frees all of a file's runs, and clears its record.
 pub fn File.delete(edit self, edit disk: Disk, layout: Layout) {
   spec before = table_of(old disk, layout)

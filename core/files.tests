@@ -1,0 +1,47 @@
+import ./layout { Options }
+
+const options = Options { capacity: 64 * 64, block_size: 256, run_blocks: 1, file_limit: 1 }
+
+// A file that was given these runs, in this order.
+fn with_runs(edit disk: Disk, layout: Layout, runs: [u64]) -> File {
+  var file = File { number: 0 }
+  for run in runs { expect file.add_run(edit disk, layout, run) is not none }
+  file
+}
+
+// The runs that the links lead through, oldest first.
+fn linked_runs(edit disk: Disk, layout: Layout, file: File) -> List<u64> {
+  var runs = List<u64>(), next = file.newest_run
+  while next is some(run) {
+    runs.insert(0, run)
+    found = slots.find(edit disk, layout, RunKey { file: 0, run }) else panic("a link is broken")
+    next = found.entry.next
+  }
+
+  runs
+}
+
+test "any range of runs can be dropped, wherever they are on the chain" {
+  layout = Layout(options)
+  var disk = Disk.blank(options.block_size, layout.block_count())
+  runs: List<u64> = [3, 0, 7, 4, 5, 1, 8]
+  var file = with_runs(edit disk, layout, runs)
+  first = u64(each(0..10))
+  end = first + u64(each(0..10))
+  file.drop_runs_in(edit disk, layout, first, end)
+
+  kept = runs.filter(run => not (first <= run < end))
+  expect linked_runs(edit disk, layout, file) == kept and file.runs == kept.size
+  for run in runs {
+    expect (slots.find(edit disk, layout, RunKey { file: 0, run }) is not none) == kept.has(run)
+  }
+}
+
+test "the chain isn't followed past the last run that could be dropped" {
+  layout = Layout(options)
+  var disk = Disk.blank(options.block_size, layout.block_count())
+  var file = with_runs(edit disk, layout, [0, 1, 2, 3, 4, 5, 6, 7, 20, 8, 21])
+  before = disk.transfers
+  file.drop_runs_in(edit disk, layout, 20, 22)
+  expect disk.transfers.reads - before.reads <= 2 * 3 and file.runs == 9
+}
