@@ -4,6 +4,7 @@
 
 pub module
 
+import ./core/clearing
 import ./core/cloning
 import ./core/contents { table_of }
 import ./core/copying
@@ -48,7 +49,7 @@ Problem is Shown {
 }
 
 pub data FileInfo {
-  // The end of the furthest write.
+  // The end of the furthest write, even if that has been cleared.
   size: Int,
   // The slots that the file holds.
   runs: Int,
@@ -423,8 +424,21 @@ spec fn Volume.must_accept(self, number: Int, offset: Int, size: Size) -> Bool {
     or first == last and moves.has_room(now, RunKey { file: u32.wrap(number), run: first })
 }
 
-// Where a file has been written, in whole blocks but for the last, which stops at the file's size.
-// The ranges rise, and no two touch.
+// Makes a range of a file read as zeros, and leaves its size as it was. Each block that it touches
+// and leaves with only zeros becomes a hole, and a run that's then all holes is freed.
+pub fn Volume.clear(edit self, number: Int, offset: Int, size: Int) fails Problem {
+  before = @file_for_range(number, offset, size)
+  if size == 0 { return }
+
+  var file = copy before
+  clearing.clear(edit @disk, @layout, edit file, offset, offset + size)
+  if file.newest_run != before.newest_run { file.save(edit @disk, @layout) }
+  @free_runs += before.runs - file.runs
+  @files[number] = file
+}
+
+// Where a file has been written, in whole blocks, but never past the file's size. The ranges rise,
+// and no two touch.
 pub fn Volume.written_ranges(edit self, number: Int) -> List<Range> fails Problem {
   spec written = (old self).written_bytes(number)
   claim if @info(number) is none { fails :no_such_file } else { succeeds }
@@ -564,9 +578,9 @@ fn Volume.new_file(self, number: Int) -> File fails Problem {
   File { number: u32(number) }
 }
 
-// Returns the file that a read or a write names, if both it and the range of bytes are valid.
-fn Volume.file_for_range(self, number: Int, offset: Int, size: Size) -> File fails Problem {
+// Returns the file that a call names, if both it and the range of bytes are valid.
+fn Volume.file_for_range(self, number: Int, offset: Int, size: Int) -> File fails Problem {
   file = @file(number) else fail :no_such_file
-  if not (0 <= offset <= Int.max_value() - size) { fail :bad_range }
+  if not (size >= 0 and 0 <= offset <= Int.max_value() - size) { fail :bad_range }
   file
 }

@@ -114,3 +114,11 @@ test "bytes that damage has left past a file's size aren't copied" {
   var copied = volume.copy_volume(options)
   expect volume.read(1, 640, 4) == "cave" and copied.read(1, 640, 4) == "ca\0\0"
 }
+
+test "bytes that damage has left past a file's size can be cleared, and are kept until they are" {
+  var volume = Volume.mount(with_byte(record_1 + 8, 0x82))
+  volume.clear(1, 640, 3)
+  expect volume.read(1, 640, 4) == "\0\0\0e"
+  volume.clear(1, 643, 1)
+  expect volume.read(1, 640, 4) == "\0\0\0\0" and volume.free_runs == 3
+}

@@ -1,0 +1,140 @@
+import hashfs { FileInfo, Options, Problem, Range, Volume }
+
+fn with_bytes(offset: Int, bytes: [u8]) -> Volume {
+  var volume = Volume.format(Options { capacity: 2 << 20 })
+  volume.create(0)
+  volume.write(0, offset, bytes)
+  volume
+}
+
+fn filled(size: Size, byte: u8) -> List<u8> { List.filled(size, byte) }
+
+// The volume's image has to mount, and say the same of every file.
+fn expect_mountable(edit volume: Volume) {
+  var mounted = Volume.mount(copy volume.image())
+  expect mounted.list() == volume.list() and mounted.free_runs == volume.free_runs
+  for file in volume.list() {
+    expect mounted.info(file) == volume.info(file)
+    expect mounted.written_ranges(file) == volume.written_ranges(file)
+  }
+}
+
+test "a cleared block becomes a hole" {
+  var volume = with_bytes(0, filled(16_384, 1))
+  volume.clear(0, 4096, 4096)
+  expect volume.read(0, 0, 16_384) == concat([filled(4096, 1), filled(4096, 0), filled(8192, 1)])
+  expect volume.info(0) == FileInfo { size: 16_384, runs: 1, blocks: 3 }
+  expect volume.written_ranges(0)
+    == [Range { offset: 0, size: 4096 }, Range { offset: 8192, size: 8192 }]
+  expect_mountable(edit volume)
+}
+
+test "clearing small chunks one at a time frees their block, and its run" {
+  var volume = with_bytes(100, "campfire")
+  volume.clear(0, 100, 4)
+  expect volume.read(0, 100, 8) == "\0\0\0\0fire"
+  expect volume.info(0) == FileInfo { size: 108, runs: 1, blocks: 1 }
+
+  volume.clear(0, 104, 4)
+  expect volume.info(0) == FileInfo { size: 108, runs: 0, blocks: 0 }
+  expect volume.written_ranges(0).is_empty() and volume.free_runs == volume.total_runs()
+  expect_mountable(edit volume)
+}
+
+test "a clear makes room on a full volume" {
+  var volume = Volume.format(Options { capacity: 2 << 20 })
+  volume.create(7)
+  for i in 0..128 { volume.write(7, i << 40, "x") }
+  expect volume.write(7, 1 << 50, "y") fails :no_room
+
+  volume.clear(7, 127 << 40, 1 << 40)
+  expect volume.free_runs == 1
+  volume.write(7, 1 << 50, "y")
+  for i in 0..127 { expect volume.read(7, i << 40, 1) == "x" }
+  expect_mountable(edit volume)
+}
+
+test "the longest range is cleared at once, and in no other file" {
+  var volume = Volume.format(Options { capacity: 2 << 20, run_blocks: each(4, 3) })
+  offsets = [0, 1 << 40, Int.max_value() - 1]
+  for file in [1, 2] {
+    volume.create(file)
+    for offset in offsets { volume.write(file, offset, "x") }
+  }
+
+  free_runs = volume.free_runs
+  volume.clear(1, 0, Int.max_value())
+  expect volume.free_runs == free_runs + 3
+  expect volume.info(1) == FileInfo { size: Int.max_value(), runs: 0, blocks: 0 }
+  expect volume.info(2) == FileInfo { size: Int.max_value(), runs: 3, blocks: 3 }
+  for offset in offsets {
+    expect volume.read(1, offset, 1) == "\0" and volume.read(2, offset, 1) == "x"
+  }
+
+  expect_mountable(edit volume)
+}
+
+test "written zeros take room until a clear touches their block" {
+  var volume = with_bytes(0, filled(8192, 0))
+  image = copy volume.image()
+  volume.clear(0, 5000, 0)
+  expect volume.info(0)?.blocks == 2 and volume.image() == image
+
+  volume.clear(0, 5000, 1)
+  expect volume.info(0) == FileInfo { size: 8192, runs: 1, blocks: 1 }
+  expect volume.written_ranges(0) == [Range { offset: 0, size: 4096 }]
+}
+
+test "a clear fails as a read does, and then changes nothing" {
+  var volume = with_bytes(0, "x")
+  volume.write(0, Int.max_value() - 1, "z")
+  image = copy volume.image()
+  (offset, size) = each(
+    (-1, 1),
+    (Int.max_value() - 1, 2),
+    (-1, 0),
+    (1, Int.max_value()),
+    (1, -1),
+    (0, Int.min_value()),
+  )
+  expect volume.clear(each(-1, 1, 1024, 1 << 32), offset, size) fails :no_such_file
+  expect volume.clear(0, offset, size) fails :bad_range
+  expect volume.image() == image
+}
+
+test "a range past the file's size can still touch its last block" {
+  var volume = with_bytes(0, "\0")
+  volume.clear(0, 4096, 1 << 50)
+  expect volume.info(0) == FileInfo { size: 1, runs: 1, blocks: 1 }
+  volume.clear(0, 4095, 1 << 50)
+  expect volume.info(0) == FileInfo { size: 1, runs: 0, blocks: 0 }
+}
+
+test "cleared bytes don't come back when their block or their slot is written again" {
+  var volume = with_bytes(0, filled(2 << 20, 0xee))
+  volume.clear(0, 4096, 28_672)
+  volume.create(1)
+  for file in [0, 1] { volume.write(file, 5000, "x") }
+  expected = concat([filled(904, 0), "x", filled(27_767, 0)])
+  expect volume.read(0, 4096, 28_672) == expected and volume.read(1, 4096, 28_672) == expected
+}
+
+test "a copy of a file that ends in a hole has its size" {
+  var volume = with_bytes(0, filled(40_000, 1))
+  kept = each(0, 4096)
+  volume.clear(0, kept, 40_000)
+  var copied = volume.copy_volume(Options { capacity: 1, block_size: 512 })
+  expect copied.info(0) == FileInfo { size: 40_000, runs: kept / 2048, blocks: kept / 512 }
+  expect copied.read(0, 0, 40_000) == concat([filled(kept, 1), filled(40_000 - kept, 0)])
+  expect_mountable(edit copied)
+}
+
+test "a clear that frees no run takes a few transfers, however many runs the file has" {
+  var volume = with_bytes(0, filled(2 << 20, 1))
+  (offset, size, runs) = each((1, 16_382, 1), (5000, 1, 1), (1, 32_766, 2), (1 << 40, 32_768, 2))
+  before = volume.transfers()
+  volume.clear(0, offset, size)
+  expect volume.transfers().reads - before.reads <= 4 * runs
+  expect volume.transfers().writes - before.writes <= 3 * runs
+  expect volume.free_runs == 0
+}
