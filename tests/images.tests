@@ -84,6 +84,10 @@ test "an image with any bit flipped is refused, or else is safe to use" {
       var volume = Volume.mount(image) catch BadImage(_) { continue }
       volume.write(1, 600, List.filled(200, u8(1)))
       expect volume.read(1, 0, 5) == "spawn"
+      var cleared = copy volume
+      cleared.clear(1, 2, 700)
+      expect cleared.read(1, 0, 703) == concat(["sp", [u8(0); 700], [u8(1)]])
+      expect Volume.mount(cleared.unmount()).free_runs == 1
       volume.delete(1)
       expect volume.free_runs == 4
     }

@@ -12,13 +12,35 @@ const landmarks = [0, (1 << 32) - 200, (1 << 62) + 77]
 const reach = 700
 
 data Access { file: Int, offset: Int, size: Size }
-type Step = create(Int) | delete(Int) | write(Access) | read(Access)
+data Area { file: Int, start: Int, end: Int }
+type Step = create(Int) | delete(Int) | write(Access) | read(Access) | clear(Area)
 
-type Model { run_size: Int, total_runs: Int, files: Map<Int, Map<Int, u8>> = Map() }
+type Model {
+  run_size: Int,
+  total_runs: Int,
+  files: Map<Int, Map<Int, u8>> = Map(),
+  sizes: [Int; file_limit] = [0; file_limit],
+}
 
 fn Model.read(self, access: Access) -> List<u8> {
   bytes = @files.get(access.file) else panic("the caller checked")
   List.filled_by(access.size, i => bytes.get(access.offset + i) else 0)
+}
+
+fn Model.clear(edit self, area: Area) {
+  if area.start == area.end { return }
+  edit bytes = @files.get(area.file) else panic("the caller checked")
+  var blocks_in_use = Set<Int>()
+  for offset in bytes.keys() {
+    if area.start <= offset < area.end { bytes[offset] = 0 }
+    if bytes.get(offset) != 0 { blocks_in_use.add(offset / block_size) }
+  }
+
+  bytes.retain((offset, _) => {
+    block = offset / block_size
+    blocks_in_use.has(block)
+      or not (area.start / block_size <= block <= (area.end - 1) / block_size)
+  })
 }
 
 // The runs or the blocks that hold a file's written bytes.
@@ -32,8 +54,9 @@ fn Model.touched(self, file: Int, unit: Int) -> Set<Int> {
 }
 
 fn Model.info(self, file: Int) -> FileInfo? {
+  if not @files.has(file) { return none }
   FileInfo {
-    size: ((try @files.get(file)).keys().max() else -1) + 1,
+    size: @sizes[file],
     runs: @touched(file, @run_size).size,
     blocks: @touched(file, block_size).size,
   }
@@ -76,12 +99,27 @@ fn random_step(edit rng: random.Rng) -> Step {
   }
 }
 
+// Most are short, and the rest may reach from one landmark to another, or to the largest Int.
+fn random_clear(edit rng: random.Rng) -> Step {
+  [a, b] = List.filled_by(2, _ => landmarks[rng.below(3)] + rng.below(reach)) else panic("two")
+  (start, end) = match rng.below(10) {
+    0 => (a, Int.max_value())
+    1 => (min(a, b), max(a, b))
+    2 => (a.round_up(block_size), a.round_up(block_size) + rng.below(5) * block_size)
+    3..=5 => (a, a + rng.below(300))
+    else => (a, a + rng.below(70))
+  }
+
+  :clear(Area { file: rng.below(file_limit), start, end })
+}
+
 fn take_step(edit volume: Volume, edit model: Model, step: Step, edit rng: random.Rng) {
   match step {
     :create(file) if model.files.has(file) => expect volume.create(file) fails :file_exists
     :create(file) => {
       volume.create(file)
       model.files[file] = Map()
+      model.sizes[file] = 0
     }
     :delete(file) if model.files.has(file) => {
       volume.delete(file)
@@ -91,10 +129,34 @@ fn take_step(edit volume: Volume, edit model: Model, step: Step, edit rng: rando
     :read(access) if model.files.has(access.file) => expect_read(edit volume, model, access)
     :read(access) => expect volume.read(access.file, access.offset, 1) fails :no_such_file
     :write(access) if model.files.has(access.file) => {
-      write_to_both(edit volume, edit model, access, rng.bytes(access.size))
+      bytes = if rng.chance(0.15) {
+        List.filled(access.size, u8(0))
+      } else {
+        rng.bytes(access.size)
+      }
+
+      write_to_both(edit volume, edit model, access, bytes)
     }
     :write(access) => expect volume.write(access.file, access.offset, "x") fails :no_such_file
+    :clear(area) if model.files.has(area.file) => clear_both(edit volume, edit model, area)
+    :clear(area) => expect volume.clear(area.file, area.start, 1) fails :no_such_file
   }
+}
+
+fn clear_both(edit volume: Volume, edit model: Model, area: Area) {
+  (before, held) = (volume.transfers(), model.touched(area.file, model.run_size).size)
+  volume.clear(area.file, area.start, area.end - area.start)
+  model.clear(area)
+
+  reads = volume.transfers().reads - before.reads
+  writes = volume.transfers().writes - before.writes
+  freed = held - model.touched(area.file, model.run_size).size
+  expect reads <= 2 * held + 6 and writes <= 2 * freed + 4
+  if freed == 0 and area.start / model.run_size == (area.end - 1) / model.run_size {
+    expect reads <= 4 and writes <= 3
+  }
+
+  expect volume.info(area.file) == model.info(area.file)
 }
 
 // Says whether a write has to be accepted. Its runs get their slots one at a time, from the last,
@@ -128,7 +190,10 @@ fn write_to_both(edit volume: Volume, edit model: Model, access: Access, bytes: 
 
   volume.write(access.file, access.offset, bytes)
   edit stored = model.files.get(access.file) else panic("the caller checked")
-  for i, byte in bytes { stored[access.offset + i] = byte }
+  for i, byte in bytes {
+    stored[access.offset + i] = byte
+    model.sizes[access.file] = max(model.sizes[access.file], access.offset + i + 1)
+  }
 }
 
 fn expect_read(edit volume: Volume, model: Model, access: Access) {
@@ -156,8 +221,8 @@ fn expect_same_files(edit volume: Volume, model: Model) {
   }
 }
 
-test "a crowded volume agrees with the plain version" (seed: u64) {
-  set_time_limit(120s)
+// Plays a game in which some share of the steps are clears, and returns how it ends.
+fn play(seed: u64, clear_share: F64) -> (Volume, Model) {
   var rng = random.new(seed)
   run_blocks = 1 + rng.below(3)
   var volume = Volume.format(Options {
@@ -171,7 +236,7 @@ test "a crowded volume agrees with the plain version" (seed: u64) {
 
   var model = Model { run_size: run_blocks * block_size, total_runs: volume.total_runs() }
   for turn in 1..=80 {
-    step = random_step(edit rng)
+    step = if rng.chance(clear_share) { random_clear(edit rng) } else { random_step(edit rng) }
     take_step(edit volume, edit model, step, edit rng)
     if turn % 8 == 0 { expect_same_files(edit volume, model) }
 
@@ -182,6 +247,27 @@ test "a crowded volume agrees with the plain version" (seed: u64) {
       volume = mounted
     }
   }
+
+  (volume, model)
+}
+
+test "a crowded volume agrees with the plain version" (seed: u64) {
+  set_time_limit(120s)
+  _ = play(seed, 0.0)
+}
+
+test "a volume with cleared ranges agrees with the plain version, and so does its copy" (
+  seed: u64,
+) {
+  set_time_limit(120s)
+  var (volume, model) = play(seed, 0.35)
+  options = Options { ..volume.options(), capacity: 1 << 16, run_blocks: 2, max_moves: 4 }
+  var copied = Volume.mount(volume.copy_volume(options).unmount())
+  expect_same_files(edit copied, Model {
+    ..model,
+    run_size: 2 * block_size,
+    total_runs: copied.total_runs(),
+  })
 }
 
 // The games above seldom fill a volume so far that the limit on moves decides a write.
