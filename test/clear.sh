@@ -1,0 +1,21 @@
+#!/bin/sh
+# Clears a file that fills a gibibyte, in chunks and then all at once, as a built program.
+set -eu
+folder=$(mktemp -d)
+trap 'rm -rf "$folder"' EXIT
+
+stet build bench/clear.stet -o "$folder/clear"
+"$folder/clear" > "$folder/printed"
+diff - "$folder/printed" <<'END'
+A block, by chunks: 2.0 reads and 1.0 writes each
+  196608 blocks are left, and 0 runs are free.
+A whole block: 1.0 reads and 1.0 writes each
+  131072 blocks are left, and 0 runs are free.
+The newest run: 2.4 reads and 3.0 writes each
+  130872 blocks are left, and 100 runs are free.
+The oldest run: 68576.2 reads and 3.0 writes each
+  130672 blocks are left, and 200 runs are free.
+Everything: 68509.0 reads and 65337.0 writes each
+  0 blocks are left, and 65536 runs are free.
+65536 are free once it's mounted again.
+END
