@@ -85,12 +85,26 @@ pub spec fn Volume.bytes_at(self, number: Int, offset: Int, size: Size) -> [u8] 
 }
 
 // Whether a file exists, and a range of bytes is one that a file can have.
-pub spec fn Volume.has_range(self, number: Int, offset: Int, size: Size) -> Bool {
-  @info(number) is not none and 0 <= offset and offset + size < 1 << 63
+pub spec fn Volume.has_range(self, number: Int, offset: Int, size: Int) -> Bool {
+  @info(number) is not none and 0 <= offset and 0 <= size and offset + size < 1 << 63
 }
 
 // Whether a run takes up a slot.
 spec fn Volume.has_run(self, key: RunKey) -> Bool { table_of(@disk, @layout).run(key) is not none }
+
+// Whether it also has a written block.
+spec fn Volume.uses_run(self, key: RunKey) -> Bool {
+  table_of(@disk, @layout).run(key) is some(run) and run.entry.written != 0
+}
+
+// Whether a file's byte is in a block that has been written, and whether that holds only zeros.
+spec fn Volume.is_written(self, number: u32, offset: Int) -> Bool {
+  table_of(@disk, @layout).is_written(number, offset)
+}
+
+spec fn Volume.is_in_zero_block(self, number: u32, offset: Int) -> Bool {
+  table_of(@disk, @layout).is_in_zero_block(number, offset)
+}
 
 // Whether every file, but for the one with this number, is just as it was.
 spec fn Volume.keeps_files(self, was: Volume, apart_from: Int?) -> Bool {
@@ -427,12 +441,83 @@ spec fn Volume.must_accept(self, number: Int, offset: Int, size: Size) -> Bool {
 // Makes a range of a file read as zeros, and leaves its size as it was. Each block that it touches
 // and leaves with only zeros becomes a hole, and a run that's then all holes is freed.
 pub fn Volume.clear(edit self, number: Int, offset: Int, size: Int) fails Problem {
+  // It fails only as a read does, however full the volume is.
+  claim if (old self).info(number) is none {
+    fails :no_such_file
+  } else if (old self).has_range(number, offset, size) {
+    succeeds
+  } else {
+    fails :bad_range
+  }
+
+  claim if fails or size == 0 { @is_unchanged(old self) }
+
+  // It changes just its own range of its own file.
+  claim @keeps_files(old self, number)
+  claim if succeeds {
+    every at: Int {
+      @byte_at(u32(number), at)
+        == if offset <= at < offset + size { 0 } else { (old self).byte_at(u32(number), at) }
+    }
+  }
+
+  // It never takes room, and the runs that the file loses are free.
+  claim @free_runs >= old @free_runs
+  claim if succeeds {
+    (old self).info(number) is some(was)
+      and @info(number) is some(now)
+      and now.size == was.size
+      and was.runs - now.runs == @free_runs - old @free_runs
+  }
+
+  // Just the blocks that it touches and leaves with only zeros become holes.
+  spec block_size = old @layout.options.block_size
+  claim if succeeds and size > 0 {
+    every at: Int {
+      @is_written(u32(number), at)
+        == ((old self).is_written(u32(number), at)
+          and not (offset / block_size <= at / block_size <= (offset + size - 1) / block_size
+            and @is_in_zero_block(u32(number), at)))
+    }
+  }
+
+  // Just the runs that it touches and leaves with no written block are freed.
+  spec run_size = old @layout.run_size
+  claim if succeeds and size > 0 {
+    every key: RunKey {
+      @has_run(key)
+        == ((old self).has_run(key)
+          and (key.file != number
+            or not (offset / run_size <= key.run <= (offset + size - 1) / run_size)
+            or @uses_run(key)))
+    }
+  }
+
+  // Only the file's runs decide its cost, and not even those if it's within a run that it keeps.
+  spec held = (old self).info(number)?.runs else 0
+  claim @transfers().reads <= (old self).transfers().reads + 2 * held + 8
+  claim @transfers().writes <= (old self).transfers().writes + 2 * (@free_runs - old @free_runs) + 7
+  claim if offset % run_size + size <= run_size and @free_runs == old @free_runs {
+    @transfers().reads <= (old self).transfers().reads + 4
+      and @transfers().writes <= (old self).transfers().writes + 3
+  }
+
   before = @file_for_range(number, offset, size)
   if size == 0 { return }
 
   var file = copy before
+  spec was = table_of(@disk, @layout)
   clearing.clear(edit @disk, @layout, edit file, offset, offset + size)
   if file.newest_run != before.newest_run { file.save(edit @disk, @layout) }
+  proof clearing.bytes_are_cleared(
+    table_of(@disk, @layout),
+    was,
+    file.number,
+    offset,
+    offset + size,
+  )
+  proof clearing.holes_are_made(table_of(@disk, @layout), was, file.number, offset, offset + size)
+  proof files.one_file_changed(@files, number, file, table_of(@disk, @layout), was)
   @free_runs += before.runs - file.runs
   @files[number] = file
 }

@@ -158,18 +158,92 @@ fn File.drop_newest_run(edit self, edit disk: Disk, layout: Layout) {
 // by its chain, which is only followed until it ends or has given every run in that range.
 pub fn File.drop_runs_in(edit self, edit disk: Disk, layout: Layout, first: u64, end: u64) {
   require first <= end
+  spec before = table_of(old disk, layout)
+  proved require fits(disk, layout) and before.is_sound() and @is_chained(before)
+  claim fits(disk, layout) and @has_unlinked(old self, table_of(disk, layout), before, first, end)
+  claim every key: RunKey {
+    key.file != @number or not (first <= key.run < end) or table_of(disk, layout).run(key) is none
+  }
+
+  claim disk.transfers.reads <= old disk.transfers.reads + 2 * old @runs
+  claim disk.transfers.writes <= old disk.transfers.writes + 2 * (old @runs - @runs)
 
   var newer: Found? = none, next = @newest_run, unseen = end - first
+  proof runs_are_on_the_chain(self, before)
+  spec var left = @runs
+  spec var dropped = List<u64>()
   while unseen > 0 and next is some(run) {
+    invariant fits(disk, layout)
+      and @has_unlinked(old self, table_of(disk, layout), before, first, end)
+
+    // The chain's oldest runs are left to look at, and none of the others is in the range.
+    invariant 0 <= left <= @runs
+      and next == @chain.get(left - 1)
+      and @is_at(newer, left, table_of(disk, layout))
+    invariant every i in left..@chain.size { not (first <= @chain[i] < end) }
+    invariant dropped.size == end - first - unseen and dropped.all_distinct(gone => Int(gone))
+    invariant every gone in dropped {
+      first <= gone < end and table_of(disk, layout).run(@key(gone)) is none
+    }
+
+    invariant disk.transfers.reads <= old disk.transfers.reads + 2 * (old @runs - left)
+    invariant disk.transfers.writes <= old disk.transfers.writes + 2 * (old @runs - @runs)
+
+    spec left = left - 1
+    proof link_at(self, table_of(disk, layout), left)
     if first <= run < end {
-      next = @drop_run(edit disk, layout, run, edit newer)
+      next = @drop_run(edit disk, layout, run, edit newer, proof_only(left))
       unseen -= 1
+      spec dropped = dropped + [run]
     } else {
       found = slots.find(edit disk, layout, RunKey { file: @number, run })
         else panic("a file's chain names a run that isn't in the table")
       newer = copy found
       next = found.entry.next
     }
+  }
+
+  proof pigeonhole_in_range(dropped, gone => Int(gone), first, end)
+  proof runs_are_on_the_chain(self, table_of(disk, layout))
+}
+
+// Whether the file has lost some of a range of runs, whose slots are free, and nothing else has
+// changed but its links.
+pub spec fn File.has_unlinked(
+  self,
+  file: File,
+  now: Table,
+  was: Table,
+  first: Int,
+  end: Int,
+) -> Bool {
+  @is_chained(now)
+    and @number == file.number
+    and @size == file.size
+    and @runs <= file.runs
+    and (@runs < file.runs or @newest_run == file.newest_run)
+    and now.is_sound()
+    and now.free_count() == was.free_count() + file.runs - @runs
+    and every key: RunKey {
+      if key.file == @number {
+        have_same_blocks(now.run(key), was.run(key))
+          or first <= key.run < end and now.run(key) is none and @runs < file.runs
+      } else {
+        now.run(key) == was.run(key)
+      }
+    }
+}
+
+pub spec fn have_same_blocks(a: Run?, b: Run?) -> Bool {
+  a?.entry.written == b?.entry.written and a?.bytes == b?.bytes
+}
+
+// Whether a run is the one at a position in the chain, or is none if that's past the newest.
+spec fn File.is_at(self, run: Found?, position: Int, table: Table) -> Bool {
+  if @chain.get(position) is some(number) {
+    run is not none and slots.is_in(run, table, table.find(@key(number)))
+  } else {
+    run is none
   }
 }
 
@@ -180,10 +254,24 @@ fn File.drop_run(
   layout: Layout,
   run: u64,
   edit newer: Found?,
+  position: ProofOnly<Int>,
 ) -> Link? {
+  spec before = table_of(old disk, layout)
+  proved require fits(disk, layout) and before.is_sound() and @is_chained(before)
+  proved require @chain.get(position) == run and @is_at(newer, position + 1, before)
+  claim fits(disk, layout) and @has_unlinked(old self, table_of(disk, layout), before, run, run + 1)
+  claim @chain == (old @chain).without(position) and table_of(disk, layout).run(@key(run)) is none
+  claim result == @chain.get(position - 1) and @is_at(newer, position, table_of(disk, layout))
+  claim disk.transfers.reads <= old disk.transfers.reads + 2
+    and disk.transfers.writes <= old disk.transfers.writes + 2
+
+  proof link_at(self, before, position)
   entry = slots.remove(edit disk, layout, RunKey { file: @number, run })
     else panic("a file's chain names a run that isn't in the table")
   if edit newer is some(found) {
+    proof link_at(old self, before, position + 1)
+    proof table.run_is_found(table_of(disk, layout), found.slot)
+    proof contents.slot_has_run(disk.image(), layout, found.slot)
     found.entry.next = entry.next
     slots.update(edit disk, layout, found)
   } else {
@@ -192,7 +280,8 @@ fn File.drop_run(
 
   @runs -= 1
   @blocks -= entry.written.count_ones()
-  @chain = proof_only(@chain.filter(other => other != run))
+  @chain = proof_only(@chain.without(position))
+  proof run_is_unlinked(self, old self, table_of(disk, layout), before, position)
   entry.next
 }
 
@@ -220,6 +309,7 @@ pub fn File.delete(edit self, edit disk: Disk, layout: Layout) {
 pub fn File.save(self, edit disk: Disk, layout: Layout) {
   proved require fits(disk, layout) and @number < layout.options.file_limit
   claim fits(disk, layout) and table_of(disk, layout) == table_of(old disk, layout)
+  claim disk.transfers.writes == old disk.transfers.writes + 1
 
   write_record(edit disk, layout, @number, [1, u64(@size), table_block.encode_link(@newest_run), 0])
 }

@@ -1,6 +1,6 @@
 // The volume-wide hash table. A run's key hashes to two table blocks, its homes, and the run is
 // always in a slot of one of them.
-import ./contents { fits, table_of }
+import ./contents { data_bytes, fits, table_of, visible }
 import ./disk { Disk }
 import ./homes { Homes, tag_of }
 import ./layout { BlockNumber, Layout, Slot }
@@ -92,7 +92,22 @@ pub fn add(edit disk: Disk, layout: Layout, entry: Entry) -> Slot? {
 
 // Puts a run's changed entry back in its slot.
 pub fn update(edit disk: Disk, layout: Layout, run: Found) {
+  spec before = table_of(old disk, layout)
+  spec key = run.entry.key
+  proved require fits(disk, layout) and before.is_sound() and before.find(key) == run.slot
+  proved require table.is_mask(run.entry.written, layout)
+  claim fits(disk, layout)
+    and table_of(disk, layout).run(key) is some(now)
+    and table_of(disk, layout).is_update(before, key, now)
+    and table_of(disk, layout).find(key) == run.slot
+    and now.entry == run.entry
+    and now.bytes
+      == visible(data_bytes((old disk).image(), layout, run.slot), layout, run.entry.written)
+  claim disk.transfers.reads == old disk.transfers.reads
+    and disk.transfers.writes == old disk.transfers.writes + 1
+
   moves.put_entry(edit disk, layout, run.slot, run.entry, Homes(layout, run.entry.key).tag)
+  proof if table_of(disk, layout).at(run.slot) is some(now) { table.putting(before, run.slot, now) }
 }
 
 // Frees a run's slot and returns its entry, or returns none if it isn't in the table.
@@ -101,6 +116,7 @@ pub fn remove(edit disk: Disk, layout: Layout, key: RunKey) -> Entry? {
   proved require fits(disk, layout) and before.is_sound()
   claim fits(disk, layout) and result == before.run(key)?.entry
   claim table_of(disk, layout).is_update(before, key, none)
+  claim if before.find(key) is some(slot) { table_of(disk, layout) == before.replacing(slot, none) }
   claim disk.transfers.reads <= old disk.transfers.reads + 2
     and disk.transfers.writes <= old disk.transfers.writes + 1
 

@@ -27,6 +27,34 @@ pub spec fn Run.is_rewrite_of(self, was: Run, at: Int, bytes: [u8]) -> Bool {
     and is_overwritten(@bytes, was.bytes, at, bytes)
 }
 
+// Whether `now` is `was` with the bytes from `from` to `to` cleared. A block that they touch is
+// only still written if it has some other byte that isn't zero.
+pub spec fn is_cleared(now: Run?, was: Run?, from: Int, to: Int, layout: Layout) -> Bool {
+  opaque
+
+  block_size = layout.options.block_size
+  (every at in 0..layout.run_size {
+    byte_of_run(now, at) == if from <= at < to { 0 } else { byte_of_run(was, at) }
+  })
+    and every block in 0..layout.options.run_blocks {
+      has_block(now, block)
+        == (has_block(was, block)
+          and (not (from / block_size <= block <= (to - 1) / block_size)
+            or has_other_data(was?.bytes else [], block, from, to, layout)))
+    }
+}
+
+pub spec fn has_block(run: Run?, block: Int) -> Bool { has_bit32(run?.entry.written else 0, block) }
+
+// Whether one of a run's blocks has a byte that isn't zero, outside a range.
+pub spec fn has_other_data(bytes: [u8], block: Int, from: Int, to: Int, layout: Layout) -> Bool {
+  opaque
+
+  any at in 0..min(bytes.size, layout.run_size) {
+    at / layout.options.block_size == block and not (from <= at < to) and bytes[at] != 0
+  }
+}
+
 // The runs by their table block, and then by their position in it.
 pub spec data Table { layout: Layout, blocks: List<List<Run?>> }
   where blocks.size == layout.table_blocks
@@ -201,7 +229,17 @@ pub spec fn Table.is_written(self, file: u32, offset: Int) -> Bool {
     and has_bit32(run.entry.written, offset % @layout.run_size / @layout.options.block_size)
 }
 
-// The same, for each byte below a size.
+// Whether the block that a file's byte is in holds only zeros.
+pub spec fn Table.is_in_zero_block(self, file: u32, offset: Int) -> Bool {
+  opaque
+
+  block_size = @layout.options.block_size
+  every at: Int {
+    at / block_size != offset / block_size or @byte_at(file, at) == 0
+  }
+}
+
+// For each byte below a size, whether it's in a block that has been written.
 pub spec fn Table.written_bytes(self, file: u32, size: Int) -> [Bool] {
   opaque
 

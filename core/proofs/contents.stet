@@ -136,6 +136,16 @@ pub proof fn entry_changed(now: [u8], was: [u8], layout: Layout, slot: Slot) {
   one_slot_changed(now, was, layout, slot)
 }
 
+// Writing a slot's data replaces that slot's run, whose entry stays as it was.
+pub proof fn data_changed(now: [u8], was: [u8], layout: Layout, slot: Slot) {
+  require layout.has(slot) and differ_only_in(now, was, data_start(layout, slot), layout.run_size)
+  claim table_in(now, layout) == table_in(was, layout)
+    .replacing(slot, run_with(held_in(was, layout, slot), data_bytes(now, layout, slot), layout))
+
+  data_is_private(now, was, layout, slot)
+  one_slot_changed(now, was, layout, slot)
+}
+
 // Writing the header or a file's record changes no run.
 pub proof fn records_changed(now: [u8], was: [u8], layout: Layout) {
   require differ_only_in(now, was, 0, table_start(layout, 0))

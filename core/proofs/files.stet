@@ -60,3 +60,61 @@ proof fn newest_run_is_dropped(file: File, old_file: File, now: Table, was: Tabl
     other.file != file.number or now.run(other) is none or file.chain.has(other.run)
   }
 }
+
+// Opens up `is_chained` for one run.
+proof fn link_at(file: File, table: Table, position: Int) {
+  require file.is_chained(table) and 0 <= position < file.chain.size
+  claim table.run(file.key(file.chain[position])) is some(found)
+    and found.entry.next == file.chain.get(position - 1)
+  claim every i, run in file.chain { i == position or run != file.chain[position] }
+}
+
+proof fn runs_are_on_the_chain(file: File, table: Table) {
+  require file.is_chained(table)
+  claim file.newest_run == file.chain.last()
+  claim every key: RunKey {
+    key.file != file.number or table.run(key) is none or file.chain.has(key.run)
+  }
+}
+
+// A chain is whole without one of its runs, once that run's link has gone to whatever named it.
+proof fn run_is_unlinked(file: File, old_file: File, now: Table, was: Table, position: Int) {
+  require old_file.is_chained(was) and 0 <= position < old_file.runs
+  require file.number == old_file.number and file.runs == old_file.runs - 1
+  require file.chain == old_file.chain.without(position)
+
+  spec run = old_file.chain[position]
+  spec link = old_file.chain.get(position - 1)
+  spec newer = old_file.chain.get(position + 1)
+
+  require file.newest_run == if newer is none { link } else { old_file.newest_run }
+  require every key: RunKey {
+    if key.file == file.number {
+      if key.run == run {
+        now.run(key) is none
+      } else if key.run == newer {
+        now.run(key) is some(found) and found.entry.next == link
+      } else {
+        have_same_link(now.run(key), was.run(key))
+      }
+    }
+  }
+
+  claim file.is_chained(now)
+
+  prove every i, kept in file.chain {
+    now.run(file.key(kept)) is some(found) and found.entry.next == file.chain.get(i - 1)
+  } by {
+    link_at(old_file, was, if i < position { i } else { i + 1 })
+  }
+
+  prove file.is_linked(now)
+  prove every other: RunKey {
+    other.file != file.number or now.run(other) is none or file.chain.has(other.run)
+  }
+}
+
+pub proof fn blocks_are_not_links(file: File, old_file: File, table: Table) {
+  require old_file.is_chained(table) and identical(file, File { ..old_file, blocks: file.blocks })
+  claim file.is_chained(table)
+}

@@ -1,4 +1,4 @@
-// Lemmas that take a run's bytes from its blocks, for reading and for writing.
+// Lemmas that take a run's bytes from its blocks, for reading, writing and clearing.
 part of runs
 
 // If some wanted bytes are a run's, the parts of that run are the wanted bytes.
@@ -64,5 +64,87 @@ proof fn span_is_stored(
   prove every i in at + bytes.size..end { i / block_size == span.first + span.count - 1 }
   prove every i in 0..now.size {
     (start <= i < end) == (span.first <= i / block_size < span.first + span.count)
+  }
+}
+
+// A block's bytes that are outside a range are those before its start and those after its end.
+proof fn other_data_is_at_the_ends(data: [u8], block: Int, from: Int, to: Int, layout: Layout) {
+  spec block_size = layout.options.block_size
+  spec start = block * block_size
+
+  require data.size == layout.run_size and 0 <= from < to <= data.size
+  require from / block_size <= block <= (to - 1) / block_size
+
+  claim 0 <= start < to and from < start + block_size <= data.size
+  claim every at in 0..data.size {
+    (at / block_size == block) == (start <= at < start + block_size)
+  }
+
+  claim table.has_other_data(data, block, from, to, layout)
+    == any at in start..start + block_size { not (from <= at < to) and data[at] != 0 }
+}
+
+proof fn same_block_has_same_data(
+  a: [u8],
+  b: [u8],
+  block: Int,
+  from: Int,
+  to: Int,
+  layout: Layout,
+) {
+  require a.size == b.size
+    and every at in 0..a.size { at / layout.options.block_size != block or a[at] == b[at] }
+
+  claim table.has_other_data(a, block, from, to, layout)
+    == table.has_other_data(b, block, from, to, layout)
+}
+
+// A block that becomes a hole had only zeros outside the range, so it still reads the same there.
+proof fn run_is_cleared(
+  now: Run,
+  was: Run,
+  data: [u8],
+  old_data: [u8],
+  from: Int,
+  to: Int,
+  layout: Layout,
+) {
+  spec block_size = layout.options.block_size
+
+  require 0 <= from < to <= layout.run_size and data.size == layout.run_size
+  require now.bytes == visible(data, layout, now.entry.written)
+  require was.bytes == visible(old_data, layout, was.entry.written)
+  require is_cleared_below(
+    data,
+    now.entry.written,
+    old_data,
+    was.entry.written,
+    from,
+    to,
+    (to - 1) / block_size + 1,
+    layout,
+  )
+
+  claim table.is_cleared(now, was, from, to, layout)
+
+  prove every block in 0..32 {
+    if has_bit32(was.entry.written, block) {
+      table.has_other_data(was.bytes, block, from, to, layout)
+        == table.has_other_data(old_data, block, from, to, layout)
+    }
+  } by {
+    if has_bit32(was.entry.written, block) {
+      same_block_has_same_data(was.bytes, old_data, block, from, to, layout)
+    }
+  }
+
+  prove every at in from..to {
+    from / block_size <= at / block_size <= (to - 1) / block_size
+  }
+
+  prove every at in 0..data.size {
+    from <= at < to
+      or old_data[at] == 0
+      or table.has_other_data(old_data, at / block_size, from, to, layout)
   }
 }
