@@ -4,7 +4,12 @@ import ./hashfs { Options, Problem, Volume }
 
 pub data Range { file: Int, offset: Int, size: Size }
 
-pub type Call = create(Int) | delete(Int) | read(Range) | write(Int, Int, List<u8>)
+pub type Call =
+  | create(Int)
+  | delete(Int)
+  | read(Range)
+  | write(Int, Int, List<u8>)
+  | clear(Int, Int, Int)
 
 // Whether a call would leave a range alone, even if it succeeded.
 spec fn spares(call: Call, range: Range) -> Bool {
@@ -14,6 +19,20 @@ spec fn spares(call: Call, range: Range) -> Bool {
     :write(file, offset, bytes) => file != range.file
       or offset + bytes.size <= range.offset
       or range.offset + range.size <= offset
+    :clear(file, offset, size) =>
+      file != range.file or offset + size <= range.offset or range.offset + range.size <= offset
+  }
+}
+
+// Whether a call would write to a range, if it succeeded.
+spec fn writes_to(call: Call, range: Range) -> Bool {
+  call is :write(_, _, _) and not spares(call, range)
+}
+
+// Whether a range has only zeros, if its file exists.
+spec fn is_blank(volume: Volume, range: Range) -> Bool {
+  volume.info(range.file) is none or every at in range.offset..range.offset + range.size {
+    volume.byte_at(u32.wrap(range.file), at) == 0
   }
 }
 
@@ -31,12 +50,14 @@ fn make(edit volume: Volume, call: Call, range: ProofOnly<Range>) {
   }
 
   claim if ends_in_zeros(old volume, range.file) { ends_in_zeros(volume, range.file) }
+  claim if is_blank(old volume, range) and not writes_to(call, range) { is_blank(volume, range) }
 
   match call {
     :create(file) => volume.create(file) catch _ {}
     :delete(file) => volume.delete(file) catch _ {}
     :read(other) => _ = volume.read(other.file, other.offset, other.size) catch _ { return }
     :write(file, offset, bytes) => volume.write(file, offset, bytes) catch _ {}
+    :clear(file, offset, size) => volume.clear(file, offset, size) catch _ {}
   }
 }
 
@@ -63,6 +84,44 @@ pub fn written_bytes_stay(
   }
 
   (volume.read(file, offset, bytes.size) catch _ { return false }) == bytes
+}
+
+// Any part of what I cleared reads as zeros after any number of calls, until one writes to that
+// part.
+pub fn cleared_bytes_stay_zeros(
+  edit volume: Volume,
+  offset: Int,
+  size: Int,
+  later: [Call],
+  seen: Range,
+) -> Bool {
+  claim if offset <= seen.offset
+      and seen.offset + seen.size <= offset + size
+      and every call in later { not writes_to(call, seen) } {
+    result
+  }
+
+  volume.clear(seen.file, offset, size) catch _ { return true }
+  spec was_blank = is_blank(volume, seen)
+  for done, call in later {
+    invariant if was_blank and every earlier in later[..done] { not writes_to(earlier, seen) } {
+      is_blank(volume, seen)
+    }
+
+    make(edit volume, call, proof_only(seen))
+  }
+
+  (volume.read(seen.file, seen.offset, seen.size) catch _ { return true }).all(byte => byte == 0)
+}
+
+// I can clear whatever I can read, however full the volume is, and it never costs me room.
+pub fn clearing_needs_no_room(edit volume: Volume, seen: Range) -> Bool {
+  claim result
+
+  free_runs = volume.free_runs
+  _ = volume.read(seen.file, seen.offset, seen.size) catch _ { return true }
+  volume.clear(seen.file, seen.offset, seen.size) catch _ { return false }
+  volume.free_runs >= free_runs
 }
 
 // No read of any file can tell that a write was tried and failed.
