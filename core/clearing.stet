@@ -171,7 +171,6 @@ fn clear_in_run(
     empty_run_can_go(disk, layout, key, before.run(key), from, to)
   }
 
-  proof files.blocks_are_not_links(file, old file, before)
   proof files.chain_is_kept(file, table_of(disk, layout), before)
   written == 0
 }

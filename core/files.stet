@@ -169,10 +169,10 @@ pub fn File.drop_runs_in(edit self, edit disk: Disk, layout: Layout, first: u64,
   claim disk.transfers.writes <= old disk.transfers.writes + 2 * (old @runs - @runs)
 
   var newer: Found? = none, next = @newest_run, unseen = end - first
-  proof runs_are_on_the_chain(self, before)
   spec var left = @runs
   spec var dropped = List<u64>()
   while unseen > 0 and next is some(run) {
+    // The chain is whole after each run that's dropped.
     invariant fits(disk, layout)
       and @has_unlinked(old self, table_of(disk, layout), before, first, end)
 
@@ -181,13 +181,12 @@ pub fn File.drop_runs_in(edit self, edit disk: Disk, layout: Layout, first: u64,
       and next == @chain.get(left - 1)
       and @is_at(newer, left, table_of(disk, layout))
     invariant every i in left..@chain.size { not (first <= @chain[i] < end) }
+
+    // Each run is dropped once, so when none is unseen, the whole range is gone.
     invariant dropped.size == end - first - unseen and dropped.all_distinct(gone => Int(gone))
     invariant every gone in dropped {
       first <= gone < end and table_of(disk, layout).run(@key(gone)) is none
     }
-
-    invariant disk.transfers.reads <= old disk.transfers.reads + 2 * (old @runs - left)
-    invariant disk.transfers.writes <= old disk.transfers.writes + 2 * (old @runs - @runs)
 
     spec left = left - 1
     proof link_at(self, table_of(disk, layout), left)

@@ -359,8 +359,6 @@ fn clear_blocks(
   (first, end) = (layout.block_at(from), layout.block_at(to - 1) + 1)
   var kept = written
   for block in first..end {
-    invariant fits(disk, layout)
-      and differ_only_in(disk.image(), (old disk).image(), start, layout.run_size)
     invariant is_cleared_below(
       data_bytes(disk.image(), layout, slot),
       kept,
@@ -380,9 +378,7 @@ fn clear_blocks(
 
     spec data = data_bytes(disk.image(), layout, slot)
     prove table.has_other_data(data, block, from, to, layout)
-        == table.has_other_data(was, block, from, to, layout) by {
-      same_block_has_same_data(data, was, block, from, to, layout)
-    }
+      == table.has_other_data(was, block, from, to, layout)
 
     if is_written(kept, block) and not erase_if_kept(edit disk, layout, slot, block, from, to) {
       kept = without_block(kept, block)
@@ -438,7 +434,6 @@ fn erase_if_kept(
 
   block_size = layout.options.block_size
   (head, tail) = (max(from - block * block_size, 0), min(to - block * block_size, block_size))
-  proof contents.slot_is_on_disk(layout, slot)
   proof other_data_is_at_the_ends(was, block, from, to, layout)
   if tail - head == block_size { return false }
   fetched = disk.read(layout.run_start(slot) + block)

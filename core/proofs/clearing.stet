@@ -22,7 +22,6 @@ proof fn inner_run_can_go(was: Run?, run: Int, offset: Int, end: Int, layout: La
   require 0 <= offset < end and offset / layout.run_size < run < (end - 1) / layout.run_size
   claim is_cleared_in(none, was, run, offset, end, layout)
 
-  prove offset <= run * layout.run_size and (run + 1) * layout.run_size <= end
   prove table.is_cleared(none, was, 0, layout.run_size, layout)
 }
 
@@ -197,7 +196,6 @@ proof fn zero_block_in_run(whole: Table, file: u32, at: Int) {
     } by {
       if other >= 0 and other / block_size == at / block_size {
         block_in_run(layout, other / layout.run_size, other % layout.run_size)
-        prove other / layout.run_size == key.run and other % layout.run_size / block_size == block
       }
     }
   }
@@ -221,13 +219,6 @@ proof fn block_in_run(layout: Layout, run: Int, at: Int) {
   claim offset / block_size == run * layout.options.run_blocks + at / block_size
   claim 0 <= at / block_size < layout.options.run_blocks
   claim offset / block_size / layout.options.run_blocks == run
-
-  division_is_unique(
-    offset,
-    block_size,
-    run * layout.options.run_blocks + at / block_size,
-    at % block_size,
-  )
 }
 
 // A range has a byte, or touches its block, just if its part in that byte's run does.

@@ -108,13 +108,9 @@ proof fn run_is_unlinked(file: File, old_file: File, now: Table, was: Table, pos
     link_at(old_file, was, if i < position { i } else { i + 1 })
   }
 
+  // The links lead through the chain, and no run is left off it.
   prove file.is_linked(now)
   prove every other: RunKey {
     other.file != file.number or now.run(other) is none or file.chain.has(other.run)
   }
-}
-
-pub proof fn blocks_are_not_links(file: File, old_file: File, table: Table) {
-  require old_file.is_chained(table) and identical(file, File { ..old_file, blocks: file.blocks })
-  claim file.is_chained(table)
 }

@@ -84,21 +84,6 @@ proof fn other_data_is_at_the_ends(data: [u8], block: Int, from: Int, to: Int, l
     == any at in start..start + block_size { not (from <= at < to) and data[at] != 0 }
 }
 
-proof fn same_block_has_same_data(
-  a: [u8],
-  b: [u8],
-  block: Int,
-  from: Int,
-  to: Int,
-  layout: Layout,
-) {
-  require a.size == b.size
-    and every at in 0..a.size { at / layout.options.block_size != block or a[at] == b[at] }
-
-  claim table.has_other_data(a, block, from, to, layout)
-    == table.has_other_data(b, block, from, to, layout)
-}
-
 // A block that becomes a hole had only zeros outside the range, so it still reads the same there.
 proof fn run_is_cleared(
   now: Run,
@@ -132,19 +117,5 @@ proof fn run_is_cleared(
       table.has_other_data(was.bytes, block, from, to, layout)
         == table.has_other_data(old_data, block, from, to, layout)
     }
-  } by {
-    if has_bit32(was.entry.written, block) {
-      same_block_has_same_data(was.bytes, old_data, block, from, to, layout)
-    }
-  }
-
-  prove every at in from..to {
-    from / block_size <= at / block_size <= (to - 1) / block_size
-  }
-
-  prove every at in 0..data.size {
-    from <= at < to
-      or old_data[at] == 0
-      or table.has_other_data(old_data, at / block_size, from, to, layout)
   }
 }
