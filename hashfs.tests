@@ -65,6 +65,21 @@ test "a file can reach the largest Int, and no further" {
   expect volume.read(0, offset, 2) fails :bad_range
 }
 
+test "a read with a negative size fails, and changes nothing" {
+  var volume = tiny_volume(2)
+  volume.write(0, 0, "x")
+  image = copy volume.image()
+  size = each(-1, Int.min_value())
+  expect volume.read(2, 0, size) fails :no_such_file
+  expect volume.read(0, 0, size) fails :bad_range
+  expect volume.read(0, 0, 0).is_empty() and volume.image() == image
+}
+
+test "the message for a bad range covers a negative size" {
+  expect "{Problem.bad_range}"
+    == "a range of bytes must start at 0 or later, have a size of 0 or more, and end before 2^63"
+}
+
 test "a file has to be created once, with a number under the limit" {
   var volume = tiny_volume(2)
   expect volume.create(1) fails :file_exists
