@@ -75,6 +75,35 @@ test "a read with a negative size fails, and changes nothing" {
   expect volume.read(0, 0, 0).is_empty() and volume.image() == image
 }
 
+type SmallSize = Int where it <= 300
+
+test "every call on a range refuses the same ranges, and for the same reason" (
+  number: Int,
+  offset: Int,
+  size: SmallSize,
+) {
+  var volume = tiny_volume(4)
+  expected: Problem? = if number is not (0 | 1) {
+    :no_such_file
+  } else if offset < 0 or size < 0 or i128(offset) + size > Int.max_value() {
+    :bad_range
+  } else {
+    none
+  }
+
+  expect problem_of(() => _ = volume.read(number, offset, size)) == expected
+  expect problem_of(() => volume.clear(number, offset, size)) == expected
+  if size < 0 { return }
+  var bytes = List.filled(size, u8(0))
+  expect problem_of(() => volume.read_into(number, offset, edit bytes)) == expected
+  expect problem_of(() => volume.write(number, offset, bytes)) == expected
+}
+
+fn problem_of(call: fn() fails Problem) -> Problem? {
+  call() catch problem { return problem }
+  none
+}
+
 test "the message for a bad range covers a negative size" {
   expect "{Problem.bad_range}"
     == "a range of bytes must start at 0 or later, have a size of 0 or more, and end before 2^63"
