@@ -25,7 +25,8 @@ None.
 - A file's size is the end of its furthest write, and can reach 2^63 - 1. An empty write doesn't change it, and nor does a clear, so a file can end in a hole.
 - Zeros that are written take room like any other bytes. Only clearing or deleting frees room.
 - A clear's range may reach past the file's size, or start past it. It touches the file's last block if it has any byte of that block, even one past the size.
-- A clear with a negative size fails with bad range. An empty range has to start at 0 or later, as a read's does.
+- An empty range has to start at 0 or later, for a read or a clear.
+- A read of more than 2^56 bytes is a caller's mistake, which panics.
 - A hole inside a run stays reserved. It isn't counted among the file's blocks, and no other file can use it.
 - Bytes can always be written to a run that the file already has, even on a full volume.
 - The limit counts the moves for each new run. It doesn't bound the search, which may read the whole table.

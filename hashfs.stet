@@ -34,6 +34,9 @@ pub type Transfers = disk.Transfers
 pub type Range = outline.Range
 pub type BadImage = mounting.BadImage
 
+// No List is larger. A negative size is a bad range, as it is for a clear.
+pub type ReadSize = Int where it <= 1 << 56
+
 pub type Problem = no_such_file | file_exists | bad_file_number | bad_range | no_room
 
 Problem is Shown {
@@ -42,7 +45,8 @@ Problem is Shown {
       :no_such_file => "there's no file with that number"
       :file_exists => "there's already a file with that number"
       :bad_file_number => "a file's number must be at least 0, and less than the option file_limit"
-      :bad_range => "a range of bytes must start at 0 or later, and end before 2^63"
+      :bad_range =>
+        "a range of bytes must start at 0 or later, have a size of 0 or more, and end before 2^63"
       :no_room => "the volume is full, or the option max_moves allows too few moves to make room"
     }
   }
@@ -265,8 +269,16 @@ pub fn Volume.info(self, number: Int) -> FileInfo? {
 }
 
 // Returns `size` bytes of a file. Whatever hasn't been written is zeros, even past the file's size.
-pub simd fn Volume.read(edit self, number: Int, offset: Int, size: Size) -> List<u8> fails Problem {
-  claim succeeds == @has_range(number, offset, size)
+pub simd fn Volume.read(edit self, number: Int, offset: Int, size: ReadSize) -> List<u8>
+    fails Problem {
+  claim if @info(number) is none {
+    fails :no_such_file
+  } else if @has_range(number, offset, size) {
+    succeeds
+  } else {
+    fails :bad_range
+  }
+
   claim if succeeds { result == @bytes_at(number, offset, size) }
   claim @keeps_files(old self, none)
 
