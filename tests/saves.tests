@@ -1,5 +1,6 @@
 // A checked save either loads with the files, sizes and bytes that were saved, or is refused.
 import hashfs { BadImage, Options, Problem, Volume }
+import random
 
 fn save(edit volume: Volume) -> List<u8> { copy volume.image() }
 
@@ -51,5 +52,90 @@ test "a save that was only partly written is refused, over zeros or over an olde
   for i in 0..100 {
     expect older.read(1, i << 40, 7).starts_with("one {i}\0")
     expect newer.read(2, i << 40, 7).starts_with("two {i}\0")
+  }
+}
+
+// Writes, clears and deletes in a small volume's two files.
+fn play(edit volume: Volume, edit rng: random.Rng) {
+  for _ in 0..rng.below(20) {
+    (file, offset, size) = (rng.below(2), rng.below(3000), rng.below(300))
+    volume.create(file) catch :file_exists {}
+    match rng.below(10) {
+      0 => volume.delete(file)
+      1..=3 => volume.clear(file, offset, size)
+      else => volume.write(file, offset, rng.bytes(size)) catch :no_room {}
+    }
+  }
+}
+
+fn small_volume(edit rng: random.Rng) -> Volume {
+  var volume = Volume.format(Options {
+    capacity: 1 + rng.below(4000),
+    block_size: 64 << rng.below(3),
+    run_blocks: 1 + rng.below(3),
+    file_limit: 2,
+    seed: u64(rng.below(1 << 32)),
+  })
+
+  play(edit volume, edit rng)
+  volume
+}
+
+fn expect_same_files(edit loaded: Volume, edit volume: Volume) {
+  expect loaded.options() == volume.options() and loaded.list() == volume.list()
+  for file in volume.list() {
+    expect loaded.info(file) == volume.info(file)
+    expect loaded.read(file, 0, 3300) == volume.read(file, 0, 3300)
+  }
+}
+
+// The result may happen to be the save itself.
+fn after_accident(saved: [u8], older: [u8], edit rng: random.Rng) -> List<u8> {
+  var bytes = copy saved
+  from = rng.below(if rng.chance(0.3) { 64 } else { saved.size })
+  to = if rng.chance(0.5) { saved.size } else { rng.between(from, saved.size) }
+  match rng.below(7) {
+    0 => bytes[from] ^= u8(1 << rng.below(8))
+    1 => bytes[from..to].fill(0)
+    2 => bytes[from..to].copy_from(older[from..to])
+    3 => bytes[from..to].copy_from(rng.bytes(to - from))
+    4 => bytes = concat([saved[from..to], saved[..from], saved[to..]])
+    5 => bytes.truncate(from)
+    else => bytes.grow_by(from, 0)
+  }
+
+  bytes
+}
+
+test "any save loads as it was made, and is refused after any change" (seed: u64) {
+  set_time_limit(120s)
+  var rng = random.new(seed)
+  var volume = small_volume(edit rng)
+  var older = save(edit volume)
+  for _ in 0..4 {
+    play(edit volume, edit rng)
+    saved = save(edit volume)
+    for _ in 0..20 {
+      found = after_accident(saved, older, edit rng)
+      if found != saved { expect_refused(found) }
+    }
+
+    var loaded = load(saved)
+    expect_same_files(edit loaded, edit volume)
+    if rng.chance(0.5) { volume = loaded }
+    older = saved
+  }
+}
+
+test "every bit of a save is checked" (seed: u64) {
+  set_time_limit(120s)
+  var volume = Volume.format(Options { capacity: 1, block_size: 64, file_limit: 2, seed })
+  var rng = random.new(seed)
+  play(edit volume, edit rng)
+  intact = save(edit volume)
+  for bit in 0..8 * intact.size {
+    var flipped = copy intact
+    flipped[bit / 8] ^= u8(1 << (bit % 8))
+    expect_refused(flipped)
   }
 }
