@@ -20,6 +20,7 @@ None.
 14. Clearing never takes room, so it works on a full volume. It fails only with no such file, or else with bad range. One that fails, or whose range is empty, leaves the whole image as it was.
 15. A written block that a clear touches, and that then holds only zeros, becomes a hole. A run that's left with no written block is freed, for any file to use.
 16. A clear's time and memory never depend on its range's length, though they may on how many runs the file holds. One within a run that doesn't free it takes a fixed few transfers.
+17. A checked save either loads with the files, sizes and bytes that I saved, or is refused. One that isn't damaged always loads. Neither saving nor loading makes a second copy of the image.
 
 ## Other rules
 - A file's size is the end of its furthest write, and can reach 2^63 - 1. An empty write doesn't change it, and nor does a clear, so a file can end in a hole.
@@ -34,5 +35,7 @@ None.
 - A write or a copy that fails at the limit of moves may have moved runs to other slots. So the image can differ, though no file does.
 - A copy into larger blocks has wider ranges than its original, and copying it back doesn't narrow them.
 - Deleting a file or clearing a range needn't erase its bytes from the image, though no read can return them.
+- A checked save writes its checksum into the volume's own header, which counts as one transfer.
+- `mount_checked` can't tell an unchecked save from a damaged one, and refuses both with the same error.
 - There's no journal. The disk never fails partway through a call, and a program keeps a volume by saving its whole image.
 - Options outside their ranges are a caller's mistake, which panics. In an image, they make `mount` fail.

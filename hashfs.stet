@@ -52,6 +52,14 @@ Problem is Shown {
   }
 }
 
+pub data DamagedSave {}
+
+DamagedSave is Shown {
+  fn text(self) -> Text {
+    "the save has changed since it was made, or it isn't a checked save"
+  }
+}
+
 pub data FileInfo {
   // The end of the furthest write, even if that has been cleared.
   size: Int,
@@ -184,8 +192,8 @@ pub fn Volume.format(options: Options) -> Volume {
   }
 }
 
-// Opens a volume from the bytes that `image` gave, and checks its table and its chains. Data blocks
-// have no checksums, so damage to one isn't noticed.
+// Opens a volume from any image, and checks only its table and its chains. So a damaged one may
+// open, and give wrong bytes.
 pub fn Volume.mount(take image: List<u8>) -> Volume fails BadImage {
   claim if succeeds { result.image() == image }
 
@@ -197,8 +205,29 @@ pub fn Volume.mount(take image: List<u8>) -> Volume fails BadImage {
   Volume { disk: loaded, layout: plan, files: records, free_runs }
 }
 
-// Lends the whole disk, which is up to date after every call.
+// Opens a volume from the bytes that `save_checked` lent, and refuses them if any have changed.
+pub fn Volume.mount_checked(take image: List<u8>) -> Volume fails DamagedSave | BadImage {
+  claim (fails DamagedSave(_)) == not header.has_right_checksum(image)
+  claim if succeeds { result.image() == image }
+
+  if not header.has_right_checksum(image) { fail DamagedSave {} }
+  Volume.mount(image)
+}
+
+// Lends the whole disk, which is up to date after every call. It's an unchecked save.
 pub fn Volume.image(self) -> [u8] { @disk.image() }
+
+// Writes a checksum of the whole disk into its header, and then lends the disk to `save`, once.
+pub fn Volume.save_checked<E>(edit self, save: fn([u8]) fails E) fails E {
+  claim header.has_right_checksum(@image())
+  claim @keeps_files(old self, none) and @free_runs == old @free_runs
+
+  checksum = header.checksum_of(@image())
+  header.store_checksum(checksum, edit @disk.write(0))
+  proof contents.records_changed(@disk.image(), (old self).image(), @layout)
+  proof header.checksum_is_stored(@image(), (old self).image())
+  save(@image())
+}
 
 // Closes the volume and gives up its disk, which `mount` can then open with no copy of it made.
 pub fn Volume.unmount(take self) -> List<u8> { @disk.into_image() }

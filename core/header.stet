@@ -1,9 +1,14 @@
-// A disk's first block, which has the options that it was formatted with.
+// A disk's first block, which has the options that it was formatted with, and room for the checksum
+// of a checked save.
+import xxh
 import ./layout { BlockSize, Capacity, FileLimit, Options, RunBlocks }
 
 // The digit is the format's version, which has to change if the layout or the hash does.
 const magic = "hashfs1\n"
 const header_size = 40
+
+// The checksum follows the header, and only means anything until the disk is next written.
+const checksum_end = header_size + 8
 
 pub fn encode(options: Options, edit block: [u8]) {
   block[..8].copy_from(magic)
@@ -25,4 +30,25 @@ pub fn decode(image: [u8]) -> Options? {
     max_moves: image.load_le32(28),
     seed: image.load_le64(32),
   }
+}
+
+// Covers every byte of an image but the checksum's own. It isn't a CRC, which couldn't tell an old
+// chunk from a new one if the game ended each with the same kind of CRC.
+pub fn checksum_of(image: [u8]) -> u64 {
+  xxh.xxh64(image[checksum_end..], seed: xxh.xxh64(image[..header_size]))
+}
+
+pub fn store_checksum(checksum: u64, edit block: [u8]) { block.store_le64(header_size, checksum) }
+
+pub fn has_right_checksum(image: [u8]) -> Bool {
+  image.size >= checksum_end and image.load_le64(header_size) == checksum_of(image)
+}
+
+// Storing an image's checksum doesn't change what its checksum is.
+pub proof fn checksum_is_stored(now: [u8], was: [u8]) {
+  require checksum_end <= now.size <= 1 << 48 and now.size == was.size
+  require every at in 0..now.size { header_size <= at < checksum_end or now[at] == was[at] }
+  claim checksum_of(now) == checksum_of(was)
+
+  prove now[..header_size] == was[..header_size] and now[checksum_end..] == was[checksum_end..]
 }

@@ -35,8 +35,10 @@ fn main() {
   volume.write(overworld, offset_of(8_000_000, 8_000_000), "a lighthouse")
   print_usage(volume)
 
-  // A game would save the image as it quits, and mount it when it starts again.
-  var next_day = Volume.mount(copy volume.image())
+  // A game would put these bytes in a file as it quits, and mount them when it starts again.
+  var saved = List<u8>()
+  volume.save_checked(bytes => saved.extend(bytes))
+  var next_day = Volume.mount_checked(saved)
   for (x, y) in [(0, 0), (40, -7), (-52_000, 913), (8_000_000, 8_000_000)] {
     visit(edit next_day, x, y)
   }

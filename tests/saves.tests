@@ -1,12 +1,17 @@
 // A checked save either loads with the files, sizes and bytes that were saved, or is refused.
-import hashfs { BadImage, Options, Problem, Volume }
+import hashfs { DamagedSave, Options, Problem, Volume }
 import random
+import sim
 
-fn save(edit volume: Volume) -> List<u8> { copy volume.image() }
+fn save(edit volume: Volume) -> List<u8> {
+  var saved = List<u8>()
+  volume.save_checked(bytes => saved.extend(bytes))
+  saved
+}
 
-fn load(take saved: List<u8>) -> Volume { Volume.mount(saved) }
+fn load(take saved: List<u8>) -> Volume { Volume.mount_checked(saved) }
 
-fn expect_refused(take saved: List<u8>) { expect load(saved) fails BadImage(_) }
+fn expect_refused(take saved: List<u8>) { expect load(saved) fails DamagedSave(_) }
 
 fn castle() -> Volume {
   var volume = Volume.format(Options { capacity: 2 << 20 })
@@ -31,6 +36,52 @@ test "a save is refused with one bit flipped, or with its last byte cut off" {
   }
 
   expect_refused(copy intact[..intact.size - 1])
+}
+
+test "a volume and its loaded save can each be changed, and saved and loaded again in either way" {
+  var volume = castle()
+  var loaded = load(save(edit volume))
+  if each(false, true) { volume = loaded }
+  volume.write(1, 1 << 40, "moat")
+  volume.clear(1, 0, 4)
+
+  var again = match each("checked", "unchecked", "checked, but loaded unchecked") {
+    "checked" => load(save(edit volume))
+    "unchecked" => Volume.mount(copy volume.image())
+    else => Volume.mount(save(edit volume))
+  }
+
+  expect again.info(1) == volume.info(1) and again.read(1, 0, 4) == "\0\0\0\0"
+  expect again.read(1, 4096, 6) == "castle" and again.read(1, 1 << 40, 4) == "moat"
+}
+
+test "an unchecked save isn't taken for a checked one" {
+  var volume = castle()
+  expect_refused(copy volume.image())
+  _ = save(edit volume)
+  volume.write(1, 0, "ruin")
+  expect_refused(copy volume.image())
+  expect_refused(List.filled(each(0, 47, 48, 4096), u8(0)))
+  expect "{DamagedSave {}}" == "the save has changed since it was made, or it isn't a checked save"
+}
+
+test "a save that can't be stored fails with the caller's own failure, and play goes on" {
+  var volume = castle()
+  expect volume.save_checked(_ => fail Problem.no_room) fails :no_room
+  volume.write(1, 0, "ruin")
+  var loaded = load(save(edit volume))
+  expect loaded.read(1, 0, 4) == "ruin"
+}
+
+test "a checked save is made and loaded with no copy of its image" {
+  allocated = sim.bytes_allocated(() => {
+    var volume = castle()
+    volume.save_checked(_ => {})
+    volume = Volume.mount_checked(volume.unmount())
+    expect volume.read(1, 4096, 6) == "castle"
+  })
+
+  expect 2 << 20 < allocated < 3 << 20
 }
 
 test "a save that was only partly written is refused, over zeros or over an older one" {
@@ -89,7 +140,7 @@ fn expect_same_files(edit loaded: Volume, edit volume: Volume) {
   }
 }
 
-// The result may happen to be the save itself.
+// The result may happen to be the whole of either save.
 fn after_accident(saved: [u8], older: [u8], edit rng: random.Rng) -> List<u8> {
   var bytes = copy saved
   from = rng.below(if rng.chance(0.3) { 64 } else { saved.size })
@@ -117,7 +168,11 @@ test "any save loads as it was made, and is refused after any change" (seed: u64
     saved = save(edit volume)
     for _ in 0..20 {
       found = after_accident(saved, older, edit rng)
-      if found != saved { expect_refused(found) }
+      if found == older {
+        expect load(found).image() == older
+      } else if found != saved {
+        expect_refused(found)
+      }
     }
 
     var loaded = load(saved)
