@@ -1,4 +1,5 @@
 import hashfs { FileInfo, Options, Problem, Range, Volume }
+import ./old_images { digest, old_image }
 
 fn with_bytes(offset: Int, bytes: [u8]) -> Volume {
   var volume = Volume.format(Options { capacity: 2 << 20 })
@@ -137,4 +138,50 @@ test "a clear that frees no run takes a few transfers, however many runs the fil
   expect volume.transfers().reads - before.reads <= 4 * runs
   expect volume.transfers().writes - before.writes <= 3 * runs
   expect volume.free_runs == 0
+}
+
+fn transfers_to_clear(edit volume: Volume, file: Int, offset: Int, size: Int) -> Int {
+  before = volume.transfers()
+  volume.clear(file, offset, size)
+  volume.transfers().reads + volume.transfers().writes - before.reads - before.writes
+}
+
+// bench/chunks.stet does the same with 500 × 500 chunks.
+test "the oldest chunks of a world are cleared in a few transfers each, and so is an empty row" {
+  var volume = Volume.format(Options { capacity: 8 << 20 })
+  volume.create(0)
+  for y in 0..40 { volume.write(0, y << 36, filled(40 * 4096, 1)) }
+  run_blocks = each(4, 1)
+  volume = Volume.mount(volume.copy_volume(Options { capacity: 8 << 20, run_blocks }).unmount())
+
+  for y in 0..8 {
+    for x in 0..8 {
+      expect transfers_to_clear(edit volume, 0, (y << 36) + x * 4096, 4096) <= 24
+    }
+  }
+
+  expect volume.info(0)?.blocks == 1536 and volume.info(0)?.runs == 1536 / run_blocks
+  expect transfers_to_clear(edit volume, 0, 1000 << 36, 40 * 4096) <= 4 * 40
+  expect_mountable(edit volume)
+}
+
+test "an image that the first version saved opens, and its oldest runs are as quick to clear" {
+  var volume = Volume.format(Options { capacity: 2 << 20 })
+  volume.create(7)
+  for i in 0..128 { volume.write(7, i << 40, "x") }
+  image = old_image(volume)
+  expect digest(image) == "d2875e8ec648d785"
+
+  volume = Volume.mount(image)
+  for i in 0..128 { expect volume.read(7, i << 40, 1) == "x" }
+  for i in [0, 64] { expect transfers_to_clear(edit volume, 7, i << 40, 1) <= 24 }
+  expect volume.free_runs == 2
+
+  if each(false, true) { volume = Volume.mount(volume.unmount()) }
+  for i in 0..128 {
+    expect volume.read(7, i << 40, 1) == if i is 0 | 64 { "\0" } else { "x" }
+  }
+
+  volume.delete(7)
+  expect volume.free_runs == 128
 }
