@@ -543,6 +543,11 @@ pub fn Volume.clear(edit self, number: Int, offset: Int, size: Int) fails Proble
       and @transfers().writes <= (old self).transfers().writes + 3
   }
 
+  // It also takes a fixed few transfers for each run that it touches, whatever else the file holds.
+  spec touched = max((offset + size - 1) / run_size - offset / run_size + 1, 0)
+  claim @transfers().reads <= (old self).transfers().reads + 8 * touched + 4 * min(touched, 2)
+  claim @transfers().writes <= (old self).transfers().writes + 3 * touched + 3 * min(touched, 2) + 1
+
   before = @file_for_range(number, offset, size)
   if size == 0 { return }
 

@@ -1,4 +1,5 @@
 import hashfs { FileInfo, Options, Problem, Range, Volume }
+import random
 import ./old_images { digest, old_image }
 
 fn with_bytes(offset: Int, bytes: [u8]) -> Volume {
@@ -184,4 +185,35 @@ test "an image that the first version saved opens, and its oldest runs are as qu
 
   volume.delete(7)
   expect volume.free_runs == 128
+}
+
+// Runs of 64 bytes have the largest numbers, and each of these has a twin that's 2^56 runs away.
+fn random_run(edit rng: random.Rng) -> Int { (rng.below(2) << 56) + rng.below(150) }
+
+test "a clear's cost is bounded by the fewer of its range's runs and its file's" (seed: u64) {
+  set_time_limit(120s)
+  var rng = random.new(seed), held = Set<Int>()
+  options = Options { capacity: 1 << 16, block_size: 64, run_blocks: 1, file_limit: 1, seed }
+  var volume = Volume.format(options)
+  volume.create(0)
+  for _ in 0..30 {
+    for _ in 0..rng.below(30) {
+      run = random_run(edit rng)
+      volume.write(0, run * 64, "{run}") catch :no_room { continue }
+      held.add(run)
+    }
+
+    if rng.chance(0.2) { volume = Volume.mount(old_image(volume)) }
+    first = random_run(edit rng)
+    touched = 1 + rng.below(if rng.chance(0.7) { 3 } else { 200 })
+    expect transfers_to_clear(edit volume, 0, first * 64, touched * 64)
+      <= 11 * min(touched, held.size) + 15
+    held.retain(run => not (first <= run < first + touched))
+    expect volume.info(0)?.runs == held.size
+
+    // Mounting finds nothing to mend.
+    expect Volume.mount(copy volume.image()).image() == volume.image()
+  }
+
+  for run in held { expect volume.read(0, run * 64, 64).starts_with("{run}\0") }
 }
