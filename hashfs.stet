@@ -537,7 +537,7 @@ pub fn Volume.clear(edit self, number: Int, offset: Int, size: Int) fails Proble
   // Only the file's runs decide its cost, and not even those if it's within a run that it keeps.
   spec held = (old self).info(number)?.runs else 0
   claim @transfers().reads <= (old self).transfers().reads + 2 * held + 8
-  claim @transfers().writes <= (old self).transfers().writes + 2 * (@free_runs - old @free_runs) + 7
+  claim @transfers().writes <= (old self).transfers().writes + 3 * (@free_runs - old @free_runs) + 7
   claim if offset % run_size + size <= run_size and @free_runs == old @free_runs {
     @transfers().reads <= (old self).transfers().reads + 4
       and @transfers().writes <= (old self).transfers().writes + 3

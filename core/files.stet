@@ -1,5 +1,6 @@
 // A file's record, and the chain through its runs. The record is the same size however large the
-// file is: it names only the newest run, whose entry names the one before it, and so on.
+// file is: it names only the newest run, whose entry names the one before it, and so on. Each of
+// those has a back link, so that a run can be taken off the chain without following it.
 import ./contents { fits, table_of }
 import ./disk { Disk }
 import ./layout { Layout, record_size, records_start }
@@ -66,6 +67,22 @@ pub spec fn have_same_link(a: Run?, b: Run?) -> Bool {
   (a is none) == (b is none) and a?.entry.next == b?.entry.next
 }
 
+// Finds the run that one of the file's links names, if it names one.
+fn File.follow(self, edit disk: Disk, layout: Layout, link: Link?) -> Found? {
+  slots.find(edit disk, layout, RunKey { file: @number, run: try link })
+    else panic("a file's chain names a run that isn't in the table")
+}
+
+// Sets each of the file's back links that's wrong, by following its chain.
+pub fn File.link_back(self, edit disk: Disk, layout: Layout) {
+  var newer = @follow(edit disk, layout, @newest_run) else return
+  while @follow(edit disk, layout, newer.entry.next) is some(older) {
+    linked = older.with_back_link_to(newer.entry.key.run)
+    if linked != older { slots.update(edit disk, layout, linked) }
+    newer = linked
+  }
+}
+
 // Gives a file a slot for a run that it doesn't have yet, at the front of its chain. Returns none
 // if there's no room.
 pub fn File.add_run(edit self, edit disk: Disk, layout: Layout, run: u64) -> Found? {
@@ -92,6 +109,10 @@ pub fn File.add_run(edit self, edit disk: Disk, layout: Layout, run: u64) -> Fou
 
   entry = Entry { key: RunKey { file: @number, run }, written: 0, next: @newest_run }
   slot = try slots.add(edit disk, layout, entry)
+  if @follow(edit disk, layout, @newest_run) is some(older) {
+    slots.update(edit disk, layout, older.with_back_link_to(run))
+  }
+
   @newest_run = run
   @runs += 1
   @chain = proof_only(@chain + [run])
@@ -168,42 +189,18 @@ pub fn File.drop_runs_in(edit self, edit disk: Disk, layout: Layout, first: u64,
   claim disk.transfers.reads <= old disk.transfers.reads + 2 * old @runs
   claim disk.transfers.writes <= old disk.transfers.writes + 2 * (old @runs - @runs)
 
-  var newer: Found? = none, next = @newest_run, unseen = end - first
-  spec var left = @runs
-  spec var dropped = List<u64>()
+  var newer: Found? = none, next = @follow(edit disk, layout, @newest_run), unseen = end - first
   while unseen > 0 and next is some(run) {
-    // The chain is whole after each run that's dropped.
-    invariant fits(disk, layout)
-      and @has_unlinked(old self, table_of(disk, layout), before, first, end)
-
-    // The chain's oldest runs are left to look at, and none of the others is in the range.
-    invariant 0 <= left <= @runs
-      and next == @chain.get(left - 1)
-      and @is_at(newer, left, table_of(disk, layout))
-    invariant every i in left..@chain.size { not (first <= @chain[i] < end) }
-
-    // Each run is dropped once, so when none is unseen, the whole range is gone.
-    invariant dropped.size == end - first - unseen and dropped.all_distinct(gone => Int(gone))
-    invariant every gone in dropped {
-      first <= gone < end and table_of(disk, layout).run(@key(gone)) is none
-    }
-
-    spec left = left - 1
-    proof link_at(self, table_of(disk, layout), left)
-    if first <= run < end {
-      next = @drop_run(edit disk, layout, run, edit newer, proof_only(left))
+    var older = @follow(edit disk, layout, run.entry.next)
+    if first <= run.entry.key.run < end {
+      @drop_run(edit disk, layout, run, edit newer, edit older)
       unseen -= 1
-      spec dropped = dropped + [run]
     } else {
-      found = slots.find(edit disk, layout, RunKey { file: @number, run })
-        else panic("a file's chain names a run that isn't in the table")
-      newer = copy found
-      next = found.entry.next
+      newer = copy run
     }
-  }
 
-  proof pigeonhole_in_range(dropped, gone => Int(gone), first, end)
-  proof runs_are_on_the_chain(self, table_of(disk, layout))
+    next = older
+  }
 }
 
 // Whether the file has lost some of a range of runs, whose slots are free, and nothing else has
@@ -246,42 +243,29 @@ spec fn File.is_at(self, run: Found?, position: Int, table: Table) -> Bool {
   }
 }
 
-// Frees a run, and returns its link. That goes to the newer run that named it, or else to the file.
+// Frees a run, and links the two that were beside it on the chain to each other.
 fn File.drop_run(
   edit self,
   edit disk: Disk,
   layout: Layout,
-  run: u64,
+  run: Found,
   edit newer: Found?,
-  position: ProofOnly<Int>,
-) -> Link? {
-  spec before = table_of(old disk, layout)
-  proved require fits(disk, layout) and before.is_sound() and @is_chained(before)
-  proved require @chain.get(position) == run and @is_at(newer, position + 1, before)
-  claim fits(disk, layout) and @has_unlinked(old self, table_of(disk, layout), before, run, run + 1)
-  claim @chain == (old @chain).without(position) and table_of(disk, layout).run(@key(run)) is none
-  claim result == @chain.get(position - 1) and @is_at(newer, position, table_of(disk, layout))
-  claim disk.transfers.reads <= old disk.transfers.reads + 2
-    and disk.transfers.writes <= old disk.transfers.writes + 2
-
-  proof link_at(self, before, position)
-  entry = slots.remove(edit disk, layout, RunKey { file: @number, run })
-    else panic("a file's chain names a run that isn't in the table")
-  if edit newer is some(found) {
-    proof link_at(old self, before, position + 1)
-    proof table.run_is_found(table_of(disk, layout), found.slot)
-    proof contents.slot_has_run(disk.image(), layout, found.slot)
-    found.entry.next = entry.next
-    slots.update(edit disk, layout, found)
+  edit older: Found?,
+) {
+  slots.free(edit disk, layout, run)
+  if edit newer is some(above) {
+    above.entry.next = run.entry.next
+    slots.update(edit disk, layout, above)
+    if edit older is some(below) {
+      below.entry.back = run.entry.back
+      slots.update(edit disk, layout, below)
+    }
   } else {
-    @newest_run = entry.next
+    @newest_run = run.entry.next
   }
 
   @runs -= 1
-  @blocks -= entry.written.count_ones()
-  @chain = proof_only(@chain.without(position))
-  proof run_is_unlinked(self, old self, table_of(disk, layout), before, position)
-  entry.next
+  @blocks -= run.entry.written.count_ones()
 }
 
 // Frees all of a file's runs, and clears its record.

@@ -9,12 +9,13 @@ fn with_runs(edit disk: Disk, layout: Layout, runs: [u64]) -> File {
   file
 }
 
-// The runs that the links lead through, oldest first.
+// The runs that the links lead through, oldest first. The back links have to agree.
 fn linked_runs(edit disk: Disk, layout: Layout, file: File) -> List<u64> {
   var runs = List<u64>(), next = file.newest_run
   while next is some(run) {
-    runs.insert(0, run)
     found = slots.find(edit disk, layout, RunKey { file: 0, run }) else panic("a link is broken")
+    if runs.first() is some(newer) { expect found.entry.back == newer }
+    runs.insert(0, run)
     next = found.entry.next
   }
 

@@ -3,7 +3,8 @@
 import xxh
 import ./layout { BlockSize, Capacity, FileLimit, Options, RunBlocks }
 
-// The digit is the format's version, which has to change if the layout or the hash does.
+// The digit is the format's version, which has to change if the hash does, or anything in the
+// layout that mounting can't mend.
 const magic = "hashfs1\n"
 const header_size = 40
 

@@ -1,5 +1,6 @@
 // Reads the files of a disk that came from outside, and checks all that the other modules take for
 // granted: each chain ends, each of its runs can be found, and no other slot is in use.
+// Back links follow from the chains, so they're mended and not refused. Older images have none.
 import ./contents { fits, table_of }
 import ./disk { Disk }
 import ./files { File }
@@ -43,6 +44,7 @@ pub fn load_files(edit disk: Disk, layout: Layout) -> (List<File?>, Int) fails B
   }
 
   var loaded = load_records(edit disk, layout), free_runs: Int = layout.slot_count()
+  var is_linked_back = true
   spec whole = table_of(disk, layout)
 
   // The table without the runs that the chains have reached so far.
@@ -60,7 +62,7 @@ pub fn load_files(edit disk: Disk, layout: Layout) -> (List<File?>, Int) fails B
 
     spec earlier = loaded[..number]
     if edit loaded[number] is some(file) {
-      count_chain(edit disk, layout, edit file, free_runs)
+      if not count_chain(edit disk, layout, edit file, free_runs) { is_linked_back = false }
       free_runs -= file.runs
       proof taking_out(rest, whole, earlier, file)
       spec rest = without_runs(rest, whole, file.number, file.chain)
@@ -69,7 +71,14 @@ pub fn load_files(edit disk: Disk, layout: Layout) -> (List<File?>, Int) fails B
 
   if count_free_slots(edit disk, layout) != free_runs { fail :stray_slots }
   proof no_slot_is_stray(rest, whole, loaded)
+  if not is_linked_back { link_back(edit disk, layout, loaded) }
   (loaded, free_runs)
+}
+
+fn link_back(edit disk: Disk, layout: Layout, loaded: [File?]) {
+  for place in loaded {
+    if place is some(file) { file.link_back(edit disk, layout) }
+  }
 }
 
 fn count_free_slots(edit disk: Disk, layout: Layout) -> Int {
@@ -121,14 +130,16 @@ fn load_records(edit disk: Disk, layout: Layout) -> List<File?> fails BadImage {
   loaded
 }
 
-// Counts a file's runs and blocks. A chain that loops is caught when it passes `most_runs`.
-fn count_chain(edit disk: Disk, layout: Layout, edit file: File, most_runs: Int) fails BadImage {
+// Counts a file's runs and blocks, and returns whether their back links are right. A chain that
+// loops is caught when it passes `most_runs`.
+fn count_chain(edit disk: Disk, layout: Layout, edit file: File, most_runs: Int) -> Bool
+    fails BadImage {
   proved require fits(disk, layout)
   proved require file.runs == 0 and file.chain.is_empty()
   claim if succeeds { is_checked(file, table_of(disk, layout)) }
 
   spec whole = table_of(disk, layout)
-  var next = file.newest_run
+  var next = file.newest_run, newer: u64? = none, is_linked_back = true
   while next is some(run) {
     invariant disk.image() == (old disk).image()
       and file.runs == file.chain.size
@@ -148,8 +159,14 @@ fn count_chain(edit disk: Disk, layout: Layout, edit file: File, most_runs: Int)
     file.runs += 1
     file.chain = proof_only([run] + file.chain)
     file.blocks += found.entry.written.count_ones()
-    next = found.entry.next
+    if newer is some(other) and found.entry.back != table_block.back_link_to(other) {
+      is_linked_back = false
+    }
+
+    (newer, next) = (run, found.entry.next)
   }
+
+  is_linked_back
 }
 
 // Whether an entry has a written block, and its last one is inside both its run and its file.

@@ -11,6 +11,10 @@ import ./table_block { Entry, RunKey, Tag }
 // A run that's in the table. Its slot is only good until another run is added.
 pub data Found { slot: Slot, entry: Entry }
 
+pub fn Found.with_back_link_to(self, run: u64) -> Found {
+  Found { slot: @slot, entry: Entry { ..@entry, back: table_block.back_link_to(run) } }
+}
+
 // Whether a run, or none, is what a table has in a slot, or in none.
 pub spec fn is_in(found: Found?, table: Table, slot: Slot?) -> Bool {
   found?.slot == slot
@@ -120,10 +124,23 @@ pub fn remove(edit disk: Disk, layout: Layout, key: RunKey) -> Entry? {
   claim disk.transfers.reads <= old disk.transfers.reads + 2
     and disk.transfers.writes <= old disk.transfers.writes + 1
 
-  Found { slot, entry } = try find(edit disk, layout, key)
-  proof contents.block_has_slots(disk, layout, slot.block)
-  table_block.free(edit disk.write(layout.table_start + slot.block), slot.index)
-  proof contents.entry_changed(disk.image(), (old disk).image(), layout, slot)
-  proof table.removing(before, slot)
-  entry
+  found = try find(edit disk, layout, key)
+  free(edit disk, layout, found)
+  found.entry
+}
+
+// Frees the slot of a run that has been found.
+pub fn free(edit disk: Disk, layout: Layout, run: Found) {
+  spec before = table_of(old disk, layout)
+  spec key = run.entry.key
+  proved require fits(disk, layout) and before.is_sound() and before.find(key) == run.slot
+  claim fits(disk, layout) and table_of(disk, layout).is_update(before, key, none)
+  claim table_of(disk, layout) == before.replacing(run.slot, none)
+  claim disk.transfers.reads == old disk.transfers.reads
+    and disk.transfers.writes == old disk.transfers.writes + 1
+
+  proof contents.block_has_slots(disk, layout, run.slot.block)
+  table_block.free(edit disk.write(layout.table_start + run.slot.block), run.slot.index)
+  proof contents.entry_changed(disk.image(), (old disk).image(), layout, run.slot)
+  proof table.removing(before, run.slot)
 }

@@ -1,6 +1,7 @@
-// The bytes of one table block. A block with n slots starts with their n tags, and their n entries
-// follow. A tag is one byte of the key's hash, or 0 in a free slot. The tags are kept together so
-// that a search scans them as a vector, and seldom looks at an entry that it doesn't want.
+// The bytes of one table block. A block with n slots has their n tags, then their n entries, and
+// then their n back links. A tag is one byte of the key's hash, or 0 in a free slot. The tags are
+// kept together so that a search scans them as a vector, and seldom looks at an entry that it
+// doesn't want.
 import masks
 import ./layout { SlotIndex, max_block_size, slot_size }
 
@@ -15,6 +16,15 @@ const end_of_chain: u64 = 0xffff_ffff_ffff_ffff
 pub type Link = u64 where it != end_of_chain
 pub type Tag = u8 where it != free_tag
 
+// A run's number takes up to 57 bits, and a slot has room for just 56 more. So a back link leaves
+// out the top bit, which only a run of 64 bytes can have.
+const back_link_size = 7
+pub const back_link_limit: u64 = 1 << 56
+
+pub type BackLink = u64 where it < back_link_limit
+
+pub fn back_link_to(run: u64) -> BackLink { run % back_link_limit }
+
 // Names a run by its file, and by its offset in that file divided by the size of a run.
 pub data RunKey { file: u32, run: u64 }
 
@@ -24,6 +34,8 @@ pub data Entry {
   written: u32,
   // The next run in the file's chain. It's a run and not a slot, so a move breaks no links.
   next: Link?,
+  // Leads to the run whose `next` this is. In a file's newest run, it may be anything.
+  back: BackLink = 0,
 }
 
 // What a slot that's in use holds.
@@ -44,6 +56,7 @@ pub spec fn held(block: [u8], index: Int) -> Held? {
       key: RunKey { file: block.load_le32(at), run: block.load_le64(at + 8) },
       written: block.load_le32(at + 4),
       next: if link == end_of_chain { none } else { link },
+      back: load_back_link(block, count + count * entry_size + index * back_link_size),
     },
   }
 }
@@ -148,6 +161,8 @@ pub fn key_at(block: [u8], index: Size) -> RunKey {
 }
 
 pub fn entry_at(block: [u8], index: Size) -> Entry {
+  // With no guard left for the back link, a read compiles to code that never touches it.
+  require index < block.size / slot_size
   claim if held(block, index) is some(slot) { result == slot.entry }
 
   at = entry_start(block, index)
@@ -155,6 +170,7 @@ pub fn entry_at(block: [u8], index: Size) -> Entry {
     key: key_at(block, index),
     written: block.load_le32(at + 4),
     next: decode_link(block.load_le64(at + 16)),
+    back: load_back_link(block, back_link_start(block, index)),
   }
 }
 
@@ -168,6 +184,7 @@ pub fn put(edit block: [u8], index: Size, entry: Entry, tag: Tag) {
   block.store_le32(at + 4, entry.written)
   block.store_le64(at + 8, entry.key.run)
   block.store_le64(at + 16, encode_link(entry.next))
+  store_back_link(edit block, back_link_start(block, index), entry.back)
 }
 
 pub fn set_written(edit block: [u8], index: Size, written: u32) {
@@ -194,6 +211,24 @@ pub fn decode_link(link: u64) -> Link? {
   if link == end_of_chain { none } else { link }
 }
 
+fn load_back_link(block: [u8], at: Size) -> BackLink {
+  require at + back_link_size <= block.size
+
+  u64(block.load_le32(at)) + (u64(block.load_le16(at + 4)) << 32) + (u64(block[at + 6]) << 48)
+}
+
+fn store_back_link(edit block: [u8], at: Size, link: BackLink) {
+  require at + back_link_size <= block.size
+
+  block.store_le32(at, u32.wrap(link))
+  block.store_le16(at + 4, u16.wrap(link >> 32))
+  block[at + 6] = u8(link >> 48)
+}
+
 fn tags(block: [u8]) -> [u8] { block[..block.size / slot_size] }
 
 fn entry_start(block: [u8], index: Size) -> Size { tags(block).size + index * entry_size }
+
+fn back_link_start(block: [u8], index: Size) -> Size {
+  entry_start(block, tags(block).size) + index * back_link_size
+}

@@ -27,6 +27,15 @@ test "neighboring entries read back as they were put" (left: Entry, right: Entry
   expect entry_at(block, 0) == Entry { ..left, written } and entry_at(block, 1) == right
 }
 
+test "a back link keeps all of its bits, in any slot" {
+  var block = [u8(0); 64]
+  (index, back) = (each(0, 1), u64(1) << each(0..56))
+  put(edit block, 1 - index, Entry { ..entry(1, 1), back: back_link_limit - 1 }, 7)
+  put(edit block, index, Entry { ..entry(1, 2), back }, 7)
+  expect entry_at(block, index).back == back
+  expect entry_at(block, 1 - index).back == back_link_limit - 1
+}
+
 test "a key is found in any slot of a large block, among others with its tag" {
   slots = each(32, 64, 128, 256)
   var block = List.filled(slots * slot_size, u8(7))

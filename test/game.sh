@@ -1,6 +1,6 @@
 #!/bin/sh
-# Plays the long game on a full-sized volume, as a built program. Its transfers and its checksums,
-# one of which takes every byte that's read, have to be those of the package's first version.
+# Plays the long game on a full-sized volume, as a built program. Its transfers have to be as
+# recorded, and its checksums, one of which takes every byte that's read, those of the first version.
 set -eu
 folder=$(mktemp -d)
 trap 'rm -rf "$folder"' EXIT
@@ -8,10 +8,10 @@ trap 'rm -rf "$folder"' EXIT
 stet build bench/game.stet -o "$folder/game"
 "$folder/game" --every-byte > "$folder/printed"
 diff - "$folder/printed" <<'END'
-Transfers { reads: 12396698, writes: 1634894, blocks_read: 14827476, blocks_written: 1636732 }
-Transfers { reads: 12166150, writes: 1161031, blocks_read: 14565132, blocks_written: 1162064 }
-Transfers { reads: 12170695, writes: 1157945, blocks_read: 14544676, blocks_written: 1158925 }
-Transfers { reads: 12182504, writes: 1157915, blocks_read: 14571549, blocks_written: 1159084 }
+Transfers { reads: 12540567, writes: 1774961, blocks_read: 14971345, blocks_written: 1776799 }
+Transfers { reads: 12246709, writes: 1238846, blocks_read: 14645691, blocks_written: 1239879 }
+Transfers { reads: 12251109, writes: 1235760, blocks_read: 14625090, blocks_written: 1236740 }
+Transfers { reads: 12263140, writes: 1235730, blocks_read: 14652185, blocks_written: 1236899 }
 169797 chunks, checksum 15864326241534894418
 checksum of every byte 8203005603585684352
 END

@@ -9,6 +9,7 @@ const record_1 = 128 + 32
 const table_start = 256
 const entry_0 = table_start + 4
 const entry_1 = entry_0 + 24
+const back_link_0 = entry_0 + 4 * 24
 
 // File 1 has runs 0 and 5, in the first two slots.
 fn sample() -> List<u8> {
@@ -68,6 +69,11 @@ test "a damaged chain is refused" {
   run_past_the_end = (record_1 + 9, u8(0))
   (at, byte) = each(lost_run, loop_to_itself, nothing_written, block_past_its_run, run_past_the_end)
   expect Volume.mount(with_byte(at, byte)) fails :bad_chain(1)
+}
+
+test "a back link that's missing or damaged is mended" {
+  (at, byte) = each((back_link_0, u8(0)), (back_link_0, u8(4)), (back_link_0 + 6, u8(0x80)))
+  expect with_byte(at, byte) != sample() and Volume.mount(with_byte(at, byte)).image() == sample()
 }
 
 test "a slot that's on no chain is refused" {

@@ -151,7 +151,7 @@ fn clear_both(edit volume: Volume, edit model: Model, area: Area) {
   reads = volume.transfers().reads - before.reads
   writes = volume.transfers().writes - before.writes
   freed = held - model.touched(area.file, model.run_size).size
-  expect reads <= 2 * held + 6 and writes <= 2 * freed + 4
+  expect reads <= 2 * held + 6 and writes <= 3 * freed + 4
   if freed == 0 and area.start / model.run_size == (area.end - 1) / model.run_size {
     expect reads <= 4 and writes <= 3
   }
@@ -242,6 +242,7 @@ fn play(seed: u64, clear_share: F64) -> (Volume, Model) {
 
     // Mounting checks the table and the chains, and shows that the disk has all of the state.
     var mounted = Volume.mount(copy volume.image())
+    expect mounted.image() == volume.image()
     if turn % 20 == 0 {
       expect_same_files(edit mounted, model)
       volume = mounted

@@ -58,10 +58,10 @@ fn play(options: Options) -> Digests {
 }
 
 expect play(Options { capacity: 4 << 20 })
-  == Digests { exact: "4c7539e96cd3536e", lasting: "e68d8db171c582f6" }
+  == Digests { exact: "137d087b4148bf7c", lasting: "e68d8db171c582f6" }
 
 expect play(Options { capacity: 200_000, block_size: 512, run_blocks: 3, seed: 7 })
-  == Digests { exact: "22346ef0e7fedf81", lasting: "7a77bd2948a09790" }
+  == Digests { exact: "f03ea08eeffcf875", lasting: "7a77bd2948a09790" }
 
 expect play(Options { capacity: 12_800, block_size: 64, run_blocks: 1, max_moves: 2 })
-  == Digests { exact: "8e9102fb82c741b5", lasting: "693cf946dd08c5aa" }
+  == Digests { exact: "0847541e583d336a", lasting: "693cf946dd08c5aa" }
