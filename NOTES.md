@@ -19,8 +19,9 @@ None.
 13. A range that I clear reads as zeros until I write to it again, and every byte outside it reads as before. The file's size stays as it was.
 14. Clearing never takes room, so it works on a full volume. It fails only with no such file, or else with bad range. One that fails, or whose range is empty, leaves the whole image as it was.
 15. A written block that a clear touches, and that then holds only zeros, becomes a hole. A run that's left with no written block is freed, for any file to use.
-16. A clear's time and memory never depend on its range's length, though they may on how many runs the file holds. One within a run that doesn't free it takes a fixed few transfers.
+16. A clear takes a fixed few transfers for each run that its range touches, or for each run that the file holds, whichever is fewer. The same goes for its time. So clearing a chunk takes a fixed few, however large or old my world is, and there are still no per-file block maps.
 17. A checked save either loads with the files, sizes and bytes that I saved, or is refused. One that isn't damaged always loads. Neither saving nor loading makes a second copy of the image.
+18. An image that any earlier version saved still opens, with the same files, sizes and bytes.
 
 ## Other rules
 - A file's size is the end of its furthest write, and can reach 2^63 - 1. An empty write doesn't change it, and nor does a clear, so a file can end in a hole.
@@ -34,7 +35,7 @@ None.
 - New runs are placed in turn, so a call can be refused though another order would have fit. A write's go from the last to the first. A copy's go from the first to the last, and a volume's files go in the order of their numbers.
 - A write or a copy that fails at the limit of moves may have moved runs to other slots. So the image can differ, though no file does.
 - A copy into larger blocks has wider ranges than its original, and copying it back doesn't narrow them.
-- Deleting a file or clearing a range needn't erase its bytes from the image, though no read can return them.
+- Mounting an older image, or one with a damaged back link, sets its back links. So the volume's image can differ from the one that was mounted, though no file does.
 - A checked save writes its checksum into the volume's own header, which counts as one transfer.
 - `mount_checked` can't tell an unchecked save from a damaged one, and refuses both with the same error.
 - There's no journal. The disk never fails partway through a call, and a program keeps a volume by saving its whole image.

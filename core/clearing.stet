@@ -1,5 +1,5 @@
 // Clears a range of a file's bytes. Only the runs at the range's two ends can keep any of theirs,
-// so those are looked up. The runs between them are found by the file's chain, and freed unread.
+// so those are looked up. The runs between them are freed unread.
 import ./contents { fits, table_of }
 import ./disk { Disk }
 import ./files { File, have_same_blocks, have_same_link }
@@ -95,7 +95,6 @@ pub fn clear(edit disk: Disk, layout: Layout, edit file: File, offset: Int, end:
     clear_in_run(edit disk, layout, edit file, last, offset, end)
   }
 
-  // The chain isn't followed at all unless there may be a run to free.
   from = if empties_first { first } else { first + 1 }
   to = if empties_last { last + 1 } else { last }
   spec trimmed = table_of(disk, layout)

@@ -7,7 +7,7 @@ import ./layout { Layout, record_size, records_start }
 import ./moves
 import ./slots { Found }
 import ./table { Run, Table }
-import ./table_block { Entry, Link, RunKey }
+import ./table_block { Entry, Link, RunKey, back_link_limit }
 
 part proofs/files
 
@@ -71,6 +71,15 @@ pub spec fn have_same_link(a: Run?, b: Run?) -> Bool {
 fn File.follow(self, edit disk: Disk, layout: Layout, link: Link?) -> Found? {
   slots.find(edit disk, layout, RunKey { file: @number, run: try link })
     else panic("a file's chain names a run that isn't in the table")
+}
+
+// Finds the run whose link names this entry's, unless that's the newest. Its back link fits two
+// runs, and only one of those can name it.
+fn File.follow_back(self, edit disk: Disk, layout: Layout, entry: Entry) -> Found? {
+  if @newest_run == entry.key.run { return none }
+  low = slots.find(edit disk, layout, RunKey { file: @number, run: entry.back })
+  if low?.entry.next == entry.key.run { return low }
+  @follow(edit disk, layout, entry.back + back_link_limit)
 }
 
 // Sets each of the file's back links that's wrong, by following its chain.
@@ -175,9 +184,30 @@ fn File.drop_newest_run(edit self, edit disk: Disk, layout: Layout) {
   proof newest_run_is_dropped(self, old self, table_of(disk, layout), before)
 }
 
-// Frees those of a file's runs that are from `first` up to but not including `end`. They're found
-// by its chain, which is only followed until it ends or has given every run in that range.
+// Frees those of a file's runs that are from `first` up to but not including `end`.
 pub fn File.drop_runs_in(edit self, edit disk: Disk, layout: Layout, first: u64, end: u64) {
+  require first <= end
+
+  // The first way takes up to eight reads for each run of the range, and the second takes up to two
+  // for each of the file's.
+  if Int(end - first) <= @runs / 4 {
+    for run in first..end { @drop_if_held(edit disk, layout, run) }
+  } else {
+    @drop_along_chain(edit disk, layout, first, end)
+  }
+}
+
+// Frees a run, if the file has it. Only it and the two beside it on the chain are looked up.
+fn File.drop_if_held(edit self, edit disk: Disk, layout: Layout, run: u64) {
+  found = slots.find(edit disk, layout, RunKey { file: @number, run }) else return
+  var newer = @follow_back(edit disk, layout, found.entry)
+  var older = @follow(edit disk, layout, found.entry.next)
+  @drop_run(edit disk, layout, found, edit newer, edit older)
+}
+
+// Frees a range of runs as it meets them on the chain, which is only followed until it ends or has
+// given every run in that range.
+fn File.drop_along_chain(edit self, edit disk: Disk, layout: Layout, first: u64, end: u64) {
   require first <= end
   spec before = table_of(old disk, layout)
   proved require fits(disk, layout) and before.is_sound() and @is_chained(before)

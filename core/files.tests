@@ -14,7 +14,7 @@ fn linked_runs(edit disk: Disk, layout: Layout, file: File) -> List<u64> {
   var runs = List<u64>(), next = file.newest_run
   while next is some(run) {
     found = slots.find(edit disk, layout, RunKey { file: 0, run }) else panic("a link is broken")
-    if runs.first() is some(newer) { expect found.entry.back == newer }
+    if runs.first() is some(newer) { expect found.entry.back == newer % (1 << 56) }
     runs.insert(0, run)
     next = found.entry.next
   }
@@ -43,6 +43,32 @@ test "the chain isn't followed past the last run that could be dropped" {
   var disk = Disk.blank(options.block_size, layout.block_count())
   var file = with_runs(edit disk, layout, [0, 1, 2, 3, 4, 5, 6, 7, 20, 8, 21])
   before = disk.transfers
-  file.drop_runs_in(edit disk, layout, 20, 22)
+  if each(false, true) {
+    file.drop_runs_in(edit disk, layout, 20, 22)
+  } else {
+    file.drop_along_chain(edit disk, layout, 20, 22)
+  }
+
   expect disk.transfers.reads - before.reads <= 2 * 3 and file.runs == 9
+}
+
+test "a short range's runs are looked up, and the chain isn't followed to them" {
+  layout = Layout(Options { ..options, capacity: 64 * 256 })
+  var disk = Disk.blank(options.block_size, layout.block_count())
+  runs = List.filled_by(40, i => u64(i * 7 % 40))
+  var file = with_runs(edit disk, layout, runs)
+  (first, count, before) = (u64(each(0..42)), each(1, 3), disk.transfers)
+  file.drop_runs_in(edit disk, layout, first, first + u64(count))
+  expect disk.transfers.reads - before.reads <= 6 * count
+  expect linked_runs(edit disk, layout, file)
+    == runs.filter(run => not (first <= run < first + u64(count)))
+}
+
+test "a back link leads to the right one of two runs that differ only in their top bit" {
+  layout = Layout(options)
+  var disk = Disk.blank(options.block_size, layout.block_count())
+  (newer, twin) = each((u64(5), back_link_limit + 5), (back_link_limit + 5, u64(5)))
+  var file = with_runs(edit disk, layout, [twin, 0, 1, newer, 2])
+  file.drop_runs_in(edit disk, layout, 1, 2)
+  expect linked_runs(edit disk, layout, file) == [twin, 0, newer, 2]
 }

@@ -11,9 +11,9 @@ A block, by chunks: 2.0 reads and 1.0 writes each
   196608 blocks are left, and 0 runs are free.
 A whole block: 1.0 reads and 1.0 writes each
   131072 blocks are left, and 0 runs are free.
-The newest run: 2.4 reads and 3.0 writes each
+The newest run: 3.6 reads and 3.0 writes each
   130872 blocks are left, and 100 runs are free.
-The oldest run: 68576.2 reads and 3.0 writes each
+The oldest run: 4.0 reads and 3.0 writes each
   130672 blocks are left, and 200 runs are free.
 Everything: 68509.0 reads and 65337.0 writes each
   0 blocks are left, and 65536 runs are free.

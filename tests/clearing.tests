@@ -147,7 +147,7 @@ fn transfers_to_clear(edit volume: Volume, file: Int, offset: Int, size: Int) ->
   volume.transfers().reads + volume.transfers().writes - before.reads - before.writes
 }
 
-// bench/chunks.stet does the same with 500 × 500 chunks.
+// test/chunks.sh does the same with 500 × 500 chunks.
 test "the oldest chunks of a world are cleared in a few transfers each, and so is an empty row" {
   var volume = Volume.format(Options { capacity: 8 << 20 })
   volume.create(0)
