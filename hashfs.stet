@@ -172,6 +172,16 @@ spec fn Volume.has_only_listed(self, was: Volume, number: Int) -> Bool {
     and @transfers().reads <= was.transfers().reads + 2 * (was.info(number)?.runs else 0)
 }
 
+// Whether every file has the bytes that it has in an image, which is unchanged unless it had a back
+// link to mend.
+spec fn Volume.is_mounted_from(self, image: [u8]) -> Bool {
+  mounting.has_only_mended(@image(), image, @files, @layout) and every number: u32 {
+    every at: Int {
+      @byte_at(number, at) == contents.table_in(image, @layout).byte_at(number, at)
+    }
+  }
+}
+
 // Makes an empty volume on a new disk.
 pub fn Volume.format(options: Options) -> Volume {
   claim result.options() == options and result.free_runs == result.total_runs()
@@ -195,7 +205,7 @@ pub fn Volume.format(options: Options) -> Volume {
 // Opens a volume from any image, and checks only its table and its chains. So a damaged one may
 // open, and give wrong bytes.
 pub fn Volume.mount(take image: List<u8>) -> Volume fails BadImage {
-  claim if succeeds { result.image() == image }
+  claim if succeeds { result.is_mounted_from(image) }
 
   options = header.decode(image) else fail :bad_header
   plan = Layout(options)
@@ -208,7 +218,7 @@ pub fn Volume.mount(take image: List<u8>) -> Volume fails BadImage {
 // Opens a volume from the bytes that `save_checked` lent, and refuses them if any have changed.
 pub fn Volume.mount_checked(take image: List<u8>) -> Volume fails DamagedSave | BadImage {
   claim (fails DamagedSave(_)) == not header.has_right_checksum(image)
-  claim if succeeds { result.image() == image }
+  claim if succeeds { result.is_mounted_from(image) }
 
   if not header.has_right_checksum(image) { fail DamagedSave {} }
   Volume.mount(image)
@@ -446,7 +456,8 @@ pub simd fn Volume.write(edit self, number: Int, offset: Int, bytes: [u8]) fails
   (first_run, last_run) = (@layout.run_at(offset), @layout.run_at(end - 1))
   spec was = table_of(@disk, @layout)
   first = writing.reserve(edit @disk, @layout, edit file, first_run, last_run, @free_runs) else {
-    proof files.all_chains_are_kept(@files, table_of(@disk, @layout), was)
+    proof files.all_chains_are_kept(@files, number, table_of(@disk, @layout), was)
+    proof writing.blanks_change_no_byte(table_of(@disk, @layout), was, file.number, 0, 0)
     fail :no_room
   }
 
@@ -629,7 +640,19 @@ pub fn Volume.copy_file(edit self, number: Int, edit target: Volume, new_number:
   prove needed == outline.count_touched(original.written(), target.layout.run_size)
   spec before = table_of(target.disk, target.layout)
   if not cloning.reserve(edit target.disk, target.layout, edit file, original) {
-    proof files.all_chains_are_kept(target.files, table_of(target.disk, target.layout), before)
+    proof files.all_chains_are_kept(
+      target.files,
+      new_number,
+      table_of(target.disk, target.layout),
+      before,
+    )
+    proof writing.blanks_change_no_byte(
+      table_of(target.disk, target.layout),
+      before,
+      file.number,
+      0,
+      0,
+    )
     fail :no_room
   }
 

@@ -81,7 +81,11 @@ pub fn clear(edit disk: Disk, layout: Layout, edit file: File, offset: Int, end:
   claim file.runs < old file.runs
     or file.runs == old file.runs and file.newest_run == old file.newest_run
   claim disk.transfers.reads <= old disk.transfers.reads + 2 * old file.runs + 8
-    and disk.transfers.writes <= old disk.transfers.writes + 2 * (old file.runs - file.runs) + 6
+    and disk.transfers.writes <= old disk.transfers.writes + 3 * (old file.runs - file.runs) + 6
+
+  spec touched = (end - 1) / layout.run_size - offset / layout.run_size + 1
+  claim disk.transfers.reads <= old disk.transfers.reads + 8 * touched + 4 * min(touched, 2)
+    and disk.transfers.writes <= old disk.transfers.writes + 3 * touched + 3 * min(touched, 2)
   claim if file.runs == old file.runs and offset / layout.run_size == (end - 1) / layout.run_size {
     disk.transfers.reads <= old disk.transfers.reads + 4
       and disk.transfers.writes <= old disk.transfers.writes + 3

@@ -37,7 +37,7 @@ pub fn reserve(edit disk: Disk, layout: Layout, edit file: File, original: Outli
       and has_runs_for(table_of(disk, layout), file.number, written)
       and file.runs == count_touched(written, layout.run_size)
   } else {
-    table_of(disk, layout).is_rearranged(before)
+    writing.has_given_back(old file, table_of(disk, layout), before)
   }
 
   var next: u64 = 0
@@ -54,6 +54,7 @@ pub fn reserve(edit disk: Disk, layout: Layout, edit file: File, original: Outli
 
       if file.add_run(edit disk, layout, run) is none {
         file.drop_runs(edit disk, layout, 0)
+        proof writing.slots_are_given_back(file, old file, table_of(disk, layout), before)
         return false
       }
     }

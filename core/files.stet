@@ -7,7 +7,7 @@ import ./layout { Layout, record_size, records_start }
 import ./moves
 import ./slots { Found }
 import ./table { Run, Table }
-import ./table_block { Entry, Link, RunKey, back_link_limit }
+import ./table_block { Entry, Link, RunKey, back_link_limit, back_link_to, run_limit }
 
 part proofs/files
 
@@ -24,7 +24,7 @@ pub data File {
 
 pub spec fn File.key(self, run: u64) -> RunKey { RunKey { file: @number, run } }
 
-// Whether the file's chain leads once through each of its runs in a table.
+// Whether the file's chain leads once through each of its runs in a table, and back again.
 pub spec fn File.is_chained(self, table: Table) -> Bool {
   opaque
 
@@ -33,6 +33,10 @@ pub spec fn File.is_chained(self, table: Table) -> Bool {
     every key: RunKey { key.file != @number or table.run(key) is none }
   }
 
+  @leads_to_its_runs(table) and @is_linked_back(table)
+}
+
+pub spec fn File.leads_to_its_runs(self, table: Table) -> Bool {
   @is_linked(table)
     and (every j in 0..@chain.size {
       every i in 0..j { @chain[i] != @chain[j] }
@@ -45,7 +49,20 @@ pub spec fn File.is_chained(self, table: Table) -> Bool {
 // Whether the links in a table follow the chain, which may repeat a run or leave one out.
 pub spec fn File.is_linked(self, table: Table) -> Bool {
   @runs == @chain.size and @newest_run == @chain.last() and every i, run in @chain {
-    table.run(@key(run)) is some(found) and found.entry.next == @chain.get(i - 1)
+    run < run_limit
+      and table.run(@key(run)) is some(found)
+      and found.entry.next == @chain.get(i - 1)
+  }
+}
+
+pub spec fn File.is_linked_back(self, table: Table) -> Bool { @is_linked_back_from(0, table) }
+
+// Whether each run from a position on, but for the newest, has a back link to the one after it.
+spec fn File.is_linked_back_from(self, first: Int, table: Table) -> Bool {
+  every j in 0..@chain.size {
+    every i in max(first, 0)..j {
+      i + 1 != j or table.run(@key(@chain[i]))?.entry.back == back_link_to(@chain[j])
+    }
   }
 }
 
@@ -64,18 +81,62 @@ pub spec fn owns_its_runs(place: File?, number: Int, table: Table) -> Bool {
 }
 
 pub spec fn have_same_link(a: Run?, b: Run?) -> Bool {
-  (a is none) == (b is none) and a?.entry.next == b?.entry.next
+  (a is none) == (b is none) and a?.entry.next == b?.entry.next and a?.entry.back == b?.entry.back
+}
+
+// Whether a table is another one in which nothing has changed but one file's links.
+pub spec fn has_relinked(now: Table, was: Table, file: u32) -> Bool {
+  now.layout == was.layout
+    and now.is_sound()
+    and now.free_count() == was.free_count()
+    and every key: RunKey { keeps_run(now, was, key, file) }
+}
+
+// Whether a run is as it was, but for its links if it's this file's.
+pub spec fn keeps_run(now: Table, was: Table, key: RunKey, file: u32) -> Bool {
+  if key.file == file {
+    have_same_blocks(now.run(key), was.run(key))
+  } else {
+    now.run(key) == was.run(key)
+  }
 }
 
 // Finds the run that one of the file's links names, if it names one.
 fn File.follow(self, edit disk: Disk, layout: Layout, link: Link?) -> Found? {
+  spec whole = table_of(old disk, layout)
+  proved require fits(disk, layout)
+  proved require if link is some(run) { whole.run(@key(run)) is not none }
+  claim if link is some(run) {
+    result is not none and slots.is_in(result, whole, whole.find(@key(run)))
+  } else {
+    result is none
+  }
+
+  claim disk.image() == (old disk).image() and disk.transfers.writes == old disk.transfers.writes
+  claim disk.transfers.reads <= old disk.transfers.reads + 2 * Int(link is not none)
+
   slots.find(edit disk, layout, RunKey { file: @number, run: try link })
     else panic("a file's chain names a run that isn't in the table")
 }
 
 // Finds the run whose link names this entry's, unless that's the newest. Its back link fits two
 // runs, and only one of those can name it.
-fn File.follow_back(self, edit disk: Disk, layout: Layout, entry: Entry) -> Found? {
+fn File.follow_back(
+  self,
+  edit disk: Disk,
+  layout: Layout,
+  entry: Entry,
+  position: ProofOnly<Int>,
+) -> Found? {
+  spec whole = table_of(old disk, layout)
+  proved require fits(disk, layout) and @is_chained(whole)
+  proved require @chain.get(position) == entry.key.run
+    and whole.run(@key(entry.key.run))?.entry == entry
+  claim @is_at(result, position + 1, whole)
+  claim disk.image() == (old disk).image() and disk.transfers.writes == old disk.transfers.writes
+  claim disk.transfers.reads <= old disk.transfers.reads + 4
+
+  proof only_one_run_names(self, whole, position)
   if @newest_run == entry.key.run { return none }
   low = slots.find(edit disk, layout, RunKey { file: @number, run: entry.back })
   if low?.entry.next == entry.key.run { return low }
@@ -84,17 +145,35 @@ fn File.follow_back(self, edit disk: Disk, layout: Layout, entry: Entry) -> Foun
 
 // Sets each of the file's back links that's wrong, by following its chain.
 pub fn File.link_back(self, edit disk: Disk, layout: Layout) {
+  spec before = table_of(old disk, layout)
+  proved require fits(disk, layout) and before.is_sound() and @leads_to_its_runs(before)
+  claim fits(disk, layout) and @is_chained(table_of(disk, layout))
+  claim has_relinked(table_of(disk, layout), before, @number)
+  claim if @is_linked_back(before) { disk.image() == (old disk).image() }
+
   var newer = @follow(edit disk, layout, @newest_run) else return
+  spec var at = @runs - 1
   while @follow(edit disk, layout, newer.entry.next) is some(older) {
+    invariant fits(disk, layout) and has_relinked(table_of(disk, layout), before, @number)
+    invariant @is_linked(table_of(disk, layout))
+    invariant if @is_linked_back(before) { disk.image() == (old disk).image() }
+
+    // The runs that have been passed have their back links.
+    invariant 0 <= at < @runs and @is_linked_back_from(at, table_of(disk, layout))
+    invariant newer.entry.key.run == @chain[at] and newer.entry.next == @chain.get(at - 1)
+
     linked = older.with_back_link_to(newer.entry.key.run)
+    proof table.run_is_found(table_of(disk, layout), older.slot)
     if linked != older { slots.update(edit disk, layout, linked) }
     newer = linked
+    spec at = at - 1
   }
 }
 
 // Gives a file a slot for a run that it doesn't have yet, at the front of its chain. Returns none
 // if there's no room.
 pub fn File.add_run(edit self, edit disk: Disk, layout: Layout, run: u64) -> Found? {
+  require run < run_limit
   spec before = table_of(old disk, layout)
   spec key = (old self).key(run)
   proved require fits(disk, layout)
@@ -113,18 +192,25 @@ pub fn File.add_run(edit self, edit disk: Disk, layout: Layout, run: u64) -> Fou
       and slots.is_in(found, table_of(disk, layout), table_of(disk, layout).find(key))
       and table_of(disk, layout).run(key) is some(added)
       and added.is_blank()
-      and table_of(disk, layout).is_update(before, key, added)
+      and table_of(disk, layout).is_sound()
+      and table_of(disk, layout).free_count() == before.free_count() - 1
+      and every other: RunKey {
+        other == key or keeps_run(table_of(disk, layout), before, other, @number)
+      }
   }
 
   entry = Entry { key: RunKey { file: @number, run }, written: 0, next: @newest_run }
   slot = try slots.add(edit disk, layout, entry)
+  proof runs_are_on_the_chain(self, before)
   if @follow(edit disk, layout, @newest_run) is some(older) {
+    proof table.run_is_found(table_of(disk, layout), older.slot)
     slots.update(edit disk, layout, older.with_back_link_to(run))
   }
 
   @newest_run = run
   @runs += 1
   @chain = proof_only(@chain + [run])
+  proof run_is_added(self, old self, table_of(disk, layout), before, run)
   Found { slot, entry }
 }
 
@@ -187,22 +273,54 @@ fn File.drop_newest_run(edit self, edit disk: Disk, layout: Layout) {
 // Frees those of a file's runs that are from `first` up to but not including `end`.
 pub fn File.drop_runs_in(edit self, edit disk: Disk, layout: Layout, first: u64, end: u64) {
   require first <= end
+  spec before = table_of(old disk, layout)
+  proved require fits(disk, layout) and before.is_sound() and @is_chained(before)
+  claim fits(disk, layout) and @has_unlinked(old self, table_of(disk, layout), before, first, end)
+  claim every key: RunKey {
+    key.file != @number or not (first <= key.run < end) or table_of(disk, layout).run(key) is none
+  }
 
-  // The first way takes up to eight reads for each run of the range, and the second takes up to two
-  // for each of the file's.
-  if Int(end - first) <= @runs / 4 {
-    for run in first..end { @drop_if_held(edit disk, layout, run) }
-  } else {
+  claim old @runs - @runs <= end - first
+  claim disk.transfers.reads <= old disk.transfers.reads + min(8 * (end - first), 2 * old @runs)
+  claim disk.transfers.writes <= old disk.transfers.writes + 3 * (old @runs - @runs)
+
+  // This takes whichever way has the lower bound on its reads.
+  if Int(end - first) > @runs / 4 {
     @drop_along_chain(edit disk, layout, first, end)
+    return
+  }
+
+  for run in first..end {
+    invariant fits(disk, layout)
+      and @has_unlinked(old self, table_of(disk, layout), before, first, end)
+    invariant every key: RunKey {
+      key.file != @number or not (first <= key.run < run) or table_of(disk, layout).run(key) is none
+    }
+
+    invariant old @runs - @runs <= run - first
+    invariant disk.transfers.reads <= old disk.transfers.reads + 8 * (run - first)
+    invariant disk.transfers.writes <= old disk.transfers.writes + 3 * (old @runs - @runs)
+
+    @drop_if_held(edit disk, layout, run)
   }
 }
 
 // Frees a run, if the file has it. Only it and the two beside it on the chain are looked up.
 fn File.drop_if_held(edit self, edit disk: Disk, layout: Layout, run: u64) {
+  spec before = table_of(old disk, layout)
+  proved require fits(disk, layout) and before.is_sound() and @is_chained(before)
+  claim fits(disk, layout) and @has_unlinked(old self, table_of(disk, layout), before, run, run + 1)
+  claim table_of(disk, layout).run(@key(run)) is none and old @runs - @runs <= 1
+  claim disk.transfers.reads <= old disk.transfers.reads + 8
+  claim disk.transfers.writes <= old disk.transfers.writes + 3 * (old @runs - @runs)
+
   found = slots.find(edit disk, layout, RunKey { file: @number, run }) else return
-  var newer = @follow_back(edit disk, layout, found.entry)
+  proof runs_are_on_the_chain(self, before)
+  spec position = @chain.find(run) else 0
+  proof link_at(self, before, position)
+  var newer = @follow_back(edit disk, layout, found.entry, proof_only(position))
   var older = @follow(edit disk, layout, found.entry.next)
-  @drop_run(edit disk, layout, found, edit newer, edit older)
+  @drop_run(edit disk, layout, found, edit newer, edit older, proof_only(position))
 }
 
 // Frees a range of runs as it meets them on the chain, which is only followed until it ends or has
@@ -216,21 +334,50 @@ fn File.drop_along_chain(edit self, edit disk: Disk, layout: Layout, first: u64,
     key.file != @number or not (first <= key.run < end) or table_of(disk, layout).run(key) is none
   }
 
+  claim old @runs - @runs <= end - first
   claim disk.transfers.reads <= old disk.transfers.reads + 2 * old @runs
-  claim disk.transfers.writes <= old disk.transfers.writes + 2 * (old @runs - @runs)
+  claim disk.transfers.writes <= old disk.transfers.writes + 3 * (old @runs - @runs)
 
+  proof runs_are_on_the_chain(self, before)
   var newer: Found? = none, next = @follow(edit disk, layout, @newest_run), unseen = end - first
+  spec var left = @runs
+  spec var dropped = List<u64>()
   while unseen > 0 and next is some(run) {
+    // The chain is whole after each run that's dropped.
+    invariant fits(disk, layout)
+      and @has_unlinked(old self, table_of(disk, layout), before, first, end)
+
+    // The chain's oldest runs are left to look at, and none of the others is in the range.
+    invariant 0 <= left <= @runs
+      and @is_at(next, left - 1, table_of(disk, layout))
+      and @is_at(newer, left, table_of(disk, layout))
+    invariant every i in left..@chain.size { not (first <= @chain[i] < end) }
+    invariant disk.transfers.reads <= old disk.transfers.reads + 2 * (old @runs - max(left - 1, 0))
+    invariant disk.transfers.writes <= old disk.transfers.writes + 3 * (old @runs - @runs)
+
+    // Each run is dropped once, so when none is unseen, the whole range is gone.
+    invariant dropped.size == end - first - unseen and dropped.size == old @runs - @runs
+    invariant dropped.all_distinct(gone => Int(gone))
+    invariant every gone in dropped {
+      first <= gone < end and table_of(disk, layout).run(@key(gone)) is none
+    }
+
+    spec left = left - 1
+    proof link_at(self, table_of(disk, layout), left)
     var older = @follow(edit disk, layout, run.entry.next)
     if first <= run.entry.key.run < end {
-      @drop_run(edit disk, layout, run, edit newer, edit older)
+      @drop_run(edit disk, layout, run, edit newer, edit older, proof_only(left))
       unseen -= 1
+      spec dropped = dropped + [run.entry.key.run]
     } else {
       newer = copy run
     }
 
     next = older
   }
+
+  proof pigeonhole_in_range(dropped, gone => Int(gone), first, end)
+  proof runs_are_on_the_chain(self, table_of(disk, layout))
 }
 
 // Whether the file has lost some of a range of runs, whose slots are free, and nothing else has
@@ -264,7 +411,7 @@ pub spec fn have_same_blocks(a: Run?, b: Run?) -> Bool {
   a?.entry.written == b?.entry.written and a?.bytes == b?.bytes
 }
 
-// Whether a run is the one at a position in the chain, or is none if that's past the newest.
+// Whether a run is the one at a position in the chain, or is none if that's past either end.
 spec fn File.is_at(self, run: Found?, position: Int, table: Table) -> Bool {
   if @chain.get(position) is some(number) {
     run is not none and slots.is_in(run, table, table.find(@key(number)))
@@ -281,12 +428,31 @@ fn File.drop_run(
   run: Found,
   edit newer: Found?,
   edit older: Found?,
+  position: ProofOnly<Int>,
 ) {
+  spec before = table_of(old disk, layout)
+  spec number = run.entry.key.run
+  proved require fits(disk, layout) and before.is_sound() and @is_chained(before)
+  proved require @is_at(run, position, before)
+  proved require @is_at(newer, position + 1, before) and @is_at(older, position - 1, before)
+  claim fits(disk, layout)
+    and @has_unlinked(old self, table_of(disk, layout), before, number, number + 1)
+  claim @chain == (old @chain).without(position)
+    and table_of(disk, layout).run(@key(number)) is none
+  claim @is_at(newer, position, table_of(disk, layout))
+    and @is_at(older, position - 1, table_of(disk, layout))
+  claim disk.transfers.reads == old disk.transfers.reads
+    and disk.transfers.writes <= old disk.transfers.writes + 3
+
+  proof link_at(self, before, position)
   slots.free(edit disk, layout, run)
   if edit newer is some(above) {
+    proof link_at(old self, before, position + 1)
+    proof table.run_is_found(before, above.slot)
     above.entry.next = run.entry.next
     slots.update(edit disk, layout, above)
     if edit older is some(below) {
+      proof table.run_is_found(before, below.slot)
       below.entry.back = run.entry.back
       slots.update(edit disk, layout, below)
     }
@@ -296,6 +462,8 @@ fn File.drop_run(
 
   @runs -= 1
   @blocks -= run.entry.written.count_ones()
+  @chain = proof_only(@chain.without(position))
+  proof run_is_unlinked(self, old self, table_of(disk, layout), before, position)
 }
 
 // Frees all of a file's runs, and clears its record.

@@ -32,6 +32,31 @@ spec fn are_numbered(loaded: [File?], layout: Layout) -> Bool {
   }
 }
 
+// Whether an image has the runs of another, and is the very same if that one's back links were
+// right.
+pub spec fn has_only_mended(now: [u8], was: [u8], loaded: [File?], layout: Layout) -> Bool {
+  spec given = contents.table_in(was, layout)
+  (every key: RunKey {
+    files.have_same_blocks(contents.table_in(now, layout).run(key), given.run(key))
+  }) and if are_linked_back(loaded, given) { now == was }
+}
+
+pub spec fn are_linked_back(loaded: [File?], whole: Table) -> Bool {
+  every place in loaded {
+    if place is some(file) { file.is_linked_back(whole) }
+  }
+}
+
+// Whether a table has just the runs of these files, whatever their back links are.
+spec fn lead_to_the_runs(loaded: [File?], whole: Table) -> Bool {
+  (every number, place in loaded {
+    if place is some(file) { file.number == number and file.leads_to_its_runs(whole) }
+  })
+    and every key: RunKey {
+      whole.run(key) is none or key.file < loaded.size and loaded[key.file] is not none
+    }
+}
+
 // Returns each file by its number, and how many slots are free.
 pub fn load_files(edit disk: Disk, layout: Layout) -> (List<File?>, Int) fails BadImage {
   proved require fits(disk, layout)
@@ -41,6 +66,7 @@ pub fn load_files(edit disk: Disk, layout: Layout) -> (List<File?>, Int) fails B
       and files.own_the_runs(result.0, table_of(disk, layout))
       and table_of(disk, layout).is_sound()
       and result.1 == table_of(disk, layout).free_count()
+      and has_only_mended(disk.image(), (old disk).image(), result.0, layout)
   }
 
   var loaded = load_records(edit disk, layout), free_runs: Int = layout.slot_count()
@@ -53,7 +79,11 @@ pub fn load_files(edit disk: Disk, layout: Layout) -> (List<File?>, Int) fails B
     invariant disk.image() == (old disk).image() and are_numbered(loaded, layout)
     invariant every i, place in loaded {
       if place is some(file) {
-        if i < number { is_checked(file, whole) } else { file.runs == 0 and file.chain.is_empty() }
+        if i < number {
+          is_checked(file, whole) and (not is_linked_back or file.is_linked_back(whole))
+        } else {
+          file.runs == 0 and file.chain.is_empty()
+        }
       }
     }
 
@@ -72,12 +102,31 @@ pub fn load_files(edit disk: Disk, layout: Layout) -> (List<File?>, Int) fails B
   if count_free_slots(edit disk, layout) != free_runs { fail :stray_slots }
   proof no_slot_is_stray(rest, whole, loaded)
   if not is_linked_back { link_back(edit disk, layout, loaded) }
+  proof files_own_the_runs(loaded, table_of(disk, layout))
   (loaded, free_runs)
 }
 
 fn link_back(edit disk: Disk, layout: Layout, loaded: [File?]) {
-  for place in loaded {
-    if place is some(file) { file.link_back(edit disk, layout) }
+  spec before = table_of(old disk, layout)
+  proved require fits(disk, layout) and before.is_sound() and lead_to_the_runs(loaded, before)
+  claim fits(disk, layout) and table_of(disk, layout).is_sound()
+  claim table_of(disk, layout).free_count() == before.free_count()
+  claim lead_to_the_runs(loaded, table_of(disk, layout))
+    and are_linked_back(loaded, table_of(disk, layout))
+  claim has_only_mended(disk.image(), (old disk).image(), loaded, layout)
+
+  for done, place in loaded {
+    invariant fits(disk, layout) and table_of(disk, layout).is_sound()
+    invariant table_of(disk, layout).free_count() == before.free_count()
+    invariant lead_to_the_runs(loaded, table_of(disk, layout))
+    invariant are_linked_back(loaded[..done], table_of(disk, layout))
+    invariant has_only_mended(disk.image(), (old disk).image(), loaded, layout)
+
+    spec was = table_of(disk, layout)
+    if place is some(file) {
+      file.link_back(edit disk, layout)
+      proof one_file_is_mended(loaded, done, table_of(disk, layout), was)
+    }
   }
 }
 
@@ -137,6 +186,7 @@ fn count_chain(edit disk: Disk, layout: Layout, edit file: File, most_runs: Int)
   proved require fits(disk, layout)
   proved require file.runs == 0 and file.chain.is_empty()
   claim if succeeds { is_checked(file, table_of(disk, layout)) }
+  claim if succeeds and result { file.is_linked_back(table_of(disk, layout)) }
 
   spec whole = table_of(disk, layout)
   var next = file.newest_run, newer: u64? = none, is_linked_back = true
@@ -146,9 +196,12 @@ fn count_chain(edit disk: Disk, layout: Layout, edit file: File, most_runs: Int)
       and has_masks(file, whole)
     invariant file.newest_run == (file.chain.last() else next)
     invariant every i, seen in file.chain {
-      whole.run(file.key(seen)) is some(found)
+      seen < table_block.run_limit
+        and whole.run(file.key(seen)) is some(found)
         and found.entry.next == (file.chain.get(i - 1) else next)
     }
+
+    invariant newer == file.chain.first() and (not is_linked_back or file.is_linked_back(whole))
 
     found = slots.find(edit disk, layout, RunKey { file: file.number, run })
       else fail :bad_chain(file.number)
@@ -171,7 +224,9 @@ fn count_chain(edit disk: Disk, layout: Layout, edit file: File, most_runs: Int)
 
 // Whether an entry has a written block, and its last one is inside both its run and its file.
 fn is_inside(layout: Layout, entry: Entry, file_size: Int) -> Bool {
-  claim if result { table.is_mask(entry.written, layout) }
+  claim if result {
+    table.is_mask(entry.written, layout) and entry.key.run < table_block.run_limit
+  }
 
   last_block = entry.written.bit_width() - 1
   0 <= last_block < layout.options.run_blocks

@@ -21,6 +21,11 @@ pub spec fn is_in(found: Found?, table: Table, slot: Slot?) -> Bool {
     and if found is some(run) { table.at(run.slot)?.entry == run.entry } else { true }
 }
 
+// Whether every run but one is still in its slot.
+pub spec fn has_moved_no_other(now: Table, was: Table, key: RunKey) -> Bool {
+  every other: RunKey { other == key or now.find(other) == was.find(other) }
+}
+
 pub inline fn find(edit disk: Disk, layout: Layout, key: RunKey) -> Found? {
   proved require fits(disk, layout)
 
@@ -107,11 +112,20 @@ pub fn update(edit disk: Disk, layout: Layout, run: Found) {
     and now.entry == run.entry
     and now.bytes
       == visible(data_bytes((old disk).image(), layout, run.slot), layout, run.entry.written)
+  claim has_moved_no_other(table_of(disk, layout), before, key)
+  claim if run.entry.written == before.run(key)?.entry.written {
+    table_of(disk, layout).run(key)?.bytes == before.run(key)?.bytes
+  }
+
   claim disk.transfers.reads == old disk.transfers.reads
     and disk.transfers.writes == old disk.transfers.writes + 1
 
   moves.put_entry(edit disk, layout, run.slot, run.entry, Homes(layout, run.entry.key).tag)
-  proof if table_of(disk, layout).at(run.slot) is some(now) { table.putting(before, run.slot, now) }
+  proof if table_of(disk, layout).at(run.slot) is some(now) {
+    table.putting(before, run.slot, now)
+    table.others_stay(before, run.slot, now)
+    contents.slot_has_run((old disk).image(), layout, run.slot)
+  }
 }
 
 // Frees a run's slot and returns its entry, or returns none if it isn't in the table.
@@ -136,6 +150,7 @@ pub fn free(edit disk: Disk, layout: Layout, run: Found) {
   proved require fits(disk, layout) and before.is_sound() and before.find(key) == run.slot
   claim fits(disk, layout) and table_of(disk, layout).is_update(before, key, none)
   claim table_of(disk, layout) == before.replacing(run.slot, none)
+  claim has_moved_no_other(table_of(disk, layout), before, key)
   claim disk.transfers.reads == old disk.transfers.reads
     and disk.transfers.writes == old disk.transfers.writes + 1
 
@@ -143,4 +158,5 @@ pub fn free(edit disk: Disk, layout: Layout, run: Found) {
   table_block.free(edit disk.write(layout.table_start + run.slot.block), run.slot.index)
   proof contents.entry_changed(disk.image(), (old disk).image(), layout, run.slot)
   proof table.removing(before, run.slot)
+  proof table.others_stay(before, run.slot, none)
 }

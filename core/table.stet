@@ -24,6 +24,7 @@ pub spec fn Run.is_rewrite_of(self, was: Run, at: Int, bytes: [u8]) -> Bool {
   @tag == was.tag
     and @entry.key == was.entry.key
     and @entry.next == was.entry.next
+    and @entry.back == was.entry.back
     and is_overwritten(@bytes, was.bytes, at, bytes)
 }
 

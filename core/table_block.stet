@@ -18,8 +18,9 @@ pub type Tag = u8 where it != free_tag
 
 // A run's number takes up to 57 bits, and a slot has room for just 56 more. So a back link leaves
 // out the top bit, which only a run of 64 bytes can have.
-const back_link_size = 7
+pub const run_limit: u64 = 1 << 57
 pub const back_link_limit: u64 = 1 << 56
+const back_link_size = 7
 
 pub type BackLink = u64 where it < back_link_limit
 
@@ -50,13 +51,16 @@ pub spec fn held(block: [u8], index: Int) -> Held? {
   if block[index] == free_tag { return none }
   at = count + index * entry_size
   link = block.load_le64(at + 16)
+  back_at = count + count * entry_size + index * back_link_size
   Held {
     tag: block[index],
     entry: Entry {
       key: RunKey { file: block.load_le32(at), run: block.load_le64(at + 8) },
       written: block.load_le32(at + 4),
       next: if link == end_of_chain { none } else { link },
-      back: load_back_link(block, count + count * entry_size + index * back_link_size),
+      back: u64(block.load_le32(back_at))
+        + u64(block.load_le16(back_at + 4)) * (1 << 32)
+        + u64(block[back_at + 6]) * (1 << 48),
     },
   }
 }

@@ -2,7 +2,7 @@
 // failure has only slots to give back.
 import ./contents { fits, table_of }
 import ./disk { Disk }
-import ./files { File, have_same_link }
+import ./files { File, has_relinked, have_same_link, keeps_run }
 import ./layout { Layout }
 import ./moves
 import ./runs
@@ -12,10 +12,11 @@ import ./table_block { RunKey }
 
 part proofs/writing
 
-// Whether a table is another one with some of a range of runs added, which all read as zeros.
+// Whether a table is another one with some of a range of runs added, which all read as zeros. The
+// file's other runs may have new links.
 pub spec fn has_added_blanks(now: Table, was: Table, file: u32, first: u64, last: u64) -> Bool {
   now.is_sound() and every key: RunKey {
-    now.run(key) == was.run(key)
+    keeps_run(now, was, key, file)
       or key.file == file
         and first <= key.run <= last
         and was.run(key) is none
@@ -62,7 +63,7 @@ pub inline fn reserve(
   }
 
   // A failure leaves the same runs, with the same bytes, and as many slots free.
-  claim if result is none { table_of(disk, layout).is_rearranged(before) }
+  claim if result is none { has_given_back(old file, table_of(disk, layout), before) }
 
   // It only fails for a run that the file lacks, and for a single run only if no moves make room.
   claim if result is none { not has_runs(before, file.number, first, last) }
@@ -111,7 +112,7 @@ pub inline fn reserve(
     if found is none {
       proof moves.full_table_has_no_room(before, key)
       file.drop_runs(edit disk, layout, kept)
-      proof files.same_chain_has_same_runs(file, table_of(disk, layout), old file, before)
+      proof slots_are_given_back(file, old file, table_of(disk, layout), before)
       return none
     }
   }
@@ -160,6 +161,12 @@ pub spec fn has_reserved(
     and old_file.chain.is_prefix_of(file.chain)
     and has_added_blanks(now, was, file.number, first, last)
     and now.free_count() == was.free_count() - (file.runs - old_file.runs)
+}
+
+// Whether a file has just the runs that it had, and nothing has changed but its newest run's back
+// link.
+pub spec fn has_given_back(file: File, now: Table, was: Table) -> Bool {
+  file.is_chained(now) and has_relinked(now, was, file.number)
 }
 
 // Whether a table is another one with some bytes written to a file.

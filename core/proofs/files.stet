@@ -24,11 +24,21 @@ pub proof fn new_file_is_chained(file: File, table: Table) {
   claim file.is_chained(table)
 }
 
-pub proof fn all_chains_are_kept(files: [File?], now: Table, was: Table) {
-  require own_the_runs(files, was) and now.is_rearranged(was)
+// The runs that a failure gave back leave the file as it was.
+pub proof fn same_chain_is_chained(a: File, b: File, table: Table) {
+  require a.is_chained(table) and a.number == b.number and a.chain == b.chain
+  require b.runs == b.chain.size and b.newest_run == b.chain.last()
+  claim b.is_chained(table)
+}
+
+pub proof fn all_chains_are_kept(files: [File?], number: Int, now: Table, was: Table) {
+  require own_the_runs(files, was) and 0 <= number < files.size
+  require owns_its_runs(files[number], number, now) and has_relinked(now, was, u32.wrap(number))
+  require files.size <= 1 << 32
   claim own_the_runs(files, now)
 
-  prove every number, place in files { owns_its_runs(place, number, now) }
+  one_file_changed(files, number, files[number], now, was)
+  prove files.with_item_at(number, files[number]) == files
 }
 
 pub proof fn one_file_changed(files: [File?], number: Int, place: File?, now: Table, was: Table) {
@@ -44,6 +54,32 @@ pub proof fn one_file_changed(files: [File?], number: Int, place: File?, now: Ta
   prove every i, other in files { i == number or owns_its_runs(other, i, now) }
 }
 
+proof fn run_is_added(file: File, old_file: File, now: Table, was: Table, run: u64) {
+  require old_file.is_chained(was) and was.run(old_file.key(run)) is none and run < run_limit
+  require file.number == old_file.number and file.runs == old_file.runs + 1
+  require file.chain == old_file.chain + [run] and file.newest_run == run
+  require now.run(file.key(run)) is some(added) and added.entry.next == old_file.newest_run
+  require every key: RunKey {
+    if key.file == file.number and key.run != run {
+      if key.run == old_file.newest_run {
+        now.run(key) is some(found)
+          and found.entry.next == was.run(key)?.entry.next
+          and found.entry.back == back_link_to(run)
+      } else {
+        have_same_link(now.run(key), was.run(key))
+      }
+    }
+  }
+
+  claim file.is_chained(now)
+
+  prove file.is_linked(now)
+  prove file.is_linked_back(now)
+  prove every other: RunKey {
+    other.file != file.number or now.run(other) is none or file.chain.has(other.run)
+  }
+}
+
 proof fn newest_run_is_dropped(file: File, old_file: File, now: Table, was: Table) {
   require old_file.is_chained(was) and old_file.runs > 0 and file.number == old_file.number
 
@@ -56,6 +92,7 @@ proof fn newest_run_is_dropped(file: File, old_file: File, now: Table, was: Tabl
 
   // Each part is stated apart, which keeps the search short for a program that proves this again.
   prove file.is_linked(now)
+  prove file.is_linked_back(now)
   prove every other: RunKey {
     other.file != file.number or now.run(other) is none or file.chain.has(other.run)
   }
@@ -66,18 +103,40 @@ proof fn link_at(file: File, table: Table, position: Int) {
   require file.is_chained(table) and 0 <= position < file.chain.size
   claim table.run(file.key(file.chain[position])) is some(found)
     and found.entry.next == file.chain.get(position - 1)
+    and if file.chain.get(position + 1) is some(newer) { found.entry.back == back_link_to(newer) }
+  claim if file.chain.get(position - 1) is some(older) { table.run(file.key(older)) is not none }
   claim every i, run in file.chain { i == position or run != file.chain[position] }
 }
 
-proof fn runs_are_on_the_chain(file: File, table: Table) {
+// The run after one on the chain is the only one that names it, and is one of the two that its back
+// link fits.
+proof fn only_one_run_names(file: File, table: Table, position: Int) {
+  require file.is_chained(table) and 0 <= position < file.chain.size
+
+  spec run = file.chain[position]
+  spec newer = file.chain.get(position + 1)
+  claim (file.newest_run == run) == (newer is none)
+  claim every key: RunKey {
+    key.file != file.number or (table.run(key)?.entry.next == run) == (key.run == newer)
+  }
+
+  claim if newer is some(number) {
+    table.run(file.key(number)) is not none
+      and table.run(file.key(run)) is some(found)
+      and (number == found.entry.back or number == found.entry.back + back_link_limit)
+  }
+}
+
+pub proof fn runs_are_on_the_chain(file: File, table: Table) {
   require file.is_chained(table)
   claim file.newest_run == file.chain.last()
+  claim if file.newest_run is some(newest) { table.run(file.key(newest)) is not none }
   claim every key: RunKey {
     key.file != file.number or table.run(key) is none or file.chain.has(key.run)
   }
 }
 
-// A chain is whole without one of its runs, once that run's link has gone to whatever named it.
+// A chain is whole without one of its runs, once that run's links have gone to its neighbors.
 proof fn run_is_unlinked(file: File, old_file: File, now: Table, was: Table, position: Int) {
   require old_file.is_chained(was) and 0 <= position < old_file.runs
   require file.number == old_file.number and file.runs == old_file.runs - 1
@@ -93,7 +152,13 @@ proof fn run_is_unlinked(file: File, old_file: File, now: Table, was: Table, pos
       if key.run == run {
         now.run(key) is none
       } else if key.run == newer {
-        now.run(key) is some(found) and found.entry.next == link
+        now.run(key) is some(found)
+          and found.entry.next == link
+          and found.entry.back == was.run(key)?.entry.back
+      } else if key.run == link and newer is some(number) {
+        now.run(key) is some(found)
+          and found.entry.next == was.run(key)?.entry.next
+          and found.entry.back == back_link_to(number)
       } else {
         have_same_link(now.run(key), was.run(key))
       }
@@ -110,6 +175,7 @@ proof fn run_is_unlinked(file: File, old_file: File, now: Table, was: Table, pos
 
   // The links lead through the chain, and no run is left off it.
   prove file.is_linked(now)
+  prove file.is_linked_back(now)
   prove every other: RunKey {
     other.file != file.number or now.run(other) is none or file.chain.has(other.run)
   }

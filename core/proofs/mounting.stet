@@ -105,7 +105,7 @@ proof fn no_slot_is_stray(rest: Table, whole: Table, loaded: [File?]) {
     if place is some(file) { file.number == number and is_checked(file, whole) }
   }
 
-  claim whole.is_sound() and files.own_the_runs(loaded, whole)
+  claim whole.is_sound() and lead_to_the_runs(loaded, whole)
 
   table.every_slot_is_free(rest)
   prove every slot: Slot { whole.at(slot) is none or is_on_a_chain(slot, whole, loaded) }
@@ -117,7 +117,25 @@ proof fn no_slot_is_stray(rest: Table, whole: Table, loaded: [File?]) {
     }
   }
 
-  prove every number, place in loaded { files.owns_its_runs(place, number, whole) } by {
+  prove every place in loaded {
+    if place is some(file) { file.leads_to_its_runs(whole) }
+  } by {
     if place is some(file) { chain_has_no_repeats(file, whole, file.chain.size) }
   }
+}
+
+proof fn one_file_is_mended(loaded: [File?], number: Int, now: Table, was: Table) {
+  require lead_to_the_runs(loaded, was) and 0 <= number < loaded.size
+  require are_linked_back(loaded[..number], was)
+  require loaded[number] is some(file)
+    and file.is_chained(now)
+    and files.has_relinked(now, was, file.number)
+  claim lead_to_the_runs(loaded, now) and are_linked_back(loaded[..number + 1], now)
+}
+
+proof fn files_own_the_runs(loaded: [File?], whole: Table) {
+  require lead_to_the_runs(loaded, whole) and are_linked_back(loaded, whole)
+  claim files.own_the_runs(loaded, whole)
+
+  prove every number, place in loaded { files.owns_its_runs(place, number, whole) }
 }

@@ -99,3 +99,16 @@ pub proof fn every_slot_is_free(table: Table) {
 proof fn free_count_is_bounded(table: Table) {
   claim table.free_count() <= table.layout.slot_count()
 }
+
+// A change to one slot leaves every other run where it was found.
+pub proof fn others_stay(table: Table, slot: Slot, run: Run?) {
+  spec now = table.replacing(slot, run)
+
+  require now.is_sound()
+
+  claim every key: RunKey {
+    if table.find(key) is some(other) and other != slot { now.find(key) == other }
+  } by {
+    if table.find(key) is some(other) { run_is_found(now, other) }
+  }
+}

@@ -19,3 +19,17 @@ pub proof fn blanks_change_no_byte(now: Table, was: Table, file: u32, first: u64
   require now.layout == was.layout and has_added_blanks(now, was, file, first, last)
   claim has_written(now, was, file, 0, [])
 }
+
+// A file that's back to its old chain has lost just the runs that it had gained.
+pub proof fn slots_are_given_back(file: File, old_file: File, now: Table, was: Table) {
+  require file.is_chained(now) and old_file.is_chained(was)
+  require file.number == old_file.number and file.chain == old_file.chain
+  claim old_file.is_chained(now)
+  claim every key: RunKey {
+    key.file != file.number or (now.run(key) is none) == (was.run(key) is none)
+  }
+
+  files.runs_are_on_the_chain(old_file, was)
+  files.same_chain_has_same_runs(file, now, old_file, was)
+  files.same_chain_is_chained(file, old_file, now)
+}
