@@ -235,6 +235,8 @@ pub fn Volume.save_checked<E>(edit self, save: fn([u8]) fails E) fails E {
   checksum = header.checksum_of(@image())
   header.store_checksum(checksum, edit @disk.write(0))
   proof contents.records_changed(@disk.image(), (old self).image(), @layout)
+
+  // This keeps the search short, in each program that proves it again for its own `save`.
   proof header.checksum_is_stored(@image(), (old self).image())
   save(@image())
 }

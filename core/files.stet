@@ -290,19 +290,7 @@ pub fn File.drop_runs_in(edit self, edit disk: Disk, layout: Layout, first: u64,
     return
   }
 
-  for run in first..end {
-    invariant fits(disk, layout)
-      and @has_unlinked(old self, table_of(disk, layout), before, first, end)
-    invariant every key: RunKey {
-      key.file != @number or not (first <= key.run < run) or table_of(disk, layout).run(key) is none
-    }
-
-    invariant old @runs - @runs <= run - first
-    invariant disk.transfers.reads <= old disk.transfers.reads + 8 * (run - first)
-    invariant disk.transfers.writes <= old disk.transfers.writes + 3 * (old @runs - @runs)
-
-    @drop_if_held(edit disk, layout, run)
-  }
+  for run in first..end { @drop_if_held(edit disk, layout, run) }
 }
 
 // Frees a run, if the file has it. Only it and the two beside it on the chain are looked up.
@@ -352,8 +340,6 @@ fn File.drop_along_chain(edit self, edit disk: Disk, layout: Layout, first: u64,
       and @is_at(next, left - 1, table_of(disk, layout))
       and @is_at(newer, left, table_of(disk, layout))
     invariant every i in left..@chain.size { not (first <= @chain[i] < end) }
-    invariant disk.transfers.reads <= old disk.transfers.reads + 2 * (old @runs - max(left - 1, 0))
-    invariant disk.transfers.writes <= old disk.transfers.writes + 3 * (old @runs - @runs)
 
     // Each run is dropped once, so when none is unseen, the whole range is gone.
     invariant dropped.size == end - first - unseen and dropped.size == old @runs - @runs

@@ -51,5 +51,6 @@ pub proof fn checksum_is_stored(now: [u8], was: [u8]) {
   require every at in 0..now.size { header_size <= at < checksum_end or now[at] == was[at] }
   claim checksum_of(now) == checksum_of(was)
 
+  // Neither of the two parts that it covers has changed.
   prove now[..header_size] == was[..header_size] and now[checksum_end..] == was[checksum_end..]
 }

@@ -102,7 +102,6 @@ pub fn load_files(edit disk: Disk, layout: Layout) -> (List<File?>, Int) fails B
   if count_free_slots(edit disk, layout) != free_runs { fail :stray_slots }
   proof no_slot_is_stray(rest, whole, loaded)
   if not is_linked_back { link_back(edit disk, layout, loaded) }
-  proof files_own_the_runs(loaded, table_of(disk, layout))
   (loaded, free_runs)
 }
 
@@ -119,8 +118,10 @@ fn link_back(edit disk: Disk, layout: Layout, loaded: [File?]) {
     invariant fits(disk, layout) and table_of(disk, layout).is_sound()
     invariant table_of(disk, layout).free_count() == before.free_count()
     invariant lead_to_the_runs(loaded, table_of(disk, layout))
-    invariant are_linked_back(loaded[..done], table_of(disk, layout))
     invariant has_only_mended(disk.image(), (old disk).image(), loaded, layout)
+
+    // Mending one file leaves the earlier ones mended.
+    invariant are_linked_back(loaded[..done], table_of(disk, layout))
 
     spec was = table_of(disk, layout)
     if place is some(file) {

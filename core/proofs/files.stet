@@ -11,13 +11,6 @@ pub proof fn chain_is_kept(file: File, now: Table, was: Table) {
   claim file.is_chained(now)
 }
 
-pub proof fn same_chain_has_same_runs(a: File, in_a: Table, b: File, in_b: Table) {
-  require a.is_chained(in_a) and b.is_chained(in_b) and a.number == b.number and a.chain == b.chain
-  claim every key: RunKey {
-    key.file != a.number or (in_a.run(key) is none) == (in_b.run(key) is none)
-  }
-}
-
 pub proof fn new_file_is_chained(file: File, table: Table) {
   require owns_its_runs(none, file.number, table)
   require file.runs == 0 and file.newest_run is none and file.chain.is_empty()
@@ -38,7 +31,6 @@ pub proof fn all_chains_are_kept(files: [File?], number: Int, now: Table, was: T
   claim own_the_runs(files, now)
 
   one_file_changed(files, number, files[number], now, was)
-  prove files.with_item_at(number, files[number]) == files
 }
 
 pub proof fn one_file_changed(files: [File?], number: Int, place: File?, now: Table, was: Table) {
@@ -73,7 +65,6 @@ proof fn run_is_added(file: File, old_file: File, now: Table, was: Table, run: u
 
   claim file.is_chained(now)
 
-  prove file.is_linked(now)
   prove file.is_linked_back(now)
   prove every other: RunKey {
     other.file != file.number or now.run(other) is none or file.chain.has(other.run)

@@ -132,10 +132,3 @@ proof fn one_file_is_mended(loaded: [File?], number: Int, now: Table, was: Table
     and files.has_relinked(now, was, file.number)
   claim lead_to_the_runs(loaded, now) and are_linked_back(loaded[..number + 1], now)
 }
-
-proof fn files_own_the_runs(loaded: [File?], whole: Table) {
-  require lead_to_the_runs(loaded, whole) and are_linked_back(loaded, whole)
-  claim files.own_the_runs(loaded, whole)
-
-  prove every number, place in loaded { files.owns_its_runs(place, number, whole) }
-}

@@ -30,6 +30,5 @@ pub proof fn slots_are_given_back(file: File, old_file: File, now: Table, was: T
   }
 
   files.runs_are_on_the_chain(old_file, was)
-  files.same_chain_has_same_runs(file, now, old_file, was)
   files.same_chain_is_chained(file, old_file, now)
 }
