@@ -1,6 +1,7 @@
 // This is Stet, but it's only a whole program once test/helpers.sh has added the README's helpers.
 import io
 import local/hashfs { Options, Volume }
+import random
 import splitmix
 
 fn chunk_at(offset: Int) -> [u8; 8] { (~u64(offset)).le_bytes() }
@@ -19,8 +20,7 @@ fn check_chunks(edit volume: Volume, offsets: [Int]) {
 }
 
 // Saves a small copy of a world, loads it, checks it, and returns the size of the save.
-fn saved_size(options: Options, offsets: [Int]) -> Int {
-  var volume = world(options, offsets)
+fn saved_size(take volume: Volume, offsets: [Int]) -> Int {
   save_small_copy(edit volume, "world.img")
   var saved = Volume.mount_checked(io.read("world.img"))
   check_chunks(edit saved, offsets)
@@ -45,15 +45,41 @@ fn crowd(table_blocks: u64) -> List<Int> {
   offsets
 }
 
+// Both helpers have to succeed with any options. Small blocks and few moves are the hardest.
+fn try_random_world(edit rng: random.Rng) {
+  options = Options {
+    capacity: 1,
+    block_size: 64 << rng.below(4),
+    run_blocks: 1 + rng.below(4),
+    file_limit: 1,
+    max_moves: u32(rng.below(5)),
+    seed: u64(rng.below(1 << 32)),
+  }
+
+  offsets = List.filled_by(rng.below(600), _ => rng.below(1 << 40) * 12)
+  var volume = world(options, [])
+  for offset in offsets { write_or_grow(edit volume, 0, offset, chunk_at(offset)) }
+  check_chunks(edit volume, offsets)
+  _ = saved_size(volume, offsets)
+}
+
 fn main() {
-  if saved_size(Options { capacity: 1 << 30 }, row(1000)) != 4_263_936 {
+  var rng = random.new(1)
+  for _ in 0..200 { try_random_world(edit rng) }
+
+
+  if saved_size(world(Options { capacity: 1 << 30 }, row(1000)), row(1000)) != 4_263_936 {
     panic("the README's own world isn't as small as it was")
   }
 
   for block_size in [64, 128] {
-    _ = saved_size(Options { capacity: 64 << 20, block_size }, row(10_000))
+    _ = saved_size(world(Options { capacity: 64 << 20, block_size }, row(10_000)), row(10_000))
   }
 
-  // Its first copy has three table blocks, and a copy with twice the room has five.
-  if saved_size(Options { capacity: 8 << 20 }, crowd(3)) > 3 << 20 { panic("a save is too large") }
+  // A first copy has three table blocks. The second crowd would also fill two of a far larger one.
+  for offsets in [crowd(3), crowd(200)] {
+    if saved_size(world(Options { capacity: 8 << 20 }, offsets), offsets) > 3 << 20 {
+      panic("a crowd's save is too large")
+    }
+  }
 }
