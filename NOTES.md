@@ -22,6 +22,7 @@ None.
 16. A clear takes a fixed few transfers for each run that its range touches, or for each run that the file holds, whichever is fewer. The same goes for its time. So clearing a chunk takes a fixed few, however large or old my world is, and there are still no per-file block maps.
 17. A checked save either loads with the files, sizes and bytes that I saved, or is refused. One that isn't damaged always loads. Neither saving nor loading makes a second copy of the image.
 18. An image that any earlier version saved still opens, with the same files, sizes and bytes.
+19. The README's way to save a small copy goes on until the world is saved. Its first try leaves 2% of the runs spare, and a world that fits that is saved no larger.
 
 ## Other rules
 - A file's size is the end of its furthest write, and can reach 2^63 - 1. An empty write doesn't change it, and nor does a clear, so a file can end in a hole.
