@@ -29,7 +29,7 @@ pub data Options {
   file_limit: FileLimit = 1024,
   // The most runs that may be moved to make room for one new run.
   max_moves: u32 = 4,
-  // Chooses the hash function.
+  // Chooses the hash function. Anyone who knows it can block writes, and an image gives it away.
   seed: u64 = 0,
 }
 
