@@ -164,9 +164,23 @@ proof fn run_is_unlinked(file: File, old_file: File, now: Table, was: Table, pos
     link_at(old_file, was, if i < position { i } else { i + 1 })
   }
 
+  // Taking each pair of neighbors apart keeps the search short for a program that proves this
+  // again.
+  prove every j in 0..file.chain.size {
+    every i in 0..j {
+      i + 1 != j or now.run(file.key(file.chain[i]))?.entry.back == back_link_to(file.chain[j])
+    }
+  } by {
+    if i + 1 == j {
+      spec was_at = if i < position { i } else { i + 1 }
+      prove file.chain[i] == old_file.chain[was_at]
+      prove file.chain[j] == old_file.chain[if j < position { j } else { j + 1 }]
+      link_at(old_file, was, was_at)
+    }
+  }
+
   // The links lead through the chain, and no run is left off it.
   prove file.is_linked(now)
-  prove file.is_linked_back(now)
   prove every other: RunKey {
     other.file != file.number or now.run(other) is none or file.chain.has(other.run)
   }
