@@ -54,6 +54,19 @@ test "an empty write doesn't grow a file" {
   expect volume.read(0, 999, 0).is_empty()
 }
 
+test "an empty range can start anywhere from 0 to the largest Int, and changes nothing" {
+  var volume = Volume.format(Options { capacity: 2 << 20 })
+  volume.create(1)
+  volume.write(1, 0, "keep")
+  expect volume.read(1, -1, 0) fails :bad_range
+  expect volume.write(1, -1, "") fails :bad_range
+
+  expect volume.read(1, Int.max_value(), 0).is_empty()
+  volume.write(1, Int.max_value(), "")
+  volume.clear(1, Int.max_value(), 0)
+  expect volume.info(1) == FileInfo { size: 4, runs: 1, blocks: 1 }
+}
+
 test "a file can reach the largest Int, and no further" {
   var volume = tiny_volume(2)
   last = Int.max_value() - 1

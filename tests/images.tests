@@ -56,6 +56,18 @@ test "what isn't a whole image is refused" {
   expect Volume.mount(with_byte(13, 1)) fails :wrong_size
 }
 
+fn refusal_of(take image: List<u8>) -> Text? {
+  _ = Volume.mount(image) catch why { return "{why}" }
+  none
+}
+
+test "the messages say what's wrong with an image that's empty or cut short" {
+  expect refusal_of([]) == "the image doesn't start with a volume's header"
+  whole = sample()
+  expect refusal_of(copy whole[..whole.size - 1])
+    == "the image isn't the size that its header gives"
+}
+
 test "a damaged record is refused" {
   expect Volume.mount(with_byte(record_1, each(0, 2))) fails :bad_record(1)
   expect Volume.mount(with_byte(record_1 + 15, 0x80)) fails :bad_record(1)

@@ -1,5 +1,5 @@
 // A checked save either loads with the files, sizes and bytes that were saved, or is refused.
-import hashfs { DamagedSave, Options, Problem, Volume }
+import hashfs { DamagedSave, FileInfo, Options, Problem, Range, Transfers, Volume }
 import random
 import sim
 
@@ -13,10 +13,15 @@ fn load(take saved: List<u8>) -> Volume { Volume.mount_checked(saved) }
 
 fn expect_refused(take saved: List<u8>) { expect load(saved) fails DamagedSave(_) }
 
-fn castle() -> Volume {
+fn keep() -> Volume {
   var volume = Volume.format(Options { capacity: 2 << 20 })
   volume.create(1)
   volume.write(1, 0, "keep")
+  volume
+}
+
+fn castle() -> Volume {
+  var volume = keep()
   volume.write(1, 4096, "castle")
   volume
 }
@@ -104,6 +109,69 @@ test "a save that was only partly written is refused, over zeros or over an olde
     expect older.read(1, i << 40, 7).starts_with("one {i}\0")
     expect newer.read(2, i << 40, 7).starts_with("two {i}\0")
   }
+}
+
+fn save_with_one_write(edit volume: Volume) -> List<u8> {
+  before = volume.transfers()
+  saved = save(edit volume)
+  expect volume.transfers()
+    == Transfers { ..before, writes: before.writes + 1, blocks_written: before.blocks_written + 1 }
+  saved
+}
+
+test "a volume's saves have the same bytes, even once it's loaded, and take one write each" {
+  var volume = keep()
+  first = save_with_one_write(edit volume)
+  expect first.size == 2_138_112 and save_with_one_write(edit volume) == first
+  var loaded = load(first)
+  expect save_with_one_write(edit loaded) == first
+}
+
+test "a volume with no files is saved and loaded" {
+  var volume = Volume.format(Options { capacity: 2 << 20 })
+  loaded = load(save(edit volume))
+  expect loaded.list().is_empty() and loaded.free_runs == 128
+}
+
+test "a copy of a loaded save has no checksum until it's saved itself" {
+  var volume = keep()
+  volume = load(save(edit volume))
+  image = volume.copy_volume(volume.options()).unmount()
+  expect_refused(image)
+
+  var mounted = Volume.mount(image)
+  var loaded = load(save(edit mounted))
+  expect loaded.read(1, 0, 4) == "keep"
+}
+
+test "a cleared range is still zeros and holes after a save" {
+  var volume = Volume.format(Options { capacity: 2 << 20 })
+  volume.create(1)
+  volume.write(1, 0, List.filled(49_152, u8(1)))
+  volume.clear(1, 10_000, 30_000)
+
+  var loaded = load(save(edit volume))
+  expect loaded.read(1, 0, 49_152) == concat([[u8(1); 10_000], [u8(0); 30_000], [u8(1); 9152]])
+  expect loaded.info(1) == FileInfo { size: 49_152, runs: 2, blocks: 6 } and loaded.free_runs == 126
+  expect loaded.written_ranges(1)
+    == [Range { offset: 0, size: 12_288 }, Range { offset: 36_864, size: 12_288 }]
+}
+
+test "a file whose write was refused can be written, cleared, saved and deleted" {
+  var volume =
+    Volume.format(Options { capacity: 4096, block_size: 64, run_blocks: 1, max_moves: 1 })
+  volume.create(0)
+  volume.write(0, 0, [u8(1); 2048])
+  expect volume.write(0, 2048, [u8(1); 2048]) fails :no_room
+  expect volume.free_runs == 32
+  volume.write(0, 1 << 40, [u8(1)])
+  volume.clear(0, 0, 64)
+
+  var loaded = load(save(edit volume))
+  expect loaded.info(0) == FileInfo { size: (1 << 40) + 1, runs: 32, blocks: 32 }
+  expect loaded.read(0, 0, 4096) == concat([[u8(0); 64], [u8(1); 1984], [u8(0); 2048]])
+  loaded.delete(0)
+  expect loaded.free_runs == 64
 }
 
 // Writes, clears and deletes in a small volume's two files.
