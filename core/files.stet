@@ -51,7 +51,7 @@ pub spec fn File.is_linked(self, table: Table) -> Bool {
   @runs == @chain.size and @newest_run == @chain.last() and every i, run in @chain {
     run < run_limit
       and table.run(@key(run)) is some(found)
-      and found.entry.next == @chain.get(i - 1)
+      and found.entry.older == @chain.get(i - 1)
   }
 }
 
@@ -61,7 +61,7 @@ pub spec fn File.is_linked_back(self, table: Table) -> Bool { @is_linked_back_fr
 spec fn File.is_linked_back_from(self, first: Int, table: Table) -> Bool {
   every j in 0..@chain.size {
     every i in max(first, 0)..j {
-      i + 1 != j or table.run(@key(@chain[i]))?.entry.back == back_link_to(@chain[j])
+      i + 1 != j or table.run(@key(@chain[i]))?.entry.newer == back_link_to(@chain[j])
     }
   }
 }
@@ -81,7 +81,9 @@ pub spec fn owns_its_runs(place: File?, number: Int, table: Table) -> Bool {
 }
 
 pub spec fn have_same_link(a: Run?, b: Run?) -> Bool {
-  (a is none) == (b is none) and a?.entry.next == b?.entry.next and a?.entry.back == b?.entry.back
+  (a is none) == (b is none)
+    and a?.entry.older == b?.entry.older
+    and a?.entry.newer == b?.entry.newer
 }
 
 // Whether a table is another one in which nothing has changed but one file's links.
@@ -121,7 +123,7 @@ fn File.follow(self, edit disk: Disk, layout: Layout, link: Link?) -> Found? {
 
 // Finds the run whose link names this entry's, unless that's the newest. Its back link fits two
 // runs, and only one of those can name it.
-fn File.follow_back(
+fn File.find_newer(
   self,
   edit disk: Disk,
   layout: Layout,
@@ -138,9 +140,9 @@ fn File.follow_back(
 
   proof only_one_run_names(self, whole, position)
   if @newest_run == entry.key.run { return none }
-  low = slots.find(edit disk, layout, RunKey { file: @number, run: entry.back })
-  if low?.entry.next == entry.key.run { return low }
-  @follow(edit disk, layout, entry.back + back_link_limit)
+  low = slots.find(edit disk, layout, RunKey { file: @number, run: entry.newer })
+  if low?.entry.older == entry.key.run { return low }
+  @follow(edit disk, layout, entry.newer + back_link_limit)
 }
 
 // Sets each of the file's back links that's wrong, by following its chain.
@@ -153,14 +155,14 @@ pub fn File.link_back(self, edit disk: Disk, layout: Layout) {
 
   var newer = @follow(edit disk, layout, @newest_run) else return
   spec var at = @runs - 1
-  while @follow(edit disk, layout, newer.entry.next) is some(older) {
+  while @follow(edit disk, layout, newer.entry.older) is some(older) {
     invariant fits(disk, layout) and has_relinked(table_of(disk, layout), before, @number)
     invariant @is_linked(table_of(disk, layout))
     invariant if @is_linked_back(before) { disk.image() == (old disk).image() }
 
     // The runs that have been passed have their back links.
     invariant 0 <= at < @runs and @is_linked_back_from(at, table_of(disk, layout))
-    invariant newer.entry.key.run == @chain[at] and newer.entry.next == @chain.get(at - 1)
+    invariant newer.entry.key.run == @chain[at] and newer.entry.older == @chain.get(at - 1)
 
     linked = older.with_back_link_to(newer.entry.key.run)
     proof table.run_is_found(table_of(disk, layout), older.slot)
@@ -199,7 +201,7 @@ pub fn File.add_run(edit self, edit disk: Disk, layout: Layout, run: u64) -> Fou
       }
   }
 
-  entry = Entry { key: RunKey { file: @number, run }, written: 0, next: @newest_run }
+  entry = Entry { key: RunKey { file: @number, run }, written: 0, older: @newest_run }
   slot = try slots.add(edit disk, layout, entry)
   proof runs_are_on_the_chain(self, before)
   if @follow(edit disk, layout, @newest_run) is some(older) {
@@ -263,7 +265,7 @@ fn File.drop_newest_run(edit self, edit disk: Disk, layout: Layout) {
   run = @newest_run else panic("a file's chain is shorter than its count of runs")
   entry = slots.remove(edit disk, layout, RunKey { file: @number, run })
     else panic("a file's chain names a run that isn't in the table")
-  @newest_run = entry.next
+  @newest_run = entry.older
   @runs -= 1
   @blocks -= entry.written.count_ones()
   @chain = proof_only(@chain[..@chain.size - 1])
@@ -306,8 +308,8 @@ fn File.drop_if_held(edit self, edit disk: Disk, layout: Layout, run: u64) {
   proof runs_are_on_the_chain(self, before)
   spec position = @chain.find(run) else 0
   proof link_at(self, before, position)
-  var newer = @follow_back(edit disk, layout, found.entry, proof_only(position))
-  var older = @follow(edit disk, layout, found.entry.next)
+  var newer = @find_newer(edit disk, layout, found.entry, proof_only(position))
+  var older = @follow(edit disk, layout, found.entry.older)
   @drop_run(edit disk, layout, found, edit newer, edit older, proof_only(position))
 }
 
@@ -327,17 +329,17 @@ fn File.drop_along_chain(edit self, edit disk: Disk, layout: Layout, first: u64,
   claim disk.transfers.writes <= old disk.transfers.writes + 3 * (old @runs - @runs)
 
   proof runs_are_on_the_chain(self, before)
-  var newer: Found? = none, next = @follow(edit disk, layout, @newest_run), unseen = end - first
+  var newer: Found? = none, current = @follow(edit disk, layout, @newest_run), unseen = end - first
   spec var left = @runs
   spec var dropped = List<u64>()
-  while unseen > 0 and next is some(run) {
+  while unseen > 0 and current is some(run) {
     // The chain is whole after each run that's dropped.
     invariant fits(disk, layout)
       and @has_unlinked(old self, table_of(disk, layout), before, first, end)
 
     // The chain's oldest runs are left to look at, and none of the others is in the range.
     invariant 0 <= left <= @runs
-      and @is_at(next, left - 1, table_of(disk, layout))
+      and @is_at(current, left - 1, table_of(disk, layout))
       and @is_at(newer, left, table_of(disk, layout))
     invariant every i in left..@chain.size { not (first <= @chain[i] < end) }
 
@@ -350,7 +352,7 @@ fn File.drop_along_chain(edit self, edit disk: Disk, layout: Layout, first: u64,
 
     spec left = left - 1
     proof link_at(self, table_of(disk, layout), left)
-    var older = @follow(edit disk, layout, run.entry.next)
+    var older = @follow(edit disk, layout, run.entry.older)
     if first <= run.entry.key.run < end {
       @drop_run(edit disk, layout, run, edit newer, edit older, proof_only(left))
       unseen -= 1
@@ -359,7 +361,7 @@ fn File.drop_along_chain(edit self, edit disk: Disk, layout: Layout, first: u64,
       newer = copy run
     }
 
-    next = older
+    current = older
   }
 
   proof pigeonhole_in_range(dropped, gone => Int(gone), first, end)
@@ -435,15 +437,15 @@ fn File.drop_run(
   if edit newer is some(above) {
     proof link_at(old self, before, position + 1)
     proof table.run_is_found(before, above.slot)
-    above.entry.next = run.entry.next
+    above.entry.older = run.entry.older
     slots.update(edit disk, layout, above)
     if edit older is some(below) {
       proof table.run_is_found(before, below.slot)
-      below.entry.back = run.entry.back
+      below.entry.newer = run.entry.newer
       slots.update(edit disk, layout, below)
     }
   } else {
-    @newest_run = run.entry.next
+    @newest_run = run.entry.older
   }
 
   @runs -= 1

@@ -11,12 +11,12 @@ fn with_runs(edit disk: Disk, layout: Layout, runs: [u64]) -> File {
 
 // The runs that the links lead through, oldest first. The back links have to agree.
 fn linked_runs(edit disk: Disk, layout: Layout, file: File) -> List<u64> {
-  var runs = List<u64>(), next = file.newest_run
-  while next is some(run) {
+  var runs = List<u64>(), link = file.newest_run
+  while link is some(run) {
     found = slots.find(edit disk, layout, RunKey { file: 0, run }) else panic("a link is broken")
-    if runs.first() is some(newer) { expect found.entry.back == newer % (1 << 56) }
+    if runs.first() is some(newer) { expect found.entry.newer == newer % (1 << 56) }
     runs.insert(0, run)
-    next = found.entry.next
+    link = found.entry.older
   }
 
   runs

@@ -190,16 +190,16 @@ fn count_chain(edit disk: Disk, layout: Layout, edit file: File, most_runs: Int)
   claim if succeeds and result { file.is_linked_back(table_of(disk, layout)) }
 
   spec whole = table_of(disk, layout)
-  var next = file.newest_run, newer: u64? = none, is_linked_back = true
-  while next is some(run) {
+  var link = file.newest_run, newer: u64? = none, is_linked_back = true
+  while link is some(run) {
     invariant disk.image() == (old disk).image()
       and file.runs == file.chain.size
       and has_masks(file, whole)
-    invariant file.newest_run == (file.chain.last() else next)
+    invariant file.newest_run == (file.chain.last() else link)
     invariant every i, seen in file.chain {
       seen < table_block.run_limit
         and whole.run(file.key(seen)) is some(found)
-        and found.entry.next == (file.chain.get(i - 1) else next)
+        and found.entry.older == (file.chain.get(i - 1) else link)
     }
 
     invariant newer == file.chain.first() and (not is_linked_back or file.is_linked_back(whole))
@@ -213,11 +213,11 @@ fn count_chain(edit disk: Disk, layout: Layout, edit file: File, most_runs: Int)
     file.runs += 1
     file.chain = proof_only([run] + file.chain)
     file.blocks += found.entry.written.count_ones()
-    if newer is some(other) and found.entry.back != table_block.back_link_to(other) {
+    if newer is some(other) and found.entry.newer != table_block.back_link_to(other) {
       is_linked_back = false
     }
 
-    (newer, next) = (run, found.entry.next)
+    (newer, link) = (run, found.entry.older)
   }
 
   is_linked_back

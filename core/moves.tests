@@ -39,7 +39,7 @@ fn fill_and_compare(layout: Layout) -> Int {
   for run in 0..30 {
     expected = fewest_moves(layout, placed, run)
     writes_before = disk.transfers.writes
-    entry = Entry { key: key_of(run), written: u32(run % 8), next: u64(run + 100) }
+    entry = Entry { key: key_of(run), written: u32(run % 8), older: u64(run + 100) }
     slot = slots.add(edit disk, layout, entry) else {
       expect expected is none and disk.transfers.writes == writes_before
       continue
@@ -60,7 +60,7 @@ fn note_moves(edit disk: Disk, layout: Layout, edit placed: Map<Int, Int>) -> In
   var moved = 0
   for run in placed.keys() {
     found = slots.find(edit disk, layout, key_of(run)) else panic("run {run} was lost")
-    expect found.entry == Entry { key: key_of(run), written: u32(run % 8), next: u64(run + 100) }
+    expect found.entry == Entry { key: key_of(run), written: u32(run % 8), older: u64(run + 100) }
     for block in 0..3 {
       if (run >> block) & 1 == 0 { continue }
       fetched = disk.read(layout.run_start(found.slot) + block)

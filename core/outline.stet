@@ -106,10 +106,10 @@ pub fn Outline.of(edit disk: Disk, layout: Layout, file: File) -> Outline {
   claim disk.image() == (old disk).image() and disk.transfers.writes == old disk.transfers.writes
   claim disk.transfers.reads <= old disk.transfers.reads + 2 * file.runs
 
-  var masks = List<Mask>(), next = file.newest_run
+  var masks = List<Mask>(), link = file.newest_run
   masks.reserve_exact(file.runs)
-  while next is some(run) {
-    invariant masks.size <= file.runs and next == file.chain.get(file.runs - 1 - masks.size)
+  while link is some(run) {
+    invariant masks.size <= file.runs and link == file.chain.get(file.runs - 1 - masks.size)
 
     // The masks so far are those of the chain's newest runs.
     invariant every i, mask in masks {
@@ -119,7 +119,7 @@ pub fn Outline.of(edit disk: Disk, layout: Layout, file: File) -> Outline {
     found = slots.find(edit disk, layout, RunKey { file: file.number, run })
       else panic("a file's chain names a run that isn't in the table")
     masks.push(Mask { start: Int(run) * layout.run_size, written: found.entry.written })
-    next = found.entry.next
+    link = found.entry.older
   }
 
   proof masks_are_apart(masks, file, whole)

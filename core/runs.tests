@@ -8,7 +8,7 @@ const key = RunKey { file: 0, run: 0 }
 fn dirty_disk(layout: Layout) -> Disk {
   var disk = Disk.blank(layout.options.block_size, layout.block_count())
   slot =
-    slots.add(edit disk, layout, Entry { key, written: 0, next: none }) else panic("it's empty")
+    slots.add(edit disk, layout, Entry { key, written: 0, older: none }) else panic("it's empty")
   disk.write(layout.run_start(slot), layout.options.run_blocks).fill(0xee)
   disk
 }

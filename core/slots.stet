@@ -12,7 +12,7 @@ import ./table_block { Entry, RunKey, Tag }
 pub data Found { slot: Slot, entry: Entry }
 
 pub fn Found.with_back_link_to(self, run: u64) -> Found {
-  Found { slot: @slot, entry: Entry { ..@entry, back: table_block.back_link_to(run) } }
+  Found { slot: @slot, entry: Entry { ..@entry, newer: table_block.back_link_to(run) } }
 }
 
 // Whether a run, or none, is what a table has in a slot, or in none.

@@ -16,7 +16,7 @@ fn blank_disk(layout: Layout) -> Disk {
 }
 
 fn new_entry(run: u64) -> Entry {
-  Entry { key: RunKey { file: 1, run }, written: 0, next: none }
+  Entry { key: RunKey { file: 1, run }, written: 0, older: none }
 }
 
 test "a run is found in two reads at most, until it's removed" (seed: u64) {

@@ -23,8 +23,8 @@ pub spec fn Run.is_blank(self) -> Bool {
 pub spec fn Run.is_rewrite_of(self, was: Run, at: Int, bytes: [u8]) -> Bool {
   @tag == was.tag
     and @entry.key == was.entry.key
-    and @entry.next == was.entry.next
-    and @entry.back == was.entry.back
+    and @entry.older == was.entry.older
+    and @entry.newer == was.entry.newer
     and is_overwritten(@bytes, was.bytes, at, bytes)
 }
 

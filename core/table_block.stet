@@ -7,7 +7,7 @@ import ./layout { SlotIndex, max_block_size, slot_size }
 
 const free_tag: u8 = 0
 
-// An entry is a file (4 bytes), its written blocks (4), a run (8) and the next run (8).
+// An entry is a file (4 bytes), its written blocks (4), a run (8) and the older run (8).
 const entry_size = 24
 
 // No offset is large enough to be in this run.
@@ -33,10 +33,10 @@ pub data Entry {
   key: RunKey,
   // Bit i is set if block i of the run has been written. The other blocks may hold anything.
   written: u32,
-  // The next run in the file's chain. It's a run and not a slot, so a move breaks no links.
-  next: Link?,
-  // Leads to the run whose `next` this is. In a file's newest run, it may be anything.
-  back: BackLink = 0,
+  // The run that's just older on the file's chain. It isn't a slot, so a move breaks no links.
+  older: Link?,
+  // The back link, to the run that's just newer. In a file's newest run, it may be anything.
+  newer: BackLink = 0,
 }
 
 // What a slot that's in use holds.
@@ -57,8 +57,8 @@ pub spec fn held(block: [u8], index: Int) -> Held? {
     entry: Entry {
       key: RunKey { file: block.load_le32(at), run: block.load_le64(at + 8) },
       written: block.load_le32(at + 4),
-      next: if link == end_of_chain { none } else { link },
-      back: u64(block.load_le32(back_at))
+      older: if link == end_of_chain { none } else { link },
+      newer: u64(block.load_le32(back_at))
         + u64(block.load_le16(back_at + 4)) * (1 << 32)
         + u64(block[back_at + 6]) * (1 << 48),
     },
@@ -173,8 +173,8 @@ pub fn entry_at(block: [u8], index: Size) -> Entry {
   Entry {
     key: key_at(block, index),
     written: block.load_le32(at + 4),
-    next: decode_link(block.load_le64(at + 16)),
-    back: load_back_link(block, back_link_start(block, index)),
+    older: decode_link(block.load_le64(at + 16)),
+    newer: load_back_link(block, back_link_start(block, index)),
   }
 }
 
@@ -187,8 +187,8 @@ pub fn put(edit block: [u8], index: Size, entry: Entry, tag: Tag) {
   block.store_le32(at, entry.key.file)
   block.store_le32(at + 4, entry.written)
   block.store_le64(at + 8, entry.key.run)
-  block.store_le64(at + 16, encode_link(entry.next))
-  store_back_link(edit block, back_link_start(block, index), entry.back)
+  block.store_le64(at + 16, encode_link(entry.older))
+  store_back_link(edit block, back_link_start(block, index), entry.newer)
 }
 
 pub fn set_written(edit block: [u8], index: Size, written: u32) {

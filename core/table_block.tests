@@ -1,4 +1,4 @@
-fn entry(file: u32, run: u64) -> Entry { Entry { key: RunKey { file, run }, written: 5, next: 9 } }
+fn entry(file: u32, run: u64) -> Entry { Entry { key: RunKey { file, run }, written: 5, older: 9 } }
 
 test "entries that share a tag are told apart by file and by run" {
   var block = [u8(0); 128]
@@ -30,10 +30,10 @@ test "neighboring entries read back as they were put" (left: Entry, right: Entry
 test "a back link keeps all of its bits, in any slot" {
   var block = [u8(0); 64]
   (index, back) = (each(0, 1), u64(1) << each(0..56))
-  put(edit block, 1 - index, Entry { ..entry(1, 1), back: back_link_limit - 1 }, 7)
-  put(edit block, index, Entry { ..entry(1, 2), back }, 7)
-  expect entry_at(block, index).back == back
-  expect entry_at(block, 1 - index).back == back_link_limit - 1
+  put(edit block, 1 - index, Entry { ..entry(1, 1), newer: back_link_limit - 1 }, 7)
+  put(edit block, index, Entry { ..entry(1, 2), newer: back }, 7)
+  expect entry_at(block, index).newer == back
+  expect entry_at(block, 1 - index).newer == back_link_limit - 1
 }
 
 test "a key is found in any slot of a large block, among others with its tag" {

@@ -50,13 +50,13 @@ proof fn run_is_added(file: File, old_file: File, now: Table, was: Table, run: u
   require old_file.is_chained(was) and was.run(old_file.key(run)) is none and run < run_limit
   require file.number == old_file.number and file.runs == old_file.runs + 1
   require file.chain == old_file.chain + [run] and file.newest_run == run
-  require now.run(file.key(run)) is some(added) and added.entry.next == old_file.newest_run
+  require now.run(file.key(run)) is some(added) and added.entry.older == old_file.newest_run
   require every key: RunKey {
     if key.file == file.number and key.run != run {
       if key.run == old_file.newest_run {
         now.run(key) is some(found)
-          and found.entry.next == was.run(key)?.entry.next
-          and found.entry.back == back_link_to(run)
+          and found.entry.older == was.run(key)?.entry.older
+          and found.entry.newer == back_link_to(run)
       } else {
         have_same_link(now.run(key), was.run(key))
       }
@@ -76,7 +76,7 @@ proof fn newest_run_is_dropped(file: File, old_file: File, now: Table, was: Tabl
 
   spec key = old_file.key(old_file.chain[old_file.runs - 1])
 
-  require now.is_update(was, key, none) and file.newest_run == was.run(key)?.entry.next
+  require now.is_update(was, key, none) and file.newest_run == was.run(key)?.entry.older
   require file.runs == old_file.runs - 1 and file.chain == old_file.chain[..file.runs]
 
   claim file.is_chained(now)
@@ -93,8 +93,8 @@ proof fn newest_run_is_dropped(file: File, old_file: File, now: Table, was: Tabl
 proof fn link_at(file: File, table: Table, position: Int) {
   require file.is_chained(table) and 0 <= position < file.chain.size
   claim table.run(file.key(file.chain[position])) is some(found)
-    and found.entry.next == file.chain.get(position - 1)
-    and if file.chain.get(position + 1) is some(newer) { found.entry.back == back_link_to(newer) }
+    and found.entry.older == file.chain.get(position - 1)
+    and if file.chain.get(position + 1) is some(newer) { found.entry.newer == back_link_to(newer) }
   claim if file.chain.get(position - 1) is some(older) { table.run(file.key(older)) is not none }
   claim every i, run in file.chain { i == position or run != file.chain[position] }
 }
@@ -108,13 +108,13 @@ proof fn only_one_run_names(file: File, table: Table, position: Int) {
   spec newer = file.chain.get(position + 1)
   claim (file.newest_run == run) == (newer is none)
   claim every key: RunKey {
-    key.file != file.number or (table.run(key)?.entry.next == run) == (key.run == newer)
+    key.file != file.number or (table.run(key)?.entry.older == run) == (key.run == newer)
   }
 
   claim if newer is some(number) {
     table.run(file.key(number)) is not none
       and table.run(file.key(run)) is some(found)
-      and (number == found.entry.back or number == found.entry.back + back_link_limit)
+      and (number == found.entry.newer or number == found.entry.newer + back_link_limit)
   }
 }
 
@@ -144,12 +144,12 @@ proof fn run_is_unlinked(file: File, old_file: File, now: Table, was: Table, pos
         now.run(key) is none
       } else if key.run == newer {
         now.run(key) is some(found)
-          and found.entry.next == link
-          and found.entry.back == was.run(key)?.entry.back
+          and found.entry.older == link
+          and found.entry.newer == was.run(key)?.entry.newer
       } else if key.run == link and newer is some(number) {
         now.run(key) is some(found)
-          and found.entry.next == was.run(key)?.entry.next
-          and found.entry.back == back_link_to(number)
+          and found.entry.older == was.run(key)?.entry.older
+          and found.entry.newer == back_link_to(number)
       } else {
         have_same_link(now.run(key), was.run(key))
       }
@@ -159,7 +159,7 @@ proof fn run_is_unlinked(file: File, old_file: File, now: Table, was: Table, pos
   claim file.is_chained(now)
 
   prove every i, kept in file.chain {
-    now.run(file.key(kept)) is some(found) and found.entry.next == file.chain.get(i - 1)
+    now.run(file.key(kept)) is some(found) and found.entry.older == file.chain.get(i - 1)
   } by {
     link_at(old_file, was, if i < position { i } else { i + 1 })
   }
@@ -168,7 +168,7 @@ proof fn run_is_unlinked(file: File, old_file: File, now: Table, was: Table, pos
   // again.
   prove every j in 0..file.chain.size {
     every i in 0..j {
-      i + 1 != j or now.run(file.key(file.chain[i]))?.entry.back == back_link_to(file.chain[j])
+      i + 1 != j or now.run(file.key(file.chain[i]))?.entry.newer == back_link_to(file.chain[j])
     }
   } by {
     if i + 1 == j {
