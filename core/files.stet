@@ -104,7 +104,7 @@ pub spec fn keeps_run(now: Table, was: Table, key: RunKey, file: u32) -> Bool {
 }
 
 // Finds the run that one of the file's links names, if it names one.
-fn File.follow(self, edit disk: Disk, layout: Layout, link: Link?) -> Found? {
+pub inline fn File.follow(self, edit disk: Disk, layout: Layout, link: Link?) -> Found? {
   spec whole = table_of(old disk, layout)
   proved require fits(disk, layout)
   proved require if link is some(run) { whole.run(@key(run)) is not none }
@@ -216,6 +216,15 @@ pub fn File.add_run(edit self, edit disk: Disk, layout: Layout, run: u64) -> Fou
   Found { slot, entry }
 }
 
+// Takes a run that has been freed out of the file's counts. It was at a position in the chain.
+fn File.uncount_run(edit self, entry: Entry, position: ProofOnly<Int>) {
+  proved require 0 <= position < @chain.size
+
+  @runs -= 1
+  @blocks -= entry.written.count_ones()
+  @chain = proof_only(@chain.without(position))
+}
+
 // Frees a file's newest runs, until it has only `kept` of them.
 pub fn File.drop_runs(edit self, edit disk: Disk, layout: Layout, kept: Int) {
   spec before = table_of(old disk, layout)
@@ -260,15 +269,13 @@ fn File.drop_newest_run(edit self, edit disk: Disk, layout: Layout) {
   claim disk.transfers.reads <= old disk.transfers.reads + 2
     and disk.transfers.writes <= old disk.transfers.writes + 1
 
-  // So neither panic can happen.
-  prove @newest_run is some(newest) and before.run(@key(newest)) is not none
-  run = @newest_run else panic("a file's chain is shorter than its count of runs")
-  entry = slots.remove(edit disk, layout, RunKey { file: @number, run })
-    else panic("a file's chain names a run that isn't in the table")
-  @newest_run = entry.older
-  @runs -= 1
-  @blocks -= entry.written.count_ones()
-  @chain = proof_only(@chain[..@chain.size - 1])
+  // So the panic below can't happen.
+  prove @newest_run is some(run) and before.run(@key(run)) is not none
+  newest = @follow(edit disk, layout, @newest_run)
+    else panic("a file's chain is shorter than its count of runs")
+  slots.free(edit disk, layout, newest)
+  @newest_run = newest.entry.older
+  @uncount_run(newest.entry, proof_only(@runs - 1))
   proof newest_run_is_dropped(self, old self, table_of(disk, layout), before)
 }
 
@@ -448,9 +455,7 @@ fn File.drop_run(
     @newest_run = run.entry.older
   }
 
-  @runs -= 1
-  @blocks -= run.entry.written.count_ones()
-  @chain = proof_only(@chain.without(position))
+  @uncount_run(run.entry, position)
   proof run_is_unlinked(self, old self, table_of(disk, layout), before, position)
 }
 

@@ -4,9 +4,8 @@ import ./disk { Disk }
 import ./files { File }
 import ./layout { Layout, RunOffset, RunSize }
 import ./runs
-import ./slots
 import ./table { Table }
-import ./table_block { RunKey }
+import ./table_block { Entry, RunKey }
 
 part proofs/outline
 
@@ -108,7 +107,7 @@ pub fn Outline.of(edit disk: Disk, layout: Layout, file: File) -> Outline {
 
   var masks = List<Mask>(), link = file.newest_run
   masks.reserve_exact(file.runs)
-  while link is some(run) {
+  while file.follow(edit disk, layout, link) is some(found) {
     invariant masks.size <= file.runs and link == file.chain.get(file.runs - 1 - masks.size)
 
     // The masks so far are those of the chain's newest runs.
@@ -116,10 +115,9 @@ pub fn Outline.of(edit disk: Disk, layout: Layout, file: File) -> Outline {
       is_mask_of(mask, file.key(file.chain[file.runs - 1 - i]), whole)
     }
 
-    found = slots.find(edit disk, layout, RunKey { file: file.number, run })
-      else panic("a file's chain names a run that isn't in the table")
-    masks.push(Mask { start: Int(run) * layout.run_size, written: found.entry.written })
-    link = found.entry.older
+    Entry { key, written, older, .. } = found.entry
+    masks.push(Mask { start: Int(key.run) * layout.run_size, written })
+    link = older
   }
 
   proof masks_are_apart(masks, file, whole)

@@ -128,21 +128,6 @@ pub fn update(edit disk: Disk, layout: Layout, run: Found) {
   }
 }
 
-// Frees a run's slot and returns its entry, or returns none if it isn't in the table.
-pub fn remove(edit disk: Disk, layout: Layout, key: RunKey) -> Entry? {
-  spec before = table_of(old disk, layout)
-  proved require fits(disk, layout) and before.is_sound()
-  claim fits(disk, layout) and result == before.run(key)?.entry
-  claim table_of(disk, layout).is_update(before, key, none)
-  claim if before.find(key) is some(slot) { table_of(disk, layout) == before.replacing(slot, none) }
-  claim disk.transfers.reads <= old disk.transfers.reads + 2
-    and disk.transfers.writes <= old disk.transfers.writes + 1
-
-  found = try find(edit disk, layout, key)
-  free(edit disk, layout, found)
-  found.entry
-}
-
 // Frees the slot of a run that has been found.
 pub fn free(edit disk: Disk, layout: Layout, run: Found) {
   spec before = table_of(old disk, layout)

@@ -19,7 +19,7 @@ fn new_entry(run: u64) -> Entry {
   Entry { key: RunKey { file: 1, run }, written: 0, older: none }
 }
 
-test "a run is found in two reads at most, until it's removed" (seed: u64) {
+test "a run is found in two reads at most, until it's freed" (seed: u64) {
   layout = tiny_layout(2, seed)
   var disk = blank_disk(layout)
   for run in 0..4 {
@@ -27,7 +27,9 @@ test "a run is found in two reads at most, until it's removed" (seed: u64) {
   }
 
   expect add(edit disk, layout, new_entry(4)) is none
-  expect remove(edit disk, layout, new_entry(2).key) == new_entry(2)
+  unwanted = find(edit disk, layout, new_entry(2).key) else panic("it was added")
+  expect unwanted.entry == new_entry(2)
+  free(edit disk, layout, unwanted)
 
   for run in 0..5 {
     entry = new_entry(u64(run))
