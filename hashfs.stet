@@ -16,6 +16,7 @@ import ./core/mounting
 import ./core/moves
 import ./core/outline { Outline }
 import ./core/reading
+import ./core/records
 import ./core/runs
 import ./core/table
 import ./core/table_block { RunKey }
@@ -211,8 +212,8 @@ pub fn Volume.mount(take image: List<u8>) -> Volume fails BadImage {
   plan = Layout(options)
   if image.size != plan.block_count() * options.block_size { fail :wrong_size }
   var loaded = Disk.of_image(options.block_size, image)
-  (records, free_runs) = mounting.load_files(edit loaded, plan)
-  Volume { disk: loaded, layout: plan, files: records, free_runs }
+  (found, free_runs) = mounting.load_files(edit loaded, plan)
+  Volume { disk: loaded, layout: plan, files: found, free_runs }
 }
 
 // Opens a volume from the bytes that `save_checked` lent, and refuses them if any have changed.
@@ -264,7 +265,7 @@ pub fn Volume.create(edit self, number: Int) fails Problem {
     and @free_runs == old @free_runs
 
   file = @new_file(number)
-  file.save(edit @disk, @layout)
+  records.save(edit @disk, @layout, file)
   proof files.new_file_is_chained(file, table_of(@disk, @layout))
   @files[number] = file
 }
@@ -405,7 +406,7 @@ pub simd fn Volume.write(edit self, number: Int, offset: Int, bytes: [u8]) fails
     @keeps_files(old self, none) and @free_runs == old @free_runs
   }
 
-  claim if fails { runs.write never called and File.save never called }
+  claim if fails { runs.write never called and records.save never called }
   claim if fails { identical(@files, old @files) }
 
   // One that's too big for the free room moves nothing, and costs only a lookup of each run.
@@ -467,7 +468,10 @@ pub simd fn Volume.write(edit self, number: Int, offset: Int, bytes: [u8]) fails
   proof writing.blanks_change_no_byte(reserved, was, file.number, first_run, last_run)
   file.blocks += writing.store(edit @disk, @layout, first, offset, bytes)
   file.size = max(file.size, end)
-  if file.size != before.size or file.runs != before.runs { file.save(edit @disk, @layout) }
+  if file.size != before.size or file.runs != before.runs {
+    records.save(edit @disk, @layout, file)
+  }
+
   proof files.chain_is_kept(file, table_of(@disk, @layout), reserved)
   proof files.one_file_changed(@files, number, file, table_of(@disk, @layout), was)
   @free_runs -= file.runs - before.runs
@@ -567,7 +571,7 @@ pub fn Volume.clear(edit self, number: Int, offset: Int, size: Int) fails Proble
   var file = copy before
   spec was = table_of(@disk, @layout)
   clearing.clear(edit @disk, @layout, edit file, offset, offset + size)
-  if file.newest_run != before.newest_run { file.save(edit @disk, @layout) }
+  if file.newest_run != before.newest_run { records.save(edit @disk, @layout, file) }
   proof clearing.bytes_are_cleared(
     table_of(@disk, @layout),
     was,
@@ -663,7 +667,7 @@ pub fn Volume.copy_file(edit self, number: Int, edit target: Volume, new_number:
   proof contents.holes_are_zeros(@disk, @layout, source.number)
   file.blocks = cloning.fill(edit target.disk, target.layout, file.number, original, edit @disk)
   file.size = source.size
-  file.save(edit target.disk, target.layout)
+  records.save(edit target.disk, target.layout, file)
   spec filled = table_of(target.disk, target.layout)
   prove every at: Int { before.byte_at(file.number, at) == 0 }
   prove every at: Int {

@@ -1,10 +1,11 @@
-// A file's record, and the chain through its runs. The record is the same size however large the
-// file is: it names only the newest run, whose entry names the one before it, and so on. Each of
-// those has a back link, so that a run can be taken off the chain without following it.
+// A file, and the chain through its runs. The file names only its newest run, whose entry names an
+// older one, and so on. Each of those has a back link to the newer run that names it, so that a run
+// can be taken off the chain without following it.
 import ./contents { fits, table_of }
 import ./disk { Disk }
-import ./layout { Layout, record_size, records_start }
+import ./layout { Layout }
 import ./moves
+import ./records
 import ./slots { Found }
 import ./table { Run, Table }
 import ./table_block { Entry, Link, RunKey, back_link_limit, back_link_to, run_limit }
@@ -476,42 +477,5 @@ pub fn File.delete(edit self, edit disk: Disk, layout: Layout) {
   claim disk.transfers.writes <= old disk.transfers.writes + old @runs + 1
 
   @drop_runs(edit disk, layout, 0)
-  write_record(edit disk, layout, @number, [0; 4])
-}
-
-// A record is 1 if its file exists (8 bytes), the file's size (8) and its newest run (8).
-pub fn File.save(self, edit disk: Disk, layout: Layout) {
-  proved require fits(disk, layout) and @number < layout.options.file_limit
-  claim fits(disk, layout) and table_of(disk, layout) == table_of(old disk, layout)
-  claim disk.transfers.writes == old disk.transfers.writes + 1
-
-  write_record(edit disk, layout, @number, [1, u64(@size), table_block.encode_link(@newest_run), 0])
-}
-
-pub fn is_unused(record: [u8]) -> Bool { record.all(byte => byte == 0) }
-
-// Returns none if the record isn't one that `save` writes. The file's counts are left at 0.
-pub fn decode(number: u32, record: [u8]) -> File? {
-  if record.load_le64(0) != 1 { return none }
-  File {
-    number,
-    size: try Int.of(record.load_le64(8)),
-    newest_run: table_block.decode_link(record.load_le64(16)),
-  }
-}
-
-// A volume keeps every record in memory, so it needn't read a block to keep the others in it.
-fn write_record(edit disk: Disk, layout: Layout, number: u32, words: [u64; 4]) {
-  proved require fits(disk, layout) and number < layout.options.file_limit
-  claim fits(disk, layout) and table_of(disk, layout) == table_of(old disk, layout)
-  claim disk.transfers.writes == old disk.transfers.writes + 1
-
-  at = Int(number) * record_size
-  block_size = layout.options.block_size
-  edit record = disk.write(records_start + at / block_size)[at % block_size..][..record_size]
-  record.store_le64(0, words[0])
-  record.store_le64(8, words[1])
-  record.store_le64(16, words[2])
-  record.store_le64(24, words[3])
-  proof contents.records_changed(disk.image(), (old disk).image(), layout)
+  records.erase(edit disk, layout, @number)
 }

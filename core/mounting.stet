@@ -5,6 +5,7 @@ import ./contents { fits, table_of }
 import ./disk { Disk }
 import ./files { File }
 import ./layout { BlockNumber, Layout, Slot, record_size, records_start }
+import ./records
 import ./slots
 import ./table { Table }
 import ./table_block { Entry, RunKey }
@@ -169,12 +170,12 @@ fn load_records(edit disk: Disk, layout: Layout) -> List<File?> fails BadImage {
   }
 
   fetched = disk.read(records_start, layout.table_start - records_start)
-  records = disk.bytes_of(fetched)
+  bytes = disk.bytes_of(fetched)
   var loaded = List<File?>.filled(layout.options.file_limit, none)
   for number in 0..loaded.size {
-    record = records.chunk(number, record_size)
-    if files.is_unused(record) { continue }
-    loaded[number] = files.decode(u32(number), record) else fail :bad_record(number)
+    record = bytes.chunk(number, record_size)
+    if records.is_unused(record) { continue }
+    loaded[number] = records.decode(u32(number), record) else fail :bad_record(number)
   }
 
   loaded
