@@ -1,6 +1,7 @@
 // A file, and the chain through its runs. The file names only its newest run, whose entry names an
 // older one, and so on. Each of those has a back link to the newer run that names it, so that a run
 // can be taken off the chain without following it.
+import ./back_links
 import ./contents { fits, table_of }
 import ./disk { Disk }
 import ./layout { Layout }
@@ -8,7 +9,7 @@ import ./moves
 import ./records
 import ./slots { Found }
 import ./table { Run, Table }
-import ./table_block { Entry, Link, RunKey, back_link_limit, back_link_to, run_limit }
+import ./table_block { Entry, Link, RunKey, back_link_to, run_limit }
 
 part proofs/files
 
@@ -59,11 +60,20 @@ pub spec fn File.is_linked(self, table: Table) -> Bool {
 pub spec fn File.is_linked_back(self, table: Table) -> Bool { @is_linked_back_from(0, table) }
 
 // Whether each run from a position on, but for the newest, has a back link to the one after it.
-spec fn File.is_linked_back_from(self, first: Int, table: Table) -> Bool {
+pub spec fn File.is_linked_back_from(self, first: Int, table: Table) -> Bool {
   every j in 0..@chain.size {
     every i in max(first, 0)..j {
       i + 1 != j or table.run(@key(@chain[i]))?.entry.newer == back_link_to(@chain[j])
     }
+  }
+}
+
+// Whether a run is the one at a position in the chain, or is none if that's past either end.
+pub spec fn File.is_at(self, run: Found?, position: Int, table: Table) -> Bool {
+  if @chain.get(position) is some(number) {
+    run is not none and slots.is_in(run, table, table.find(@key(number)))
+  } else {
+    run is none
   }
 }
 
@@ -120,57 +130,6 @@ pub inline fn File.follow(self, edit disk: Disk, layout: Layout, link: Link?) ->
 
   slots.find(edit disk, layout, RunKey { file: @number, run: try link })
     else panic("a file's chain names a run that isn't in the table")
-}
-
-// Finds the run whose link names this entry's, unless that's the newest. Its back link fits two
-// runs, and only one of those can name it.
-fn File.find_newer(
-  self,
-  edit disk: Disk,
-  layout: Layout,
-  entry: Entry,
-  position: ProofOnly<Int>,
-) -> Found? {
-  spec whole = table_of(old disk, layout)
-  proved require fits(disk, layout) and @is_chained(whole)
-  proved require @chain.get(position) == entry.key.run
-    and whole.run(@key(entry.key.run))?.entry == entry
-  claim @is_at(result, position + 1, whole)
-  claim disk.image() == (old disk).image() and disk.transfers.writes == old disk.transfers.writes
-  claim disk.transfers.reads <= old disk.transfers.reads + 4
-
-  proof only_one_run_names(self, whole, position)
-  if @newest_run == entry.key.run { return none }
-  low = slots.find(edit disk, layout, RunKey { file: @number, run: entry.newer })
-  if low?.entry.older == entry.key.run { return low }
-  @follow(edit disk, layout, entry.newer + back_link_limit)
-}
-
-// Sets each of the file's back links that's wrong, by following its chain.
-pub fn File.link_back(self, edit disk: Disk, layout: Layout) {
-  spec before = table_of(old disk, layout)
-  proved require fits(disk, layout) and before.is_sound() and @leads_to_its_runs(before)
-  claim fits(disk, layout) and @is_chained(table_of(disk, layout))
-  claim has_relinked(table_of(disk, layout), before, @number)
-  claim if @is_linked_back(before) { disk.image() == (old disk).image() }
-
-  var newer = @follow(edit disk, layout, @newest_run) else return
-  spec var at = @runs - 1
-  while @follow(edit disk, layout, newer.entry.older) is some(older) {
-    invariant fits(disk, layout) and has_relinked(table_of(disk, layout), before, @number)
-    invariant @is_linked(table_of(disk, layout))
-    invariant if @is_linked_back(before) { disk.image() == (old disk).image() }
-
-    // The runs that have been passed have their back links.
-    invariant 0 <= at < @runs and @is_linked_back_from(at, table_of(disk, layout))
-    invariant newer.entry.key.run == @chain[at] and newer.entry.older == @chain.get(at - 1)
-
-    linked = older.with_back_link_to(newer.entry.key.run)
-    proof table.run_is_found(table_of(disk, layout), older.slot)
-    if linked != older { slots.update(edit disk, layout, linked) }
-    newer = linked
-    spec at = at - 1
-  }
 }
 
 // Gives a file a slot for a run that it doesn't have yet, at the front of its chain. Returns none
@@ -316,7 +275,7 @@ fn File.drop_if_held(edit self, edit disk: Disk, layout: Layout, run: u64) {
   proof runs_are_on_the_chain(self, before)
   spec position = @chain.find(run) else 0
   proof link_at(self, before, position)
-  var newer = @find_newer(edit disk, layout, found.entry, proof_only(position))
+  var newer = back_links.find_newer(edit disk, layout, self, found.entry, proof_only(position))
   var older = @follow(edit disk, layout, found.entry.older)
   @drop_run(edit disk, layout, found, edit newer, edit older, proof_only(position))
 }
@@ -405,15 +364,6 @@ pub spec fn File.has_unlinked(
 
 pub spec fn have_same_blocks(a: Run?, b: Run?) -> Bool {
   a?.entry.written == b?.entry.written and a?.bytes == b?.bytes
-}
-
-// Whether a run is the one at a position in the chain, or is none if that's past either end.
-spec fn File.is_at(self, run: Found?, position: Int, table: Table) -> Bool {
-  if @chain.get(position) is some(number) {
-    run is not none and slots.is_in(run, table, table.find(@key(number)))
-  } else {
-    run is none
-  }
 }
 
 // Frees a run, and links the two that were beside it on the chain to each other.

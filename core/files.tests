@@ -1,4 +1,5 @@
 import ./layout { Options }
+import ./table_block { back_link_limit }
 
 const options = Options { capacity: 64 * 64, block_size: 256, run_blocks: 1, file_limit: 1 }
 

@@ -1,6 +1,7 @@
 // Reads the files of a disk that came from outside, and checks all that the other modules take for
 // granted: each chain ends, each of its runs can be found, and no other slot is in use.
 // Back links follow from the chains, so they're mended and not refused. Older images have none.
+import ./back_links
 import ./contents { fits, table_of }
 import ./disk { Disk }
 import ./files { File }
@@ -102,11 +103,11 @@ pub fn load_files(edit disk: Disk, layout: Layout) -> (List<File?>, Int) fails B
 
   if count_free_slots(edit disk, layout) != free_runs { fail :stray_slots }
   proof no_slot_is_stray(rest, whole, loaded)
-  if not is_linked_back { link_back(edit disk, layout, loaded) }
+  if not is_linked_back { mend_back_links(edit disk, layout, loaded) }
   (loaded, free_runs)
 }
 
-fn link_back(edit disk: Disk, layout: Layout, loaded: [File?]) {
+fn mend_back_links(edit disk: Disk, layout: Layout, loaded: [File?]) {
   spec before = table_of(old disk, layout)
   proved require fits(disk, layout) and before.is_sound() and lead_to_the_runs(loaded, before)
   claim fits(disk, layout) and table_of(disk, layout).is_sound()
@@ -126,7 +127,7 @@ fn link_back(edit disk: Disk, layout: Layout, loaded: [File?]) {
 
     spec was = table_of(disk, layout)
     if place is some(file) {
-      file.link_back(edit disk, layout)
+      back_links.mend(edit disk, layout, file)
       proof one_file_is_mended(loaded, done, table_of(disk, layout), was)
     }
   }

@@ -1,5 +1,5 @@
-// The bytes of a file's record: 1 if the file exists (8 bytes), its size (8) and its newest run
-// (8). So a record is the same size however large its file is.
+// A file's record is 1 if the file exists (8 bytes), its size (8) and its newest run (8). So it's
+// the same size however large the file is.
 import ./contents { fits, table_of }
 import ./disk { Disk }
 import ./files { File }

@@ -99,25 +99,6 @@ proof fn link_at(file: File, table: Table, position: Int) {
   claim every i, run in file.chain { i == position or run != file.chain[position] }
 }
 
-// The run after one on the chain is the only one that names it, and is one of the two that its back
-// link fits.
-proof fn only_one_run_names(file: File, table: Table, position: Int) {
-  require file.is_chained(table) and 0 <= position < file.chain.size
-
-  spec run = file.chain[position]
-  spec newer = file.chain.get(position + 1)
-  claim (file.newest_run == run) == (newer is none)
-  claim every key: RunKey {
-    key.file != file.number or (table.run(key)?.entry.older == run) == (key.run == newer)
-  }
-
-  claim if newer is some(number) {
-    table.run(file.key(number)) is not none
-      and table.run(file.key(run)) is some(found)
-      and (number == found.entry.newer or number == found.entry.newer + back_link_limit)
-  }
-}
-
 pub proof fn runs_are_on_the_chain(file: File, table: Table) {
   require file.is_chained(table)
   claim file.newest_run == file.chain.last()
