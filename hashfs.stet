@@ -10,6 +10,7 @@ import ./core/contents { table_of }
 import ./core/copying
 import ./core/disk { Disk }
 import ./core/files { File }
+import ./core/freeing
 import ./core/header
 import ./core/layout { Layout }
 import ./core/mounting
@@ -283,7 +284,7 @@ pub fn Volume.delete(edit self, number: Int) fails Problem {
 
   var file = @file(number) else fail :no_such_file
   @free_runs += file.runs
-  file.delete(edit @disk, @layout)
+  freeing.delete_file(edit @disk, @layout, edit file)
   proof files.one_file_changed(
     @files,
     number,

@@ -3,6 +3,7 @@
 import ./contents { fits, table_of }
 import ./disk { Disk }
 import ./files { File, have_same_blocks, have_same_link }
+import ./freeing
 import ./layout { Layout }
 import ./runs
 import ./slots
@@ -102,7 +103,7 @@ pub fn clear(edit disk: Disk, layout: Layout, edit file: File, offset: Int, end:
   from = if empties_first { first } else { first + 1 }
   to = if empties_last { last + 1 } else { last }
   spec trimmed = table_of(disk, layout)
-  if from < to { file.drop_runs_in(edit disk, layout, from, to) }
+  if from < to { freeing.free_range(edit disk, layout, edit file, from, to) }
   proof range_is_cleared(
     table_of(disk, layout),
     trimmed,

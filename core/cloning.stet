@@ -3,6 +3,7 @@
 import ./contents { fits, table_of }
 import ./disk { Disk }
 import ./files { File }
+import ./freeing
 import ./layout { Layout, max_block_size }
 import ./outline { Outline, count_touched, count_touched_below, touches }
 import ./reading
@@ -53,7 +54,7 @@ pub fn reserve(edit disk: Disk, layout: Layout, edit file: File, original: Outli
       invariant file.runs == count_touched_below(written, layout.run_size, next) + run - first
 
       if file.add_run(edit disk, layout, run) is none {
-        file.drop_runs(edit disk, layout, 0)
+        freeing.free_all_but_oldest(edit disk, layout, edit file, 0)
         proof writing.slots_are_given_back(file, old file, table_of(disk, layout), before)
         return false
       }

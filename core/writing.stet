@@ -3,6 +3,7 @@
 import ./contents { fits, table_of }
 import ./disk { Disk }
 import ./files { File, has_relinked, have_same_link, keeps_run }
+import ./freeing
 import ./layout { Layout }
 import ./moves
 import ./runs
@@ -111,7 +112,7 @@ pub inline fn reserve(
 
     if found is none {
       proof moves.full_table_has_no_room(before, key)
-      file.drop_runs(edit disk, layout, kept)
+      freeing.free_all_but_oldest(edit disk, layout, edit file, kept)
       proof slots_are_given_back(file, old file, table_of(disk, layout), before)
       return none
     }

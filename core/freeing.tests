@@ -23,14 +23,14 @@ fn linked_runs(edit disk: Disk, layout: Layout, file: File) -> List<u64> {
   runs
 }
 
-test "any range of runs can be dropped, wherever they are on the chain" {
+test "any range of runs can be freed, wherever they are on the chain" {
   layout = Layout(options)
   var disk = Disk.blank(options.block_size, layout.block_count())
   runs: List<u64> = [3, 0, 7, 4, 5, 1, 8]
   var file = with_runs(edit disk, layout, runs)
   first = u64(each(0..10))
   end = first + u64(each(0..10))
-  file.drop_runs_in(edit disk, layout, first, end)
+  free_range(edit disk, layout, edit file, first, end)
 
   kept = runs.filter(run => not (first <= run < end))
   expect linked_runs(edit disk, layout, file) == kept and file.runs == kept.size
@@ -39,15 +39,15 @@ test "any range of runs can be dropped, wherever they are on the chain" {
   }
 }
 
-test "the chain isn't followed past the last run that could be dropped" {
+test "the chain isn't followed past the last run that could be freed" {
   layout = Layout(options)
   var disk = Disk.blank(options.block_size, layout.block_count())
   var file = with_runs(edit disk, layout, [0, 1, 2, 3, 4, 5, 6, 7, 20, 8, 21])
   before = disk.transfers
   if each(false, true) {
-    file.drop_runs_in(edit disk, layout, 20, 22)
+    free_range(edit disk, layout, edit file, 20, 22)
   } else {
-    file.drop_along_chain(edit disk, layout, 20, 22)
+    free_along_chain(edit disk, layout, edit file, 20, 22)
   }
 
   expect disk.transfers.reads - before.reads <= 2 * 3 and file.runs == 9
@@ -59,7 +59,7 @@ test "a short range's runs are looked up, and the chain isn't followed to them" 
   runs = List.filled_by(40, i => u64(i * 7 % 40))
   var file = with_runs(edit disk, layout, runs)
   (first, count, before) = (u64(each(0..42)), each(1, 3), disk.transfers)
-  file.drop_runs_in(edit disk, layout, first, first + u64(count))
+  free_range(edit disk, layout, edit file, first, first + u64(count))
   expect disk.transfers.reads - before.reads <= 6 * count
   expect linked_runs(edit disk, layout, file)
     == runs.filter(run => not (first <= run < first + u64(count)))
@@ -70,6 +70,6 @@ test "a back link leads to the right one of two runs that differ only in their t
   var disk = Disk.blank(options.block_size, layout.block_count())
   (newer, twin) = each((u64(5), back_link_limit + 5), (back_link_limit + 5, u64(5)))
   var file = with_runs(edit disk, layout, [twin, 0, 1, newer, 2])
-  file.drop_runs_in(edit disk, layout, 1, 2)
+  free_range(edit disk, layout, edit file, 1, 2)
   expect linked_runs(edit disk, layout, file) == [twin, 0, newer, 2]
 }
