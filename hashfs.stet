@@ -7,7 +7,7 @@ pub module
 import ./core/clearing
 import ./core/cloning
 import ./core/contents { table_of }
-import ./core/copying
+import ./core/memory
 import ./core/disk { Disk }
 import ./core/files { File }
 import ./core/freeing
@@ -339,7 +339,7 @@ pub simd fn Volume.read(edit self, number: Int, offset: Int, size: ReadSize) -> 
   bytes = @disk.bytes_of(fetched)
 
   // The bytes are then on their way while the list is being allocated.
-  copying.prefetch_start(bytes)
+  memory.prefetch_start(bytes)
   copy bytes
 }
 
@@ -379,7 +379,7 @@ pub simd fn Volume.read_into(edit self, number: Int, offset: Int, edit out: [u8]
   if not @layout.is_in_one_block(offset, out.size) {
     @read_blocks_into(file.number, offset, edit out)
   } else if reading.in_block(edit @disk, @layout, file.number, offset, out.size) is some(fetched) {
-    copying.copy_bytes(edit out, @disk.bytes_of(fetched))
+    memory.copy_bytes(edit out, @disk.bytes_of(fetched))
   } else {
     out.fill(0)
   }
@@ -396,7 +396,7 @@ simd fn Volume.read_blocks_into(edit self, file: u32, offset: Int, edit out: [u8
   reading.stream(edit @disk, @layout, file, offset, out.size, (at, bytes) => {
     invariant 0 <= at <= out.size and out[..at] == wanted[..at]
 
-    copying.copy_bytes(edit out[at..][..bytes.size], bytes)
+    memory.copy_bytes(edit out[at..][..bytes.size], bytes)
   })
 }
 

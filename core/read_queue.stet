@@ -1,6 +1,6 @@
 // Copies out the parts of a long read. They're scattered over the disk, where the processor can't
 // guess what comes next. So they wait in a queue, and copying one part prefetches the next.
-import ./copying { line_size, step_size }
+import ./memory { line_size, step_size }
 import ./disk { Disk, Fetched }
 
 // A longer part has to be split. This sets how far ahead of the copy the prefetching runs.

@@ -1,7 +1,7 @@
 // Reads, writes and clears the bytes of one run. A slot's blocks aren't erased when it's freed, so
 // only its entry's mask of written blocks stands between a reader and another file's old data.
 import ./contents { data_bytes, differ_only_in, fits, table_of, visible }
-import ./copying
+import ./memory
 import ./disk { Disk, Fetched }
 import ./layout { Layout, Piece, RunOffset, Slot }
 import ./read_queue { Part, max_part_size }
@@ -240,7 +240,7 @@ inline fn store(
 
   edit blocks = disk.write(start, span.count)
   if span.skipped > 0 and not keeps_head { blocks[..span.skipped].fill(0) }
-  copying.copy_bytes(edit blocks[span.skipped..end], bytes)
+  memory.copy_bytes(edit blocks[span.skipped..end], bytes)
   if end < blocks.size and not keeps_tail { blocks[end..].fill(0) }
 
   proof span_is_stored(
