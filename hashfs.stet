@@ -5,7 +5,7 @@
 pub module
 
 import ./core/clearing
-import ./core/cloning
+import ./core/copying
 import ./core/contents { table_of }
 import ./core/memory
 import ./core/disk { Disk }
@@ -646,7 +646,7 @@ pub fn Volume.copy_file(edit self, number: Int, edit target: Volume, new_number:
   prove source.number == u32.wrap(number) and original.written() == (old self).written_bytes(number)
   prove needed == outline.count_touched(original.written(), target.layout.run_size)
   spec before = table_of(target.disk, target.layout)
-  if not cloning.reserve(edit target.disk, target.layout, edit file, original) {
+  if not copying.reserve(edit target.disk, target.layout, edit file, original) {
     proof files.all_chains_are_kept(
       target.files,
       new_number,
@@ -666,7 +666,7 @@ pub fn Volume.copy_file(edit self, number: Int, edit target: Volume, new_number:
   spec reserved = table_of(target.disk, target.layout)
   proof writing.blanks_change_no_byte(reserved, before, file.number, 0, u64.max_value())
   proof contents.holes_are_zeros(@disk, @layout, source.number)
-  file.blocks = cloning.fill(edit target.disk, target.layout, file.number, original, edit @disk)
+  file.blocks = copying.fill(edit target.disk, target.layout, file.number, original, edit @disk)
   file.size = source.size
   records.save(edit target.disk, target.layout, file)
   spec filled = table_of(target.disk, target.layout)

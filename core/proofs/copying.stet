@@ -1,5 +1,5 @@
 // The terms and lemmas that show that a copy has runs for its bytes, and zeros between them.
-part of cloning
+part of copying
 
 spec fn has_runs_below(table: Table, file: u32, written: [Bool], end: Int) -> Bool {
   every key: RunKey {

@@ -12,7 +12,7 @@ import ./table { Table }
 import ./table_block { RunKey }
 import ./writing { has_reserved, has_same_links }
 
-part proofs/cloning
+part proofs/copying
 
 // Bytes are copied this many at a time. No block of either disk is then split between two chunks.
 const chunk_size = max_block_size
