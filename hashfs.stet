@@ -5,14 +5,14 @@
 pub module
 
 import ./core/clearing
-import ./core/copying
 import ./core/contents { table_of }
-import ./core/memory
+import ./core/copying
 import ./core/disk { Disk }
 import ./core/files { File }
 import ./core/freeing
 import ./core/header
 import ./core/layout { Layout }
+import ./core/memory
 import ./core/mounting
 import ./core/moves
 import ./core/outline { Outline }

@@ -2,17 +2,17 @@
 // so they don't depend on how the other claims describe a file. Nothing imports this file.
 import ./hashfs { Options, Problem, Volume }
 
-pub data Range { file: Int, offset: Int, size: Size }
+pub data FileRange { file: Int, offset: Int, size: Size }
 
 pub type Call =
   | create(Int)
   | delete(Int)
-  | read(Range)
+  | read(FileRange)
   | write(Int, Int, List<u8>)
   | clear(Int, Int, Int)
 
 // Whether a call would leave a range alone, even if it succeeded.
-spec fn spares(call: Call, range: Range) -> Bool {
+spec fn spares(call: Call, range: FileRange) -> Bool {
   match call {
     :create(_) | :read(_) => true
     :delete(file) => file != range.file
@@ -25,12 +25,12 @@ spec fn spares(call: Call, range: Range) -> Bool {
 }
 
 // Whether a call would write to a range, if it succeeded.
-spec fn writes_to(call: Call, range: Range) -> Bool {
+spec fn writes_to(call: Call, range: FileRange) -> Bool {
   call is :write(_, _, _) and not spares(call, range)
 }
 
 // Whether a range has only zeros, if its file exists.
-spec fn is_blank(volume: Volume, range: Range) -> Bool {
+spec fn is_blank(volume: Volume, range: FileRange) -> Bool {
   volume.info(range.file) is none or every at in range.offset..range.offset + range.size {
     volume.byte_at(u32.wrap(range.file), at) == 0
   }
@@ -42,7 +42,7 @@ spec fn ends_in_zeros(volume: Volume, file: Int) -> Bool {
   every at: Int { at < size or volume.byte_at(u32.wrap(file), at) == 0 }
 }
 
-fn make(edit volume: Volume, call: Call, range: ProofOnly<Range>) {
+fn make(edit volume: Volume, call: Call, range: ProofOnly<FileRange>) {
   claim if spares(call, range) and (old volume).has_range(range.file, range.offset, range.size) {
     volume.has_range(range.file, range.offset, range.size)
       and volume.bytes_at(range.file, range.offset, range.size)
@@ -70,10 +70,12 @@ pub fn written_bytes_stay(
   bytes: [u8],
   later: [Call],
 ) -> Bool {
-  claim if every call in later { spares(call, Range { file, offset, size: bytes.size }) } { result }
+  claim if every call in later { spares(call, FileRange { file, offset, size: bytes.size }) } {
+    result
+  }
 
   volume.write(file, offset, bytes) catch _ { return true }
-  range = Range { file, offset, size: bytes.size }
+  range = FileRange { file, offset, size: bytes.size }
   for done, call in later {
     invariant if every earlier in later[..done] { spares(earlier, range) } {
       volume.has_range(file, offset, bytes.size)
@@ -93,7 +95,7 @@ pub fn cleared_bytes_stay_zeros(
   offset: Int,
   size: Int,
   later: [Call],
-  seen: Range,
+  seen: FileRange,
 ) -> Bool {
   claim if offset <= seen.offset
       and seen.offset + seen.size <= offset + size
@@ -115,7 +117,7 @@ pub fn cleared_bytes_stay_zeros(
 }
 
 // I can clear whatever I can read, however full the volume is, and it never costs me room.
-pub fn clearing_needs_no_room(edit volume: Volume, seen: Range) -> Bool {
+pub fn clearing_needs_no_room(edit volume: Volume, seen: FileRange) -> Bool {
   claim result
 
   free_runs = volume.free_runs
@@ -130,7 +132,7 @@ pub fn failed_write_leaves_no_trace(
   file: Int,
   offset: Int,
   bytes: [u8],
-  seen: Range,
+  seen: FileRange,
 ) -> Bool {
   claim result
 
@@ -147,7 +149,7 @@ pub fn new_file_shows_no_old_bytes(
   edit volume: Volume,
   offset: Int,
   bytes: [u8],
-  seen: Range,
+  seen: FileRange,
 ) -> Bool {
   claim if seen.offset + seen.size <= offset or offset + bytes.size <= seen.offset { result }
 
@@ -162,7 +164,7 @@ pub fn world_survives_a_move(
   edit volume: Volume,
   played: [Call],
   options: Options,
-  seen: Range,
+  seen: FileRange,
 ) -> Bool {
   claim result
 
@@ -184,7 +186,7 @@ pub fn failed_copy_leaves_no_trace(
   file: Int,
   edit target: Volume,
   new_file: Int,
-  seen: Range,
+  seen: FileRange,
 ) -> Bool {
   claim result
 
@@ -197,6 +199,6 @@ pub fn failed_copy_leaves_no_trace(
   true
 }
 
-fn look(edit volume: Volume, seen: Range) -> List<u8>? {
+fn look(edit volume: Volume, seen: FileRange) -> List<u8>? {
   volume.read(seen.file, seen.offset, seen.size) catch _ { return none }
 }

@@ -94,7 +94,8 @@ pub fn load_files(edit disk: Disk, layout: Layout) -> (List<File?>, Int) fails B
 
     spec earlier = loaded[..number]
     if edit loaded[number] is some(file) {
-      if not count_chain(edit disk, layout, edit file, free_runs) { is_linked_back = false }
+      chain = load_chain(edit disk, layout, edit file, free_runs)
+      if chain is :needs_back_links { is_linked_back = false }
       free_runs -= file.runs
       proof taking_out(rest, whole, earlier, file)
       spec rest = without_runs(rest, whole, file.number, file.chain)
@@ -182,14 +183,16 @@ fn load_records(edit disk: Disk, layout: Layout) -> List<File?> fails BadImage {
   loaded
 }
 
-// Counts a file's runs and blocks, and returns whether their back links are right. A chain that
-// loops is caught when it passes `most_runs`.
-fn count_chain(edit disk: Disk, layout: Layout, edit file: File, most_runs: Int) -> Bool
+type ChainState = linked_back | needs_back_links
+
+// Checks a file's chain, and counts its runs and blocks. A chain that loops is caught when it
+// passes `most_runs`.
+fn load_chain(edit disk: Disk, layout: Layout, edit file: File, most_runs: Int) -> ChainState
     fails BadImage {
   proved require fits(disk, layout)
   proved require file.runs == 0 and file.chain.is_empty()
   claim if succeeds { is_checked(file, table_of(disk, layout)) }
-  claim if succeeds and result { file.is_linked_back(table_of(disk, layout)) }
+  claim if succeeds and result is :linked_back { file.is_linked_back(table_of(disk, layout)) }
 
   spec whole = table_of(disk, layout)
   var link = file.newest_run, newer: u64? = none, is_linked_back = true
@@ -222,7 +225,7 @@ fn count_chain(edit disk: Disk, layout: Layout, edit file: File, most_runs: Int)
     (newer, link) = (run, found.entry.older)
   }
 
-  is_linked_back
+  if is_linked_back { :linked_back } else { :needs_back_links }
 }
 
 // Whether an entry has a written block, and its last one is inside both its run and its file.

@@ -1,7 +1,7 @@
 // Copies out the parts of a long read. They're scattered over the disk, where the processor can't
 // guess what comes next. So they wait in a queue, and copying one part prefetches the next.
-import ./memory { line_size, step_size }
 import ./disk { Disk, Fetched }
+import ./memory { line_size, step_size }
 
 // A longer part has to be split. This sets how far ahead of the copy the prefetching runs.
 pub const max_part_size = 4096

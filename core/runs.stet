@@ -1,9 +1,9 @@
 // Reads, writes and clears the bytes of one run. A slot's blocks aren't erased when it's freed, so
 // only its entry's mask of written blocks stands between a reader and another file's old data.
 import ./contents { data_bytes, differ_only_in, fits, table_of, visible }
-import ./memory
 import ./disk { Disk, Fetched }
 import ./layout { Layout, Piece, RunOffset, Slot }
+import ./memory
 import ./read_queue { Part, max_part_size }
 import ./slots { Found }
 import ./table { Run, byte_of_run }

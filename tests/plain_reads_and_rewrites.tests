@@ -1,4 +1,4 @@
-// Compares a volume with a plain version of its busiest calls, which works on a copy of the image a
+// Compares a volume's reads and rewrites with a plain version, which works on a copy of the image a
 // slot and a block at a time, and shares no code with the package. They have to agree on the bytes,
 // the image and the transfers.
 import hashfs { Options, Problem, Transfers, Volume }
