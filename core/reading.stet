@@ -1,12 +1,14 @@
-// Reads a range of a file's bytes.
+// Reads a range of a file's bytes, a run at a time.
 import ./contents { fits, table_of }
 import ./disk { Disk, Fetched }
-import ./layout { Layout }
-import ./read_queue { ReadQueue }
+import ./layout { Layout, Piece, RunOffset }
+import ./read_queue { Part, ReadQueue, max_part_size }
 import ./runs
-import ./slots
-import ./table
+import ./slots { Found }
+import ./table { Run, byte_of_run }
 import ./table_block { RunKey }
+
+part proofs/reading
 
 // How many of a long read's next runs have their entries on the way from memory.
 const runs_ahead = 8
@@ -43,22 +45,6 @@ pub inline fn in_block(
   fetched
 }
 
-proof fn block_is_in_run(layout: Layout, offset: Int, size: Size) {
-  require offset >= 0 and layout.is_in_one_block(offset, size)
-
-  spec block_size = layout.options.block_size
-  spec at = offset % layout.run_size
-  claim at + size <= layout.run_size and at % block_size + size <= block_size
-  claim every i in at..at + size { i / block_size == at / block_size }
-
-  division_is_unique(
-    offset,
-    block_size,
-    offset / layout.run_size * layout.options.run_blocks + at / block_size,
-    at % block_size,
-  )
-}
-
 // Passes the bytes of any range to `put`, in order, each time with their position in the range.
 pub inline fn stream(
   edit disk: Disk,
@@ -89,16 +75,16 @@ pub inline fn stream(
     }
 
     found = slots.find(edit disk, layout, RunKey { file, run: piece.run })
-    stored = runs.start_read(edit disk, layout, found, piece.at, piece.size)
+    stored = start_read(edit disk, layout, found, piece.at, piece.size)
     proof table.range_in_run(table_of(disk, layout), file, offset + done, piece.size)
     spec run = table_of(disk, layout).run(RunKey { file, run: piece.run })
-    prove every i in 0..piece.size { wanted[done + i] == table.byte_of_run(run, piece.at + i) }
+    prove every i in 0..piece.size { wanted[done + i] == byte_of_run(run, piece.at + i) }
     var at: Size = piece.at
     while at < piece.at + piece.size {
       invariant queue.reaches(done + at - piece.at, wanted, disk.image())
 
       part = stored.part_at(layout, at, piece.at + piece.size - at)
-      proof runs.part_is_wanted(stored, run, piece, part, at, disk.image(), layout, wanted, done)
+      proof part_is_wanted(stored, run, piece, part, at, disk.image(), layout, wanted, done)
       queue.push(disk, part, wanted, put)
       at += part.size()
     }
@@ -107,4 +93,91 @@ pub inline fn stream(
   }
 
   queue.drain(disk, wanted, put)
+}
+
+// The blocks of a run that were read, which begin at its byte `start`, and its written blocks.
+type Stored { blocks: Fetched?, start: Size, written: u32 }
+
+// Whether this has a run's bytes, or the lack of a run, for the range from `from` to `to`.
+spec fn Stored.has(self, run: Run?, from: Int, to: Int, image: [u8], layout: Layout) -> Bool {
+  opaque
+
+  if @blocks is some(blocks) {
+    @start <= from
+      and to <= @start + blocks.size
+      and blocks.start + blocks.size <= image.size
+      and every at in from..to {
+        byte_of_run(run, at)
+          == if has_bit32(@written, at / layout.options.block_size) {
+            image[blocks.start + at - @start]
+          } else {
+            0
+          }
+      }
+  } else {
+    every at in from..to { byte_of_run(run, at) == 0 }
+  }
+}
+
+// Makes the one transfer that a range of a run needs, or none if the range is all a hole.
+inline fn start_read(edit disk: Disk, layout: Layout, run: Found?, at: Size, size: Size) -> Stored {
+  require size > 0, at + size <= layout.run_size
+  proved require fits(disk, layout) and slots.is_in(run, table_of(disk, layout), run?.slot)
+  claim result.has(
+    if run is some(found) { table_of(disk, layout).at(found.slot) } else { none },
+    at,
+    at + size,
+    disk.image(),
+    layout,
+  )
+
+  Found { slot, entry } = run else return Stored { blocks: none, start: 0, written: 0 }
+  span = runs.span_of(layout, at, size)
+  proof contents.run_has_bytes(disk, layout, slot)
+  if entry.written & span.mask() == 0 {
+    prove every block in span.first..span.first + span.count { not has_bit32(entry.written, block) }
+    prove every i in at..at + size {
+      span.first <= i / layout.options.block_size < span.first + span.count
+    }
+
+    return Stored { blocks: none, start: 0, written: 0 }
+  }
+
+  Stored {
+    blocks: disk.read(layout.run_start(slot) + span.first, span.count),
+    start: at - span.skipped,
+    written: entry.written,
+  }
+}
+
+// Whether a part is what this has from byte `at` of the run on.
+spec fn Stored.has_part(self, part: Part, at: Int, layout: Layout) -> Bool {
+  opaque
+
+  (if part is :stored(fetched) {
+    @blocks is some(blocks) and fetched.start == blocks.start + at - @start
+  } else {
+    true
+  })
+    and every i in at..at + part.size() {
+      (part is :stored(_))
+        == (@blocks is not none and has_bit32(@written, i / layout.options.block_size))
+    }
+}
+
+// Returns the first part of a range of the run, which is either all written or all a hole.
+inline fn Stored.part_at(self, layout: Layout, at: RunOffset, size: Size) -> Part {
+  proved require size > 0 and at + size <= layout.run_size
+  claim 0 < result.size() <= size and @has_part(result, at, layout)
+
+  block = layout.block_at(at)
+  has_data = runs.is_written(@written, block)
+  end = runs.end_of_stretch(@written, block) * layout.options.block_size
+  part_size = min(min(size, end - at), max_part_size)
+
+  if has_data and @blocks is some(blocks) {
+    :stored(blocks.part(at - @start, part_size))
+  } else {
+    :hole(part_size)
+  }
 }

@@ -1,21 +1,20 @@
-// Reads, writes and clears the bytes of one run. A slot's blocks aren't erased when it's freed, so
+// Writes and clears the bytes of one run. A slot's blocks aren't erased when it's freed, so
 // only its entry's mask of written blocks stands between a reader and another file's old data.
 import ./contents { data_bytes, differ_only_in, fits, table_of, visible }
-import ./disk { Disk, Fetched }
-import ./layout { Layout, Piece, RunOffset, Slot }
+import ./disk { Disk }
+import ./layout { Layout, Slot }
 import ./memory
-import ./read_queue { Part, max_part_size }
 import ./slots { Found }
-import ./table { Run, byte_of_run }
+import ./table { Run }
 import ./table_block { Entry }
 
 part proofs/runs
 
 // The blocks of a run that a range of bytes touches, and the bytes that it skips in the first.
-data Span { first: Size, count: Size, skipped: Size }
+pub data Span { first: Size, count: Size, skipped: Size }
 
 // Whether these are just the blocks that a range of this size touches.
-spec fn Span.covers(self, size: Int, layout: Layout) -> Bool {
+pub spec fn Span.covers(self, size: Int, layout: Layout) -> Bool {
   block_size = layout.options.block_size
   size > 0
     and @count >= 1
@@ -25,7 +24,7 @@ spec fn Span.covers(self, size: Int, layout: Layout) -> Bool {
     and (@first + @count) * block_size <= layout.run_size
 }
 
-inline fn span_of(layout: Layout, at: Size, size: Size) -> Span {
+pub inline fn span_of(layout: Layout, at: Size, size: Size) -> Span {
   proved require size > 0 and at + size <= layout.run_size
   claim result.covers(size, layout)
     and result.first * layout.options.block_size + result.skipped == at
@@ -38,7 +37,7 @@ inline fn span_of(layout: Layout, at: Size, size: Size) -> Span {
   }
 }
 
-fn Span.mask(self) -> u32 {
+pub fn Span.mask(self) -> u32 {
   proved require @first + @count <= 32
   claim every block in 0..32 {
     has_bit32(result, block) == (@first <= block < @first + @count)
@@ -51,99 +50,6 @@ pub fn is_written(mask: u32, block: Size) -> Bool {
   claim result == has_bit32(mask, block)
 
   (mask >> block) & 1 == 1
-}
-
-// The blocks of a run that were read, which begin at its byte `start`, and its written blocks.
-pub type Stored { blocks: Fetched?, start: Size, written: u32 }
-
-// Whether this has a run's bytes, or the lack of a run, for the range from `from` to `to`.
-pub spec fn Stored.has(self, run: Run?, from: Int, to: Int, image: [u8], layout: Layout) -> Bool {
-  opaque
-
-  if @blocks is some(blocks) {
-    @start <= from
-      and to <= @start + blocks.size
-      and blocks.start + blocks.size <= image.size
-      and every at in from..to {
-        byte_of_run(run, at)
-          == if has_bit32(@written, at / layout.options.block_size) {
-            image[blocks.start + at - @start]
-          } else {
-            0
-          }
-      }
-  } else {
-    every at in from..to { byte_of_run(run, at) == 0 }
-  }
-}
-
-// Makes the one transfer that a range of a run needs, or none if the range is all a hole.
-pub inline fn start_read(
-  edit disk: Disk,
-  layout: Layout,
-  run: Found?,
-  at: Size,
-  size: Size,
-) -> Stored {
-  require size > 0, at + size <= layout.run_size
-  proved require fits(disk, layout) and slots.is_in(run, table_of(disk, layout), run?.slot)
-  claim result.has(
-    if run is some(found) { table_of(disk, layout).at(found.slot) } else { none },
-    at,
-    at + size,
-    disk.image(),
-    layout,
-  )
-
-  Found { slot, entry } = run else return Stored { blocks: none, start: 0, written: 0 }
-  span = span_of(layout, at, size)
-  proof contents.run_has_bytes(disk, layout, slot)
-  if entry.written & span.mask() == 0 {
-    prove every block in span.first..span.first + span.count { not has_bit32(entry.written, block) }
-    prove every i in at..at + size {
-      span.first <= i / layout.options.block_size < span.first + span.count
-    }
-
-    return Stored { blocks: none, start: 0, written: 0 }
-  }
-
-  Stored {
-    blocks: disk.read(layout.run_start(slot) + span.first, span.count),
-    start: at - span.skipped,
-    written: entry.written,
-  }
-}
-
-// Whether a part is what this has from byte `at` of the run on.
-pub spec fn Stored.has_part(self, part: Part, at: Int, layout: Layout) -> Bool {
-  opaque
-
-  (if part is :stored(fetched) {
-    @blocks is some(blocks) and fetched.start == blocks.start + at - @start
-  } else {
-    true
-  })
-    and every i in at..at + part.size() {
-      (part is :stored(_))
-        == (@blocks is not none and has_bit32(@written, i / layout.options.block_size))
-    }
-}
-
-// Returns the first part of a range of the run, which is either all written or all a hole.
-pub inline fn Stored.part_at(self, layout: Layout, at: RunOffset, size: Size) -> Part {
-  proved require size > 0 and at + size <= layout.run_size
-  claim 0 < result.size() <= size and @has_part(result, at, layout)
-
-  block = layout.block_at(at)
-  has_data = is_written(@written, block)
-  end = end_of_stretch(@written, block) * layout.options.block_size
-  part_size = min(min(size, end - at), max_part_size)
-
-  if has_data and @blocks is some(blocks) {
-    :stored(blocks.part(at - @start, part_size))
-  } else {
-    :hole(part_size)
-  }
 }
 
 // Where the blocks from `first` on stop being all written, or all unwritten. It may be past the

@@ -1,27 +1,5 @@
-// Lemmas that take a run's bytes from its blocks, for reading, writing and clearing.
+// Lemmas that take a run's bytes from its blocks, for writing and clearing.
 part of runs
-
-// If some wanted bytes are a run's, the parts of that run are the wanted bytes.
-pub proof fn part_is_wanted(
-  stored: Stored,
-  run: Run?,
-  piece: Piece,
-  part: Part,
-  at: Int,
-  image: [u8],
-  layout: Layout,
-  wanted: [u8],
-  done: Int,
-) {
-  require 0 <= done <= wanted.size - piece.size
-  require every i in 0..piece.size { wanted[done + i] == byte_of_run(run, piece.at + i) }
-  require stored.has(run, piece.at, piece.at + piece.size, image, layout)
-  require piece.at <= at <= piece.at + piece.size - part.size()
-    and stored.has_part(part, at, layout)
-
-  spec position = done + at - piece.at
-  claim part.is_at(position, wanted, image)
-}
 
 // Clearing the rest of a block that's new hides what an earlier run left there.
 proof fn span_is_stored(
