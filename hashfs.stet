@@ -18,7 +18,6 @@ import ./core/moves
 import ./core/outline { Outline }
 import ./core/reading
 import ./core/records
-import ./core/runs
 import ./core/table
 import ./core/table_block { RunKey }
 import ./core/writing
@@ -407,7 +406,10 @@ pub simd fn Volume.write(edit self, number: Int, offset: Int, bytes: [u8]) fails
     @keeps_files(old self, none) and @free_runs == old @free_runs
   }
 
-  claim if fails { runs.write never called and records.save never called }
+  claim if fails {
+    writing.store_in_slot never called and records.save never called
+  }
+
   claim if fails { identical(@files, old @files) }
 
   // One that's too big for the free room moves nothing, and costs only a lookup of each run.

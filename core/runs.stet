@@ -1,9 +1,8 @@
-// Writes and clears the bytes of one run. A slot's blocks aren't erased when it's freed, so
+// Clears the bytes of one run. A slot's blocks aren't erased when it's freed, so
 // only its entry's mask of written blocks stands between a reader and another file's old data.
 import ./contents { data_bytes, differ_only_in, fits, table_of, visible }
 import ./disk { Disk }
 import ./layout { Layout, Slot }
-import ./memory
 import ./slots { Found }
 import ./table { Run }
 import ./table_block { Entry }
@@ -65,98 +64,6 @@ pub inline fn end_of_stretch(written: u32, first: Size) -> Size {
 
   differing = if is_written(written, first) { ~u64(written) } else { u64(written) }
   first + (differing >> first).trailing_zeros()
-}
-
-// Stores bytes from byte `at` of the run, and returns how many blocks were written for the first
-// time.
-pub inline fn write(edit disk: Disk, layout: Layout, run: Found, at: Size, bytes: [u8]) -> Size {
-  require bytes.size > 0, at + bytes.size <= layout.run_size
-  proved require fits(disk, layout) and slots.is_in(run, table_of(disk, layout), run.slot)
-  spec before = table_of(old disk, layout)
-
-  // Only these bytes of this run change. The rest of a new block still reads as zeros.
-  claim fits(disk, layout)
-    and before.at(run.slot) is some(was)
-    and table_of(disk, layout).at(run.slot) is some(now)
-    and table_of(disk, layout) == before.replacing(run.slot, now)
-    and now.is_rewrite_of(was, at, bytes)
-    and if table.is_mask(was.entry.written, layout) { table.is_mask(now.entry.written, layout) }
-
-  proof contents.run_has_bytes(disk, layout, run.slot)
-  span = span_of(layout, at, bytes.size)
-  written = run.entry.written
-  store(edit disk, layout, run.slot, written, span, bytes)
-  spec stored = disk.image()
-  proof contents.data_is_private(stored, (old disk).image(), layout, run.slot)
-
-  added = span.mask() & ~written
-  if added != 0 {
-    proof contents.block_has_slots(disk, layout, run.slot.block)
-    edit block = disk.write(layout.table_start + run.slot.block)
-    table_block.set_written(edit block, run.slot.index, written | added)
-    proof contents.entry_is_private(disk.image(), stored, layout, run.slot)
-  }
-
-  prove written | added == written | span.mask() by bits
-  prove if added == 0 { written == written | span.mask() } by bits
-  prove data_bytes(disk.image(), layout, run.slot) == data_bytes(stored, layout, run.slot)
-  proof contents.slot_has_run(disk.image(), layout, run.slot)
-  proof contents.slot_has_run((old disk).image(), layout, run.slot)
-  prove contents.held_in(disk.image(), layout, run.slot) is some(held)
-    and held.entry == Entry { ..run.entry, written: written | span.mask() }
-  proof contents.one_slot_changed(disk.image(), (old disk).image(), layout, run.slot)
-  added.count_ones()
-}
-
-// Writes the blocks of a span, in a run whose `written` blocks have to keep their other bytes.
-inline fn store(
-  edit disk: Disk,
-  layout: Layout,
-  slot: Slot,
-  written: u32,
-  span: Span,
-  bytes: [u8],
-) {
-  proved require fits(disk, layout) and layout.has(slot) and span.covers(bytes.size, layout)
-  spec at = span.first * layout.options.block_size + span.skipped
-  claim fits(disk, layout)
-  claim differ_only_in(
-    disk.image(),
-    (old disk).image(),
-    contents.data_start(layout, slot),
-    layout.run_size,
-  )
-  claim table.is_overwritten(
-    visible(data_bytes(disk.image(), layout, slot), layout, written | span.mask()),
-    visible(data_bytes((old disk).image(), layout, slot), layout, written),
-    at,
-    bytes,
-  )
-
-  proof contents.slot_is_on_disk(layout, slot)
-  start = layout.run_start(slot) + span.first
-  end = span.skipped + bytes.size
-
-  // The blocks at the two ends may be only partly covered. The rest of such a block keeps its old
-  // bytes if it has been written, which takes a read, and is cleared if it hasn't.
-  keeps_head = span.skipped > 0 and is_written(written, span.first)
-  keeps_tail = end < span.count * layout.options.block_size
-    and is_written(written, span.first + span.count - 1)
-  if keeps_head or keeps_tail { _ = disk.read(start, span.count) }
-
-  edit blocks = disk.write(start, span.count)
-  if span.skipped > 0 and not keeps_head { blocks[..span.skipped].fill(0) }
-  memory.copy_bytes(edit blocks[span.skipped..end], bytes)
-  if end < blocks.size and not keeps_tail { blocks[end..].fill(0) }
-
-  proof span_is_stored(
-    data_bytes(disk.image(), layout, slot),
-    data_bytes((old disk).image(), layout, slot),
-    layout,
-    written,
-    span,
-    bytes,
-  )
 }
 
 // Makes a range of the run read as zeros, and a hole of each block that it touches and leaves with

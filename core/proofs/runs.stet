@@ -1,49 +1,5 @@
-// Lemmas that take a run's bytes from its blocks, for writing and clearing.
+// Lemmas that take a run's bytes from its blocks, for clearing.
 part of runs
-
-// Clearing the rest of a block that's new hides what an earlier run left there.
-proof fn span_is_stored(
-  now: [u8],
-  was: [u8],
-  layout: Layout,
-  written: u32,
-  span: Span,
-  bytes: [u8],
-) {
-  spec block_size = layout.options.block_size
-  spec start = span.first * block_size
-  spec at = start + span.skipped
-  spec end = start + span.count * block_size
-
-  require span.covers(bytes.size, layout) and now.size == layout.run_size
-  require differ_only_in(now, was, start, span.count * block_size)
-  require every i in start..at {
-    now[i] == if has_bit32(written, span.first) { was[i] } else { 0 }
-  }
-
-  require every i in at..at + bytes.size { now[i] == bytes[i - at] }
-  require every i in at + bytes.size..end {
-    now[i] == if has_bit32(written, span.first + span.count - 1) { was[i] } else { 0 }
-  }
-
-  claim table.is_overwritten(
-    visible(now, layout, written | span.mask()),
-    visible(was, layout, written),
-    at,
-    bytes,
-  )
-
-  prove every block in 0..32 {
-    has_bit32(written | span.mask(), block)
-      == (has_bit32(written, block) or span.first <= block < span.first + span.count)
-  }
-
-  prove every i in start..at { i / block_size == span.first }
-  prove every i in at + bytes.size..end { i / block_size == span.first + span.count - 1 }
-  prove every i in 0..now.size {
-    (start <= i < end) == (span.first <= i / block_size < span.first + span.count)
-  }
-}
 
 // A block's bytes that are outside a range are those before its start and those after its end.
 proof fn other_data_is_at_the_ends(data: [u8], block: Int, from: Int, to: Int, layout: Layout) {

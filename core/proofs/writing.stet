@@ -1,4 +1,4 @@
-// Lemmas that take a file's bytes from its runs.
+// Lemmas that take a run's bytes from its blocks, and a file's from its runs.
 part of writing
 
 proof fn run_is_written(now: Table, was: Table, key: RunKey, offset: Int, bytes: [u8]) {
@@ -31,4 +31,48 @@ pub proof fn slots_are_given_back(file: File, old_file: File, now: Table, was: T
 
   files.runs_are_on_the_chain(old_file, was)
   files.same_chain_is_chained(file, old_file, now)
+}
+
+// Clearing the rest of a block that's new hides what an earlier run left there.
+proof fn span_is_stored(
+  now: [u8],
+  was: [u8],
+  layout: Layout,
+  written: u32,
+  span: Span,
+  bytes: [u8],
+) {
+  spec block_size = layout.options.block_size
+  spec start = span.first * block_size
+  spec at = start + span.skipped
+  spec end = start + span.count * block_size
+
+  require span.covers(bytes.size, layout) and now.size == layout.run_size
+  require differ_only_in(now, was, start, span.count * block_size)
+  require every i in start..at {
+    now[i] == if has_bit32(written, span.first) { was[i] } else { 0 }
+  }
+
+  require every i in at..at + bytes.size { now[i] == bytes[i - at] }
+  require every i in at + bytes.size..end {
+    now[i] == if has_bit32(written, span.first + span.count - 1) { was[i] } else { 0 }
+  }
+
+  claim table.is_overwritten(
+    visible(now, layout, written | span.mask()),
+    visible(was, layout, written),
+    at,
+    bytes,
+  )
+
+  prove every block in 0..32 {
+    has_bit32(written | span.mask(), block)
+      == (has_bit32(written, block) or span.first <= block < span.first + span.count)
+  }
+
+  prove every i in start..at { i / block_size == span.first }
+  prove every i in at + bytes.size..end { i / block_size == span.first + span.count - 1 }
+  prove every i in 0..now.size {
+    (start <= i < end) == (span.first <= i / block_size < span.first + span.count)
+  }
 }
