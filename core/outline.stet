@@ -1,9 +1,9 @@
 // Says where a file's bytes are, from the entries on its chain and with none of its data.
+import ./block_masks
 import ./contents { fits, table_of }
 import ./disk { Disk }
 import ./files { File }
 import ./layout { Layout, RunOffset, RunSize }
-import ./runs
 import ./table { Table }
 import ./table_block { Entry, RunKey }
 
@@ -237,6 +237,7 @@ fn skip_in_run(layout: Layout, written: u32, from: RunOffset, is_written: Bool) 
   claim result == layout.run_size or has_bit32(written, result / block_size) != is_written
 
   block = layout.block_at(from)
-  if runs.is_written(written, block) != is_written { return from }
-  min(runs.end_of_stretch(written, block), layout.options.run_blocks) * layout.options.block_size
+  if block_masks.is_written(written, block) != is_written { return from }
+  min(block_masks.end_of_stretch(written, block), layout.options.run_blocks)
+    * layout.options.block_size
 }

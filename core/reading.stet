@@ -1,9 +1,9 @@
 // Reads a range of a file's bytes, a run at a time.
+import ./block_masks
 import ./contents { fits, table_of }
 import ./disk { Disk, Fetched }
 import ./layout { Layout, Piece, RunOffset }
 import ./read_queue { Part, ReadQueue, max_part_size }
-import ./runs
 import ./slots { Found }
 import ./table { Run, byte_of_run }
 import ./table_block { RunKey }
@@ -35,7 +35,7 @@ pub inline fn in_block(
   found = try slots.find(edit disk, layout, RunKey { file, run: piece.run })
   proof contents.run_has_bytes(disk, layout, found.slot)
   block = layout.block_at(piece.at)
-  if not runs.is_written(found.entry.written, block) { return none }
+  if not block_masks.is_written(found.entry.written, block) { return none }
   fetched =
     disk.read(layout.run_start(found.slot) + block).part(layout.place_in_block(piece.at), size)
 
@@ -132,7 +132,7 @@ inline fn start_read(edit disk: Disk, layout: Layout, run: Found?, at: Size, siz
   )
 
   Found { slot, entry } = run else return Stored { blocks: none, start: 0, written: 0 }
-  span = runs.span_of(layout, at, size)
+  span = block_masks.span_of(layout, at, size)
   proof contents.run_has_bytes(disk, layout, slot)
   if entry.written & span.mask() == 0 {
     prove every block in span.first..span.first + span.count { not has_bit32(entry.written, block) }
@@ -171,8 +171,8 @@ inline fn Stored.part_at(self, layout: Layout, at: RunOffset, size: Size) -> Par
   claim 0 < result.size() <= size and @has_part(result, at, layout)
 
   block = layout.block_at(at)
-  has_data = runs.is_written(@written, block)
-  end = runs.end_of_stretch(@written, block) * layout.options.block_size
+  has_data = block_masks.is_written(@written, block)
+  end = block_masks.end_of_stretch(@written, block) * layout.options.block_size
   part_size = min(min(size, end - at), max_part_size)
 
   if has_data and @blocks is some(blocks) {

@@ -1,5 +1,6 @@
 // Writes a range of a file's bytes. Every run gets its slot before any byte is stored, so that a
 // failure has only slots to give back.
+import ./block_masks { Span }
 import ./contents { data_bytes, differ_only_in, fits, table_of, visible }
 import ./disk { Disk }
 import ./files { File, has_relinked, have_same_link, keeps_run }
@@ -7,7 +8,6 @@ import ./freeing
 import ./layout { Layout, Slot }
 import ./memory
 import ./moves
-import ./runs { Span }
 import ./slots { Found }
 import ./table { Run, Table }
 import ./table_block { Entry, RunKey }
@@ -298,7 +298,7 @@ pub inline fn store_in_slot(
     and if table.is_mask(was.entry.written, layout) { table.is_mask(now.entry.written, layout) }
 
   proof contents.run_has_bytes(disk, layout, run.slot)
-  span = runs.span_of(layout, at, bytes.size)
+  span = block_masks.span_of(layout, at, bytes.size)
   written = run.entry.written
   write_span(edit disk, layout, run.slot, written, span, bytes)
   spec stored = disk.image()
@@ -354,9 +354,9 @@ inline fn write_span(
 
   // The blocks at the two ends may be only partly covered. The rest of such a block keeps its old
   // bytes if it has been written, which takes a read, and is cleared if it hasn't.
-  keeps_head = span.skipped > 0 and runs.is_written(written, span.first)
+  keeps_head = span.skipped > 0 and block_masks.is_written(written, span.first)
   keeps_tail = end < span.count * layout.options.block_size
-    and runs.is_written(written, span.first + span.count - 1)
+    and block_masks.is_written(written, span.first + span.count - 1)
   if keeps_head or keeps_tail { _ = disk.read(start, span.count) }
 
   edit blocks = disk.write(start, span.count)

@@ -17,7 +17,7 @@ test "a clear makes holes of just the blocks that it touches and leaves with onl
 
     run = the_run(edit disk, layout)
     if is_clear {
-      expect clear(edit disk, layout, run, from, to - from) == written
+      expect clear_in_slot(edit disk, layout, run, from, to - from) == written
     } else {
       _ = writing.store_in_slot(edit disk, layout, run, from, model[from..to])
     }
@@ -42,7 +42,7 @@ test "a clear only reads the blocks at its two ends, and only if it covers a par
   ] {
     run = the_run(edit disk, layout)
     before = disk.transfers
-    _ = clear(edit disk, layout, run, at, size)
+    _ = clear_in_slot(edit disk, layout, run, at, size)
     expect disk.transfers.reads - before.reads == reads
     expect disk.transfers.writes - before.writes == writes
   }
