@@ -531,42 +531,24 @@ pub fn Volume.copy_file(edit self, number: Int, edit target: Volume, new_number:
   source = @file(number) else fail :no_such_file
   var file = target.new_file(new_number)
   original = Outline.of(edit @disk, @layout, source)
-  if original.count_runs(target.layout) > target.free_runs { fail :no_room }
   prove source.number == u32.wrap(number) and original.written() == (old self).written_bytes(number)
-  prove needed == outline.count_touched(original.written(), target.layout.run_size)
   spec before = table_of(target.disk, target.layout)
-  if not copying.reserve(edit target.disk, target.layout, edit file, original) {
-    proof files.all_chains_are_kept(
-      target.files,
-      new_number,
-      table_of(target.disk, target.layout),
-      before,
-    )
-    proof writing.blanks_change_no_byte(
-      table_of(target.disk, target.layout),
-      before,
-      file.number,
-      0,
-      0,
-    )
+  has_room = copying.copy_file(
+    edit target.disk,
+    target.layout,
+    edit file,
+    target.free_runs,
+    original,
+    edit @disk,
+  )
+  spec after = table_of(target.disk, target.layout)
+  if not has_room {
+    proof files.all_chains_are_kept(target.files, new_number, after, before)
     fail :no_room
   }
 
-  spec reserved = table_of(target.disk, target.layout)
-  proof writing.blanks_change_no_byte(reserved, before, file.number, 0, u64.max_value())
-  proof contents.holes_are_zeros(@disk, @layout, source.number)
-  file.blocks = copying.fill(edit target.disk, target.layout, file.number, original, edit @disk)
-  file.size = source.size
   records.save(edit target.disk, target.layout, file)
-  spec filled = table_of(target.disk, target.layout)
-  prove every at: Int { before.byte_at(file.number, at) == 0 }
-  prove every at: Int {
-    filled.byte_at(file.number, at)
-      == if at < source.size { (old self).byte_at(source.number, at) } else { 0 }
-  }
-
-  proof files.chain_is_kept(file, filled, reserved)
-  proof files.one_file_changed(target.files, new_number, file, filled, before)
+  proof files.one_file_changed(target.files, new_number, file, after, before)
   target.free_runs -= file.runs
   target.files[new_number] = file
 }

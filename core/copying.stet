@@ -2,7 +2,7 @@
 // so that a failure has only slots to give back.
 import ./contents { fits, table_of }
 import ./disk { Disk }
-import ./files { File }
+import ./files { File, have_same_link }
 import ./freeing
 import ./layout { Layout, max_block_size }
 import ./outline { Outline, count_touched, count_touched_below, touches }
@@ -17,8 +17,98 @@ part proofs/copying
 // Bytes are copied this many at a time. No block of either disk is then split between two chunks.
 const chunk_size = max_block_size
 
+// Gives a new file the size and the bytes of an original, which is on the `source` disk. Returns
+// false if there's no room for them, and `file` is then of no more use.
+pub fn copy_file(
+  edit disk: Disk,
+  layout: Layout,
+  edit file: File,
+  free_runs: Int,
+  original: Outline,
+  edit source: Disk,
+) -> Bool {
+  spec before = table_of(old disk, layout)
+  spec from = table_of(old source, original.layout)
+  spec needed = count_touched(original.written(), layout.run_size)
+  proved require fits(disk, layout) and before.is_sound()
+  proved require file.is_chained(before) and file.runs == 0
+  proved require fits(source, original.layout)
+    and original.written() == from.written_bytes(original.file, original.size)
+  claim fits(disk, layout) and file.number == old file.number
+  claim fits(source, original.layout) and source.image() == (old source).image()
+  claim source.transfers.writes == old source.transfers.writes
+
+  // The file takes just the runs that it needs, and no other file changes.
+  claim if result {
+    file.size == original.size
+      and file.runs == needed
+      and has_added_file(table_of(disk, layout), before, file)
+      and has_bytes_of(table_of(disk, layout), before, file.number, original, from)
+  }
+
+  // A failure leaves the same runs with the same bytes. If too few slots are free, it writes
+  // nothing.
+  claim if not result {
+    writing.has_given_back(old file, table_of(disk, layout), before)
+      and writing.has_written(table_of(disk, layout), before, file.number, 0, [])
+  }
+
+  claim if needed > free_runs {
+    not result
+      and disk.image() == (old disk).image()
+      and disk.transfers.writes == old disk.transfers.writes
+  }
+
+  if original.count_runs(layout) > free_runs { return false }
+  if not reserve(edit disk, layout, edit file, original) {
+    proof writing.blanks_change_no_byte(table_of(disk, layout), before, file.number, 0, 0)
+    return false
+  }
+
+  spec reserved = table_of(disk, layout)
+  proof writing.blanks_change_no_byte(reserved, before, file.number, 0, u64.max_value())
+  proof contents.holes_are_zeros(source, original.layout, original.file)
+  file.blocks = fill(edit disk, layout, file.number, original, edit source)
+  file.size = original.size
+  prove every at: Int { before.byte_at(file.number, at) == 0 }
+  proof files.chain_is_kept(file, table_of(disk, layout), reserved)
+  true
+}
+
+// Whether a table is another one with a new file's runs, each of which took one free slot.
+pub spec fn has_added_file(now: Table, was: Table, file: File) -> Bool {
+  now.is_sound()
+    and file.is_chained(now)
+    and now.free_count() == was.free_count() - file.runs
+    and every key: RunKey {
+      key.file == file.number or have_same_link(now.run(key), was.run(key))
+    }
+}
+
+// Whether a file has an original's bytes, and zeros past its size, and every other reads as it did.
+pub spec fn has_bytes_of(
+  now: Table,
+  was: Table,
+  file: u32,
+  original: Outline,
+  source: Table,
+) -> Bool {
+  every other: u32 {
+    every at: Int {
+      now.byte_at(other, at)
+        == if other != file {
+          was.byte_at(other, at)
+        } else if at < original.size {
+          source.byte_at(original.file, at)
+        } else {
+          0
+        }
+    }
+  }
+}
+
 // Whether a file has just the runs that some written bytes would be in.
-pub spec fn has_runs_for(table: Table, file: u32, written: [Bool]) -> Bool {
+spec fn has_runs_for(table: Table, file: u32, written: [Bool]) -> Bool {
   every key: RunKey {
     key.file != file
       or (table.run(key) is not none) == touches(written, table.layout.run_size, key.run)
@@ -27,7 +117,7 @@ pub spec fn has_runs_for(table: Table, file: u32, written: [Bool]) -> Bool {
 
 // Gives a new file a slot for each run that an outline's bytes would be in, from the first to the
 // last. If one can't be had, it gives back those that it took, and returns false.
-pub fn reserve(edit disk: Disk, layout: Layout, edit file: File, original: Outline) -> Bool {
+fn reserve(edit disk: Disk, layout: Layout, edit file: File, original: Outline) -> Bool {
   spec before = table_of(old disk, layout)
   spec written = original.written()
   proved require fits(disk, layout) and before.is_sound()
@@ -68,7 +158,7 @@ pub fn reserve(edit disk: Disk, layout: Layout, edit file: File, original: Outli
 }
 
 // Whether a table is another one with an original's written bytes, below `end`, put in a file.
-pub spec fn has_copied(
+spec fn has_copied(
   now: Table,
   was: Table,
   file: u32,
@@ -90,7 +180,7 @@ pub spec fn has_copied(
 
 // Reads an outline's bytes from its own disk, and stores them in a file that has runs for them.
 // Returns how many blocks they took.
-pub simd fn fill(
+simd fn fill(
   edit disk: Disk,
   layout: Layout,
   file: u32,
