@@ -398,7 +398,9 @@ pub fn Volume.clear(edit self, number: Int, offset: Int, size: Int) fails Proble
     fails :bad_range
   }
 
-  claim if fails or size == 0 { @is_unchanged(old self) }
+  claim if fails or size == 0 {
+    @is_unchanged(old self) and @transfers() == (old self).transfers()
+  }
 
   // It changes just its own range of its own file.
   claim @keeps_files(old self, number)
@@ -441,19 +443,23 @@ pub fn Volume.clear(edit self, number: Int, offset: Int, size: Int) fails Proble
     }
   }
 
-  // Only the file's runs decide its cost, and not even those if it's within a run that it keeps.
+  // Its transfers keep to the three rows of the README's table, which are in the same order.
+  spec touched = max((offset + size - 1) / run_size - offset / run_size + 1, 0)
   spec held = (old self).info(number)?.runs else 0
-  claim @transfers().reads <= (old self).transfers().reads + 2 * held + 8
-  claim @transfers().writes <= (old self).transfers().writes + 3 * (@free_runs - old @free_runs) + 7
-  claim if offset % run_size + size <= run_size and @free_runs == old @free_runs {
-    @transfers().reads <= (old self).transfers().reads + 4
-      and @transfers().writes <= (old self).transfers().writes + 3
+  claim if touched == 1 and @runs_freed(old self) == 0 {
+    @disk.took_at_most(old @disk, reads: 4, writes: 3)
   }
 
-  // It also takes a fixed few transfers for each run that it touches, whatever else the file holds.
-  spec touched = max((offset + size - 1) / run_size - offset / run_size + 1, 0)
-  claim @transfers().reads <= (old self).transfers().reads + 8 * touched + 4 * min(touched, 2)
-  claim @transfers().writes <= (old self).transfers().writes + 3 * touched + 3 * min(touched, 2) + 1
+  claim if touched == 1 and @runs_freed(old self) == 1 {
+    @disk.took_at_most(old @disk, reads: 12, writes: 7)
+  }
+
+  claim @disk.took_at_most(
+    old @disk,
+    reads: min(8 * touched, 2 * held) + 8,
+    writes: 3 * @runs_freed(old self) + 7,
+  )
+  claim @runs_freed(old self) <= touched
 
   before = @file_for_range(number, offset, size)
   if size == 0 { return }

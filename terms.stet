@@ -74,6 +74,8 @@ spec fn Volume.has_file_from(self, first: Int) -> Bool {
   any number: Int { number >= first and @info(number) is not none }
 }
 
+spec fn Volume.runs_freed(self, was: Volume) -> Int { @free_runs - was.free_runs }
+
 // Whether nothing has changed but the counts of transfers.
 spec fn Volume.is_unchanged(self, was: Volume) -> Bool {
   @image() == was.image()

@@ -81,16 +81,19 @@ pub fn clear(edit disk: Disk, layout: Layout, edit file: File, offset: Int, end:
   claim table_of(disk, layout).free_count() == before.free_count() + old file.runs - file.runs
   claim file.runs < old file.runs
     or file.runs == old file.runs and file.newest_run == old file.newest_run
-  claim disk.transfers.reads <= old disk.transfers.reads + 2 * old file.runs + 8
-    and disk.transfers.writes <= old disk.transfers.writes + 3 * (old file.runs - file.runs) + 6
 
+  // These are the rows of the README's table, less the write that saves the file's record, which
+  // is only needed if a run is freed.
   spec touched = (end - 1) / layout.run_size - offset / layout.run_size + 1
-  claim disk.transfers.reads <= old disk.transfers.reads + 8 * touched + 4 * min(touched, 2)
-    and disk.transfers.writes <= old disk.transfers.writes + 3 * touched + 3 * min(touched, 2)
-  claim if file.runs == old file.runs and offset / layout.run_size == (end - 1) / layout.run_size {
-    disk.transfers.reads <= old disk.transfers.reads + 4
-      and disk.transfers.writes <= old disk.transfers.writes + 3
-  }
+  spec held = old file.runs
+  claim if touched == 1 and file.runs == held { disk.took_at_most(old disk, reads: 4, writes: 3) }
+  claim if touched == 1 and file.runs < held { disk.took_at_most(old disk, reads: 12, writes: 6) }
+  claim disk.took_at_most(
+    old disk,
+    reads: min(8 * touched, 2 * held) + 8,
+    writes: 3 * (held - file.runs) + 6,
+  )
+  claim held - file.runs <= touched
 
   (first, last) = (layout.run_at(offset), layout.run_at(end - 1))
   empties_first = clear_in_run(edit disk, layout, edit file, first, offset, end)

@@ -54,6 +54,12 @@ pub fn Disk.image(self) -> [u8] { @bytes }
 
 pub fn Disk.into_image(take self) -> List<u8> { take @bytes }
 
+// Whether the disk has made no more than this many transfers since it was `was`.
+pub spec fn Disk.took_at_most(self, was: Disk, reads: Int, writes: Int) -> Bool {
+  @transfers.reads <= was.transfers.reads + reads
+    and @transfers.writes <= was.transfers.writes + writes
+}
+
 // Shows a block to a hint that prefetches parts of it, and counts no transfer. The hint returns
 // nothing and can change nothing, so no answer can depend on what it saw.
 pub inline fn Disk.peek(self, block: BlockNumber, hint: pure fn([u8]) uses nothing) {
