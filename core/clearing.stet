@@ -93,7 +93,10 @@ pub fn clear(edit disk: Disk, layout: Layout, edit file: File, offset: Int, end:
     reads: min(8 * touched, 2 * held) + 8,
     writes: 3 * (held - file.runs) + 6,
   )
-  claim held - file.runs <= touched
+
+  // This counts free slots and not the file's runs. In that short form, every check of a program
+  // that imports the package spends seconds trying to prove it.
+  claim table_of(disk, layout).free_count() <= before.free_count() + touched
 
   (first, last) = (layout.run_at(offset), layout.run_at(end - 1))
   empties_first = clear_in_run(edit disk, layout, edit file, first, offset, end)

@@ -116,8 +116,16 @@ pub spec fn keeps_run(now: Table, was: Table, key: RunKey, file: u32) -> Bool {
   }
 }
 
+// Finds a run that's on the file's chain.
+pub inline fn File.find_run(self, edit disk: Disk, layout: Layout, run: u64) -> Found {
+  proved require fits(disk, layout) and table_of(disk, layout).run(@key(run)) is not none
+
+  slots.find(edit disk, layout, RunKey { file: @number, run })
+    else panic("a file's chain names a run that isn't in the table")
+}
+
 // Finds the run that one of the file's links names, if it names one.
-pub inline fn File.follow(self, edit disk: Disk, layout: Layout, link: Link?) -> Found? {
+pub fn File.follow(self, edit disk: Disk, layout: Layout, link: Link?) -> Found? {
   spec whole = table_of(old disk, layout)
   proved require fits(disk, layout)
   proved require if link is some(run) { whole.run(@key(run)) is not none }
@@ -130,8 +138,7 @@ pub inline fn File.follow(self, edit disk: Disk, layout: Layout, link: Link?) ->
   claim disk.image() == (old disk).image() and disk.transfers.writes == old disk.transfers.writes
   claim disk.transfers.reads <= old disk.transfers.reads + 2 * Int(link is not none)
 
-  slots.find(edit disk, layout, RunKey { file: @number, run: try link })
-    else panic("a file's chain names a run that isn't in the table")
+  @find_run(edit disk, layout, try link)
 }
 
 // Gives a file a slot for a run that it doesn't have yet, at the front of its chain. Returns none

@@ -80,13 +80,16 @@ fn free_newest(edit disk: Disk, layout: Layout, edit file: File) {
   claim disk.transfers.reads <= old disk.transfers.reads + 2
     and disk.transfers.writes <= old disk.transfers.writes + 1
 
-  // So the panic below can't happen.
-  prove file.newest_run is some(run) and before.run(file.key(run)) is not none
-  newest = file.follow(edit disk, layout, file.newest_run)
-    else panic("a file's chain is shorter than its count of runs")
+  // So neither the panic below nor that of `find_run` can happen.
+  prove file.newest_run is some(number) and before.run(file.key(number)) is not none
+  run = file.newest_run else panic("a file's chain is shorter than its count of runs")
+  newest = file.find_run(edit disk, layout, run)
   slots.free(edit disk, layout, newest)
   file.newest_run = newest.entry.older
   uncount(edit file, newest.entry, proof_only(file.runs - 1))
+
+  // This keeps the search short for a program that proves this again.
+  prove file.chain == (old file.chain)[..file.runs]
   proof newest_run_is_freed(file, old file, table_of(disk, layout), before)
 }
 
@@ -268,7 +271,7 @@ fn unlink(
 }
 
 // Takes a run that has been freed out of the file's counts. It was at a position in the chain.
-fn uncount(edit file: File, entry: Entry, position: ProofOnly<Int>) {
+inline fn uncount(edit file: File, entry: Entry, position: ProofOnly<Int>) {
   proved require 0 <= position < file.chain.size
 
   file.runs -= 1

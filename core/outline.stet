@@ -5,7 +5,7 @@ import ./disk { Disk }
 import ./files { File }
 import ./layout { Layout, RunOffset, RunSize }
 import ./table { Table }
-import ./table_block { Entry, RunKey }
+import ./table_block { RunKey }
 
 part proofs/outline
 
@@ -107,7 +107,7 @@ pub fn Outline.of(edit disk: Disk, layout: Layout, file: File) -> Outline {
 
   var masks = List<Mask>(), link = file.newest_run
   masks.reserve_exact(file.runs)
-  while file.follow(edit disk, layout, link) is some(found) {
+  while link is some(run) {
     invariant masks.size <= file.runs and link == file.chain.get(file.runs - 1 - masks.size)
 
     // The masks so far are those of the chain's newest runs.
@@ -115,9 +115,9 @@ pub fn Outline.of(edit disk: Disk, layout: Layout, file: File) -> Outline {
       is_mask_of(mask, file.key(file.chain[file.runs - 1 - i]), whole)
     }
 
-    Entry { key, written, older, .. } = found.entry
-    masks.push(Mask { start: Int(key.run) * layout.run_size, written })
-    link = older
+    found = file.find_run(edit disk, layout, run)
+    masks.push(Mask { start: Int(run) * layout.run_size, written: found.entry.written })
+    link = found.entry.older
   }
 
   proof masks_are_apart(masks, file, whole)
