@@ -1,28 +1,14 @@
 import hashfs { FileInfo, Options, Problem, Range, Volume }
 import random
 import ./old_images { digest, old_image }
+import ./volumes { expect_mountable, with_file }
 
-fn with_bytes(offset: Int, bytes: [u8]) -> Volume {
-  var volume = Volume.format(Options { capacity: 2 << 20 })
-  volume.create(0)
-  volume.write(0, offset, bytes)
-  volume
-}
+const two_mebibytes = Options { capacity: 2 << 20 }
 
 fn filled(size: Size, byte: u8) -> List<u8> { List.filled(size, byte) }
 
-// The volume's image has to mount, and say the same of every file.
-fn expect_mountable(edit volume: Volume) {
-  var mounted = Volume.mount(copy volume.image())
-  expect mounted.list() == volume.list() and mounted.free_runs == volume.free_runs
-  for file in volume.list() {
-    expect mounted.info(file) == volume.info(file)
-    expect mounted.written_ranges(file) == volume.written_ranges(file)
-  }
-}
-
 test "a cleared block becomes a hole" {
-  var volume = with_bytes(0, filled(16_384, 1))
+  var volume = with_file(two_mebibytes, 0, 0, filled(16_384, 1))
   volume.clear(0, 4096, 4096)
   expect volume.read(0, 0, 16_384) == concat([filled(4096, 1), filled(4096, 0), filled(8192, 1)])
   expect volume.info(0) == FileInfo { size: 16_384, runs: 1, blocks: 3 }
@@ -32,7 +18,7 @@ test "a cleared block becomes a hole" {
 }
 
 test "clearing small chunks one at a time frees their block, and its run" {
-  var volume = with_bytes(100, "campfire")
+  var volume = with_file(two_mebibytes, 0, 100, "campfire")
   volume.clear(0, 100, 4)
   expect volume.read(0, 100, 8) == "\0\0\0\0fire"
   expect volume.info(0) == FileInfo { size: 108, runs: 1, blocks: 1 }
@@ -44,8 +30,7 @@ test "clearing small chunks one at a time frees their block, and its run" {
 }
 
 test "a clear makes room on a full volume" {
-  var volume = Volume.format(Options { capacity: 2 << 20 })
-  volume.create(7)
+  var volume = with_file(two_mebibytes, 7)
   for i in 0..128 { volume.write(7, i << 40, "x") }
   expect volume.write(7, 1 << 50, "y") fails :no_room
 
@@ -77,7 +62,7 @@ test "the longest range is cleared at once, and in no other file" {
 }
 
 test "written zeros take room until a clear touches their block" {
-  var volume = with_bytes(0, filled(8192, 0))
+  var volume = with_file(two_mebibytes, 0, 0, filled(8192, 0))
   image = copy volume.image()
   volume.clear(0, 5000, 0)
   expect volume.info(0)?.blocks == 2 and volume.image() == image
@@ -88,7 +73,7 @@ test "written zeros take room until a clear touches their block" {
 }
 
 test "a clear fails as a read does, and then changes nothing" {
-  var volume = with_bytes(0, "x")
+  var volume = with_file(two_mebibytes, 0, 0, "x")
   volume.write(0, Int.max_value() - 1, "z")
   image = copy volume.image()
   (offset, size) = each(
@@ -105,7 +90,7 @@ test "a clear fails as a read does, and then changes nothing" {
 }
 
 test "a range past the file's size can still touch its last block" {
-  var volume = with_bytes(0, "\0")
+  var volume = with_file(two_mebibytes, 0, 0, "\0")
   volume.clear(0, 4096, 1 << 50)
   expect volume.info(0) == FileInfo { size: 1, runs: 1, blocks: 1 }
   volume.clear(0, 4095, 1 << 50)
@@ -113,7 +98,7 @@ test "a range past the file's size can still touch its last block" {
 }
 
 test "cleared bytes don't come back when their block or their slot is written again" {
-  var volume = with_bytes(0, filled(2 << 20, 0xee))
+  var volume = with_file(two_mebibytes, 0, 0, filled(2 << 20, 0xee))
   volume.clear(0, 4096, 28_672)
   volume.create(1)
   for file in [0, 1] { volume.write(file, 5000, "x") }
@@ -122,7 +107,7 @@ test "cleared bytes don't come back when their block or their slot is written ag
 }
 
 test "a copy of a file that ends in a hole has its size" {
-  var volume = with_bytes(0, filled(40_000, 1))
+  var volume = with_file(two_mebibytes, 0, 0, filled(40_000, 1))
   kept = each(0, 4096)
   volume.clear(0, kept, 40_000)
   var copied = volume.copy_volume(Options { capacity: 1, block_size: 512 })
@@ -132,7 +117,7 @@ test "a copy of a file that ends in a hole has its size" {
 }
 
 test "a clear that frees no run takes a few transfers, however many runs the file has" {
-  var volume = with_bytes(0, filled(2 << 20, 1))
+  var volume = with_file(two_mebibytes, 0, 0, filled(2 << 20, 1))
   (offset, size, runs) = each((1, 16_382, 1), (5000, 1, 1), (1, 32_766, 2), (1 << 40, 32_768, 2))
   before = volume.transfers()
   volume.clear(0, offset, size)
@@ -167,8 +152,7 @@ test "the oldest chunks of a world are cleared in a few transfers each, and so i
 }
 
 test "an image that the first version saved opens, and its oldest runs are as quick to clear" {
-  var volume = Volume.format(Options { capacity: 2 << 20 })
-  volume.create(7)
+  var volume = with_file(two_mebibytes, 7)
   for i in 0..128 { volume.write(7, i << 40, "x") }
   image = old_image(volume)
   expect digest(image) == "d2875e8ec648d785"

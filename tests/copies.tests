@@ -1,19 +1,12 @@
 import hashfs { FileInfo, Options, Problem, Range, Transfers, Volume }
 import sim
+import ./volumes { with_file }
 
 const mebibyte = 1 << 20
 
-fn with_file(options: Options, number: Int, offset: Int, bytes: [u8]) -> Volume {
-  var volume = Volume.format(options)
-  volume.create(number)
-  volume.write(number, offset, bytes)
-  volume
-}
-
 // A volume whose file has the byte i + 1 at i × 2^40, for each i below `count`.
 fn with_lone_bytes(capacity: Int, number: Int, count: Int) -> Volume {
-  var volume = Volume.format(Options { capacity })
-  volume.create(number)
+  var volume = with_file(Options { capacity }, number)
   for i in 0..count { volume.write(number, i << 40, [u8(i + 1)]) }
   volume
 }
@@ -48,7 +41,7 @@ test "a copy can reach the largest Int, in a run that would end past it" {
 
 test "a copy fails with the first problem that applies" {
   var source = with_lone_bytes(4 * mebibyte, 900, 129)
-  var target = with_file(Options { capacity: 2 * mebibyte }, 1, 0, "")
+  var target = with_file(Options { capacity: 2 * mebibyte }, 1)
   image = copy target.image()
   expect source.copy_file(each(-1, 0, 1024), edit target, each(-1, 0, 1)) fails :no_such_file
   expect source.copy_file(900, edit target, each(-1, 1024, 1 << 32)) fails :bad_file_number
@@ -80,7 +73,7 @@ test "a copy that the move limit stops leaves no file, and uses up no room" {
 }
 
 test "an empty file can be copied into a full volume" {
-  var source = with_file(Options { capacity: 1 }, 0, 0, "")
+  var source = with_file(Options { capacity: 1 }, 0)
   var target = with_lone_bytes(2 * mebibyte, 7, 128)
   source.copy_file(0, edit target, 3)
   expect Volume.mount(target.unmount()).info(3) == FileInfo { size: 0, runs: 0, blocks: 0 }
@@ -142,7 +135,7 @@ fn chunk(i: Int) -> List<u8> { List.filled_by(4096, at => u8((i + at) % 251)) }
 
 test "a roomy volume has a small copy, which later writes don't reach" {
   set_time_limit(120s)
-  var roomy = with_file(Options { capacity: 1 << 30 }, 0, 0, "")
+  var roomy = with_file(Options { capacity: 1 << 30 }, 0)
   for i in 0..1000 { roomy.write(0, i << 20, chunk(i)) }
 
   var small = roomy.copy_volume(Options { capacity: 4 * mebibyte, run_blocks: 1 })
@@ -200,7 +193,7 @@ test "a volume with no files is copied as a newly formatted one" {
 test "a copy takes a few numbers for each run, however long or many its ranges are" {
   (runs, run_size) = (2000, 2048)
   options = Options { capacity: 2 * runs * run_size, block_size: 64, run_blocks: 32 }
-  var source = with_file(options, 0, 0, "")
+  var source = with_file(options, 0)
   (step, bytes) = each((128, List.filled(1, u8(1))), (run_size, List.filled(run_size, u8(1))))
   for offset in 0..runs * run_size by step { source.write(0, offset, bytes) }
 

@@ -3,12 +3,14 @@
 import hashfs { Options, Problem, Range, Volume }
 import random
 import ./placement { Placement, Run }
+import ./volumes { expect_same_files }
 
 const file_limit = 3
 
 // Offsets are within `reach` of one of these. The last lets a file have the largest size.
 const reach = 3000
 const landmarks = [0, (1 << 32) - 200, Int.max_value() - reach]
+const areas: List<Range> = landmarks.map(offset => Range { offset, size: reach })
 
 fn random_options(edit rng: random.Rng) -> Options {
   Options {
@@ -83,15 +85,6 @@ fn contents(edit volume: Volume, file: Int) -> List<u8> {
   bytes
 }
 
-fn expect_same_files(edit volume: Volume, edit expected: Volume) {
-  expect volume.list() == expected.list() and volume.free_runs == expected.free_runs
-  for file in expected.list() {
-    expect volume.info(file) == expected.info(file)
-    expect volume.written_ranges(file) == expected.written_ranges(file)
-    expect contents(edit volume, file) == contents(edit expected, file)
-  }
-}
-
 // Copies file 0 to file 2, both ways.
 fn compare_file_copies(edit source: Volume, edit target: Volume) {
   var before = copy target, expected = copy target
@@ -110,13 +103,13 @@ fn compare_file_copies(edit source: Volume, edit target: Volume) {
   }
 
   var mounted = Volume.mount(copy target.image())
-  expect_same_files(edit target, edit expected)
-  expect_same_files(edit mounted, edit expected)
+  expect_same_files(edit target, edit expected, also_read: areas)
+  expect_same_files(edit mounted, edit expected, also_read: areas)
   expect source.image() == image
 
   // It's an ordinary file, whose chain leads to all of its runs.
   if target.info(2) is not none { target.delete(2) }
-  expect_same_files(edit target, edit before)
+  expect_same_files(edit target, edit before, also_read: areas)
 }
 
 test "a file's copy agrees with the plain version, whatever the two volumes' options" (seed: u64) {
@@ -154,8 +147,8 @@ test "a volume's copy agrees with the plain version, whatever its options" (seed
     expect copied.options() == options and copied.image().size == expected.image().size
     expect not copied.image().contains([u8(0xab); 8])
     var mounted = Volume.mount(copy copied.image())
-    expect_same_files(edit copied, edit expected)
-    expect_same_files(edit mounted, edit expected)
+    expect_same_files(edit copied, edit expected, also_read: areas)
+    expect_same_files(edit mounted, edit expected, also_read: areas)
 
     // The same volume gives the same copy.
     expect source.copy_volume(options).image() == copied.image()

@@ -207,7 +207,7 @@ fn expect_read(edit volume: Volume, model: Model, access: Access) {
   expect volume.transfers().writes == before.writes
 }
 
-fn expect_same_files(edit volume: Volume, model: Model) {
+fn expect_matches_model(edit volume: Volume, model: Model) {
   expect volume.list() == model.files.keys().sorted()
   expect volume.free_runs == model.free_runs()
   for file in 0..file_limit {
@@ -238,13 +238,13 @@ fn play(seed: u64, clear_share: F64) -> (Volume, Model) {
   for turn in 1..=80 {
     step = if rng.chance(clear_share) { random_clear(edit rng) } else { random_step(edit rng) }
     take_step(edit volume, edit model, step, edit rng)
-    if turn % 8 == 0 { expect_same_files(edit volume, model) }
+    if turn % 8 == 0 { expect_matches_model(edit volume, model) }
 
     // Mounting checks the table and the chains, and shows that the disk has all of the state.
     var mounted = Volume.mount(copy volume.image())
     expect mounted.image() == volume.image()
     if turn % 20 == 0 {
-      expect_same_files(edit mounted, model)
+      expect_matches_model(edit mounted, model)
       volume = mounted
     }
   }
@@ -264,7 +264,7 @@ test "a volume with cleared ranges agrees with the plain version, and so does it
   var (volume, model) = play(seed, 0.35)
   options = Options { ..volume.options(), capacity: 1 << 16, run_blocks: 2, max_moves: 4 }
   var copied = Volume.mount(volume.copy_volume(options).unmount())
-  expect_same_files(edit copied, Model {
+  expect_matches_model(edit copied, Model {
     ..model,
     run_size: 2 * block_size,
     total_runs: copied.total_runs(),

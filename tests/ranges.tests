@@ -1,14 +1,9 @@
 import hashfs { Options, Range, Volume }
-
-fn with_empty_file(options: Options) -> Volume {
-  var volume = Volume.format(options)
-  volume.create(0)
-  volume
-}
+import ./volumes { with_file }
 
 // File 0 has bytes across two blocks, a written zero, a range across two runs, and its last byte.
 fn scattered() -> Volume {
-  var volume = with_empty_file(Options { capacity: 1 })
+  var volume = with_file(Options { capacity: 1 }, 0)
   volume.write(0, 4090, "ten bytes.")
   volume.write(0, 16_384, "\0")
   volume.write(0, 12_288, List.filled(4096, u8(1)))
@@ -26,19 +21,19 @@ test "ranges cover the written blocks, join across runs, and stop at the file's 
 }
 
 test "an empty file has no ranges, and a missing one is reported" {
-  var volume = with_empty_file(Options { capacity: 1 })
+  var volume = with_file(Options { capacity: 1 }, 0)
   expect volume.written_ranges(0).is_empty()
   expect volume.written_ranges(each(-1, 1, 1024, 1 << 32)) fails :no_such_file
 }
 
 test "a range can reach the largest Int, in a run that would end past it" {
-  var volume = with_empty_file(Options { capacity: 1, block_size: 64, run_blocks: each(1..=32) })
+  var volume = with_file(Options { capacity: 1, block_size: 64, run_blocks: each(1..=32) }, 0)
   volume.write(0, Int.max_value() - 1, "z")
   expect volume.written_ranges(0) == [Range { offset: Int.max_value() - 63, size: 63 }]
 }
 
 test "the longest run can have sixteen ranges, or be a part of one" {
-  var volume = with_empty_file(Options { capacity: 1, block_size: 64, run_blocks: 32 })
+  var volume = with_file(Options { capacity: 1, block_size: 64, run_blocks: 32 }, 0)
   odd_blocks = List.filled_by(16, i => Range { offset: (2 * i + 1) * 64, size: 64 })
   for range in odd_blocks { volume.write(0, range.offset + 63, "x") }
   expect volume.written_ranges(0) == odd_blocks
@@ -48,7 +43,7 @@ test "the longest run can have sixteen ranges, or be a part of one" {
 }
 
 test "listing takes just the transfers that find the file's runs, and changes nothing" {
-  var volume = with_empty_file(Options { capacity: 200 * 256, block_size: 64 })
+  var volume = with_file(Options { capacity: 200 * 256, block_size: 64 }, 0)
   for run in 0..150 { volume.write(0, run << 40, "x") }
   image = copy volume.image()
 
@@ -73,7 +68,7 @@ test "the runs that a copy needs depend on its options" {
 }
 
 test "an empty file needs no runs, and a missing one is reported" {
-  var volume = with_empty_file(Options { capacity: 1 })
+  var volume = with_file(Options { capacity: 1 }, 0)
   expect volume.runs_needed(0, volume.options()) == 0
   expect volume.runs_needed(each(-1, 1, 1024, 1 << 32), volume.options()) fails :no_such_file
 }

@@ -2,6 +2,7 @@
 import hashfs { DamagedSave, FileInfo, Options, Problem, Range, Transfers, Volume }
 import random
 import sim
+import ./volumes { expect_same_files, with_file }
 
 fn save(edit volume: Volume) -> List<u8> {
   var saved = List<u8>()
@@ -13,12 +14,7 @@ fn load(take saved: List<u8>) -> Volume { Volume.mount_checked(saved) }
 
 fn expect_refused(take saved: List<u8>) { expect load(saved) fails DamagedSave(_) }
 
-fn keep() -> Volume {
-  var volume = Volume.format(Options { capacity: 2 << 20 })
-  volume.create(1)
-  volume.write(1, 0, "keep")
-  volume
-}
+fn keep() -> Volume { with_file(Options { capacity: 2 << 20 }, 1, 0, "keep") }
 
 fn castle() -> Volume {
   var volume = keep()
@@ -90,8 +86,7 @@ test "a checked save is made and loaded with no copy of its image" {
 }
 
 test "a save that was only partly written is refused, over zeros or over an older one" {
-  var volume = Volume.format(Options { capacity: 2 << 20 })
-  volume.create(1)
+  var volume = with_file(Options { capacity: 2 << 20 }, 1)
   for i in 0..100 { volume.write(1, i << 40, "one {i}") }
   first = save(edit volume)
   tenth = first.size / 10
@@ -145,9 +140,7 @@ test "a copy of a loaded save has no checksum until it's saved itself" {
 }
 
 test "a cleared range is still zeros and holes after a save" {
-  var volume = Volume.format(Options { capacity: 2 << 20 })
-  volume.create(1)
-  volume.write(1, 0, List.filled(49_152, u8(1)))
+  var volume = with_file(Options { capacity: 2 << 20 }, 1, 0, List.filled(49_152, u8(1)))
   volume.clear(1, 10_000, 30_000)
 
   var loaded = load(save(edit volume))
@@ -158,10 +151,8 @@ test "a cleared range is still zeros and holes after a save" {
 }
 
 test "a file whose write was refused can be written, cleared, saved and deleted" {
-  var volume =
-    Volume.format(Options { capacity: 4096, block_size: 64, run_blocks: 1, max_moves: 1 })
-  volume.create(0)
-  volume.write(0, 0, [u8(1); 2048])
+  options = Options { capacity: 4096, block_size: 64, run_blocks: 1, max_moves: 1 }
+  var volume = with_file(options, 0, 0, [u8(1); 2048])
   expect volume.write(0, 2048, [u8(1); 2048]) fails :no_room
   expect volume.free_runs == 32
   volume.write(0, 1 << 40, [u8(1)])
@@ -200,14 +191,6 @@ fn small_volume(edit rng: random.Rng) -> Volume {
   volume
 }
 
-fn expect_same_files(edit loaded: Volume, edit volume: Volume) {
-  expect loaded.options() == volume.options() and loaded.list() == volume.list()
-  for file in volume.list() {
-    expect loaded.info(file) == volume.info(file)
-    expect loaded.read(file, 0, 3300) == volume.read(file, 0, 3300)
-  }
-}
-
 // The result may happen to be the whole of either save.
 fn after_accident(saved: [u8], older: [u8], edit rng: random.Rng) -> List<u8> {
   var bytes = copy saved
@@ -244,7 +227,7 @@ test "any save loads as it was made, and is refused after any change" (seed: u64
     }
 
     var loaded = load(saved)
-    expect_same_files(edit loaded, edit volume)
+    expect_same_files(edit loaded, edit volume, also_read: [Range { offset: 0, size: 3300 }])
     if rng.chance(0.5) { volume = loaded }
     older = saved
   }
