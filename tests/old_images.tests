@@ -2,15 +2,14 @@
 import codec
 import hashfs { Volume }
 import sha256
+import ./table_shape { TableShape }
 
 // That version left zeros in the last 7 of each slot's 32 bytes, at the end of each table block.
 pub fn old_image(volume: Volume) -> List<u8> {
-  options = volume.options()
-  slots = options.block_size / 32
-  table_start = 1 + (options.file_limit * 32).ceil_div(options.block_size)
+  shape = TableShape.of(volume)
   var image = copy volume.image()
-  for block in 0..volume.total_runs() / slots {
-    image.chunk(table_start + block, options.block_size)[25 * slots..].fill(0)
+  for block in 0..shape.blocks {
+    image.chunk(shape.start + block, volume.options().block_size)[25 * shape.slots..].fill(0)
   }
 
   image

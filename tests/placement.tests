@@ -2,11 +2,12 @@
 // from the image, and shares no code with the package.
 import hashfs { Options, Volume }
 import splitmix
+import ./table_shape { TableShape }
 
 pub data Run { file: Int, run: Int }
 
 // The runs that are in each table block.
-pub type Placement { options: Options, blocks: List<List<Run>> }
+pub type Placement { options: Options, shape: TableShape, blocks: List<List<Run>> }
 
 // The two table blocks, out of `count`, that a run may be in.
 pub fn homes(options: Options, count: Int, key: Run) -> [Int; 2] {
@@ -18,21 +19,20 @@ pub fn homes(options: Options, count: Int, key: Run) -> [Int; 2] {
 
 pub fn Placement.of(volume: Volume) -> Placement {
   options = volume.options()
-  slots = options.block_size / 32
-  table_start = 1 + (options.file_limit * 32).ceil_div(options.block_size)
-  blocks = List.filled_by(volume.total_runs() / slots, block => {
-    bytes = volume.image().chunk(table_start + block, options.block_size)
+  shape = TableShape.of(volume)
+  blocks = List.filled_by(shape.blocks, block => {
+    bytes = volume.image().chunk(shape.start + block, options.block_size)
     var runs = List<Run>()
-    for index in 0..slots {
+    for index in 0..shape.slots {
       if bytes[index] == 0 { continue }
-      entry = bytes[slots..].chunk(index, 24)
+      entry = bytes[shape.slots..].chunk(index, 24)
       runs.push(Run { file: Int(entry.load_le32(0)), run: Int(entry.load_le64(8)) })
     }
 
     runs
   })
 
-  Placement { options, blocks }
+  Placement { options, shape, blocks }
 }
 
 // Whether the run has a slot, or could be given one by some chain of moves within the limit.
@@ -43,7 +43,7 @@ pub fn Placement.has_room(self, key: Run) -> Bool {
 }
 
 fn Placement.can_vacate(self, block: Int, moves: Int) -> Bool {
-  if @blocks[block].size < @options.block_size / 32 { return true }
+  if @blocks[block].size < @shape.slots { return true }
   moves > 0 and @blocks[block].any(tenant => {
     [first, second] = homes(@options, @blocks.size, tenant)
     @can_vacate(first + second - block, moves - 1)

@@ -4,8 +4,9 @@
 import hashfs { Options, Problem, Transfers, Volume }
 import random
 import ./placement { Run }
+import ./table_shape { TableShape }
 
-type Plain { options: Options, total_runs: Int, image: List<u8>, transfers: Transfers }
+type Plain { options: Options, shape: TableShape, image: List<u8>, transfers: Transfers }
 
 // Where a run's mask of written blocks and its data are in the image.
 data Place { mask_at: Int, data_at: Int }
@@ -13,7 +14,7 @@ data Place { mask_at: Int, data_at: Int }
 fn Plain.of(volume: Volume) -> Plain {
   Plain {
     options: volume.options(),
-    total_runs: volume.total_runs(),
+    shape: TableShape.of(volume),
     image: copy volume.image(),
     transfers: volume.transfers(),
   }
@@ -33,9 +34,7 @@ fn Plain.count_write(edit self, blocks: Int) {
 
 fn Plain.find(edit self, file: Int, run: Int) -> Place? {
   block_size = @options.block_size
-  slots = block_size / 32
-  count = @total_runs / slots
-  table_start = 1 + (@options.file_limit * 32).ceil_div(block_size)
+  TableShape { start: table_start, blocks: count, slots } = @shape
   for home in placement.homes(@options, count, Run { file, run }) {
     @count_read(1)
     start = (table_start + home) * block_size
