@@ -1,12 +1,8 @@
 #!/bin/sh
 # Clears the oldest chunks of a world of a gibibyte, and of its saved copy, as a built program.
-set -eu
-folder=$(mktemp -d)
-trap 'rm -rf "$folder"' EXIT
+. test/shared/steps.sh
 
-stet build bench/chunks.stet -o "$folder/chunks"
-"$folder/chunks" > "$folder/printed"
-diff - "$folder/printed" <<'END'
+expect_printed bench/chunks.stet <<'END'
 The oldest corner: up to 11 transfers a call, and under a second in all: true
   60000 runs and 240000 blocks are left.
 The copy's oldest corner: up to 12 transfers a call, and under a second in all: true

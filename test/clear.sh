@@ -1,12 +1,8 @@
 #!/bin/sh
 # Clears a file that fills a gibibyte, in chunks and then all at once, as a built program.
-set -eu
-folder=$(mktemp -d)
-trap 'rm -rf "$folder"' EXIT
+. test/shared/steps.sh
 
-stet build bench/clear.stet -o "$folder/clear"
-"$folder/clear" > "$folder/printed"
-diff - "$folder/printed" <<'END'
+expect_printed bench/clear.stet <<'END'
 A block, by chunks: 2.0 reads and 1.0 writes each
   196608 blocks are left, and 0 runs are free.
 A whole block: 1.0 reads and 1.0 writes each

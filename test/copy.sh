@@ -1,12 +1,8 @@
 #!/bin/sh
 # Copies a range of half a gibibyte and one of a gibibyte, as a built program that checks every byte.
-set -eu
-folder=$(mktemp -d)
-trap 'rm -rf "$folder"' EXIT
+. test/shared/steps.sh
 
-stet build bench/copy.stet -o "$folder/copy"
-"$folder/copy" > "$folder/printed"
-diff - "$folder/printed" <<'END'
+expect_printed bench/copy.stet <<'END'
 [Range { offset: 1152921504606846976, size: 536870912 }]
 [Range { offset: 1152921504606846976, size: 536870912 }]
 98304 of 131072 runs are free.

@@ -1,4 +1,5 @@
-// This is Stet, but it's only a whole program once test/helpers.sh has added the README's helpers.
+// This is Stet, but it's only a whole program once test/readme_functions.sh has added the README's
+// two functions.
 import io
 import local/hashfs { Options, Volume }
 import random
@@ -45,7 +46,7 @@ fn crowd(table_blocks: u64) -> List<Int> {
   offsets
 }
 
-// Both helpers have to succeed with any options. Small blocks and few moves are the hardest.
+// Both functions have to succeed with any options. Small blocks and few moves are the hardest.
 fn try_random_world(edit rng: random.Rng) {
   options = Options {
     capacity: 1,
@@ -66,7 +67,6 @@ fn try_random_world(edit rng: random.Rng) {
 fn main() {
   var rng = random.new(1)
   for _ in 0..200 { try_random_world(edit rng) }
-
 
   if saved_size(world(Options { capacity: 1 << 30 }, row(1000)), row(1000)) != 4_263_936 {
     panic("the README's own world isn't as small as it was")

@@ -1,0 +1,22 @@
+# The steps that the scripts in test/ share. A script reads this in from the project's top, and then
+# has a folder of its own, which is removed when it ends.
+set -eu
+package=$(pwd)
+folder=$(mktemp -d)
+trap 'rm -rf "$folder"' EXIT
+
+# Builds a program, runs it with any other arguments, and compares what it prints with the input.
+expect_printed() {
+  stet build "$1" -o "$folder/program" < /dev/null
+  shift
+  "$folder/program" "$@" < /dev/null > "$folder/printed"
+  diff - "$folder/printed"
+}
+
+# Moves to a new project that imports the package, and may save world.img.
+enter_importer() {
+  cd "$folder"
+  cp "$package/package.stet" .
+  printf 'limits\n  may edit world.img\n' >> package.stet
+  stet add "$package" local/hashfs
+}
