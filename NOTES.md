@@ -28,6 +28,5 @@ None.
 - A volume's files are copied in the order of their numbers, so a copy can be refused though another order would have fit.
 - A copy into larger blocks has wider ranges than its original, and copying it back doesn't narrow them.
 - A checked save writes its checksum into the volume's own header, which counts as one transfer.
-- `mount_checked` can't tell an unchecked save from a damaged one, and refuses both with the same error.
 - There's no journal. The disk never fails partway through a call, and a program keeps a volume by saving its whole image.
 - A read of more than 2^56 bytes is a caller's mistake, which panics, and so are options outside their ranges. In an image, such options make `mount` fail.

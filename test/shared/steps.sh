@@ -13,10 +13,11 @@ expect_printed() {
   diff - "$folder/printed"
 }
 
-# Moves to a new project that imports the package, and may save world.img.
+# Moves to a new project that imports the package, with the line that the README gives for its limits.
 enter_importer() {
   cd "$folder"
   cp "$package/package.stet" .
-  printf 'limits\n  may edit world.img\n' >> package.stet
+  echo limits >> package.stet
+  grep '^  may ' "$package/README.md" >> package.stet
   stet add "$package" local/hashfs
 }
