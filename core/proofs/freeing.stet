@@ -75,7 +75,12 @@ proof fn run_is_unlinked(file: File, old_file: File, now: Table, was: Table, pos
   } by {
     if i + 1 == j {
       spec was_at = if i < position { i } else { i + 1 }
+
+      // These two steps are for a program that imports the package. The package itself needs
+      // neither.
       prove file.chain[i] == old_file.chain[was_at]
+
+      // The newer of the pair moves down by one too, if it was past the freed run.
       prove file.chain[j] == old_file.chain[if j < position { j } else { j + 1 }]
       link_at(old_file, was, was_at)
     }
